@@ -1,0 +1,23 @@
+fn history_of(count: Int) -> History {
+  var history = History()
+  for time in 0..count { history.add(time, "event") }
+  history
+}
+
+fn numbers_after(history: History, number: Int) -> List<Int> {
+  history.page_after(number).map(event => event.number)
+}
+
+test "a reader gets what came after the last event that it saw" {
+  history = history_of(3)
+  expect numbers_after(history, 0) == [1, 2, 3]
+  expect numbers_after(history, 2) == [3]
+  expect numbers_after(history, 3).is_empty()
+  expect history.page_after(4) fails :no_such_event
+}
+
+test "a full history drops its oldest events, and is read a page at a time" {
+  history = history_of(100_005)
+  expect numbers_after(history, 0) == List.filled_by(1_000, offset => 6 + offset)
+  expect numbers_after(history, 100_003) == [100_004, 100_005]
+}
