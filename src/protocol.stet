@@ -1,11 +1,23 @@
 // Parses a line into a request. README.md lists the commands.
+import ./device { Kind }
+import ./name { Name }
 import ./refusal { Refusal }
 
 pub type Request =
   | comment  // A blank line, or one that begins with #. It gets no reply.
-  | history(after: Int)
+  | site(zones: List<Name>)
+  | load(LoadStep)
+  | start
+  | query(Query)
 
-const verbs: List<Text> = ["HISTORY"]
+pub type LoadStep = device(name: Name, zone: Name, kind: Kind)
+
+pub type Query = status | history(after: Int)
+
+const verbs: List<Text> = [
+  "SITE", "CALLPOINT", "SOUNDER", "DOOR", "DAMPER", "START",
+  "STATUS", "HISTORY",
+]
 
 pub fn parse(line: [u8]) -> Request {
   if line.trim().is_empty() or line.trim().starts_with("#") { return :comment }
@@ -13,12 +25,28 @@ pub fn parse(line: [u8]) -> Request {
   // A refusal may repeat a word, so a word mustn't hold anything that could garble the reply.
   if not line.all(byte => byte is ' '..='~' | '\t') { fail Refusal.unknown_command }
   text = line.utf8() else panic("the line is ASCII")
-  match text.words().list() {
-    ["HISTORY"] => :history(0)
-    ["HISTORY", after] => :history(parse_number(after))
+  words = text.words().list()
+  match words {
+    ["SITE", _, ..] => :site(words[1..].map(word => parse_name(word)))
+    ["CALLPOINT", name, zone] => parse_device(name, zone, :call_point)
+    ["SOUNDER", name, zone] => parse_device(name, zone, :sounder)
+    ["DOOR", name, zone] => parse_device(name, zone, :door)
+    ["DAMPER", name, zone] => parse_device(name, zone, :damper)
+    ["START"] => :start
+
+    ["STATUS"] => :query(:status)
+    ["HISTORY"] => :query(:history(0))
+    ["HISTORY", after] => :query(:history(parse_number(after)))
+
     [verb, ..] if verbs.any(known => known == verb) => fail Refusal.bad_arguments
     else => fail Refusal.unknown_command
   }
 }
+
+fn parse_device(name: Str, zone: Str, kind: Kind) -> Request {
+  :load(:device(parse_name(name), parse_name(zone), kind))
+}
+
+fn parse_name(word: Str) -> Name { Name.of(word) else fail Refusal.bad_value(word) }
 
 fn parse_number(word: Str) -> Int { word.parse_digits(10) else fail Refusal.bad_value(word) }

@@ -5,6 +5,11 @@ pub type Refusal =
   | bad_arguments          // There are too many words, or too few.
   | bad_value(word: Text)  // A word is malformed or out of range.
   | no_such_event
+  | not_loading  // This connection hasn't sent SITE, or its draft was dropped.
+  | duplicate(name: Text)
+  | no_such_zone(name: Text)
+  | too_many_zones
+  | too_many_devices
 
 // What the client is told, after "ERR".
 pub fn Refusal.message(self) -> Text {
@@ -13,5 +18,10 @@ pub fn Refusal.message(self) -> Text {
     :bad_arguments => "bad-arguments"
     :bad_value(word) => "bad-value {word}"
     :no_such_event => "no-such-event"
+    :not_loading => "not-loading"
+    :duplicate(name) => "duplicate {name}"
+    :no_such_zone(name) => "no-such-zone {name}"
+    :too_many_zones => "too-many-zones"
+    :too_many_devices => "too-many-devices"
   }
 }

@@ -3,8 +3,11 @@ import net
 import shared_state
 import tasks
 import server/listener
+import ./commands
 import ./protocol { Request }
+import ./refusal { Refusal }
 import ./simulator { Shared }
+import ./site { Site }
 
 const max_line_size = 4096
 
@@ -17,11 +20,18 @@ pub const options: listener.Options = listener.Options {
   limits: tasks.Limits { cpu: :per_slice(10s), memory: 16 << 20 },
 }
 
+// What a connection remembers between its requests.
+type Session { draft: Site? = none }
+
 pub fn handle_connection(edit connection: listener.Connection) {
+  var session = Session {}
   loop {
     connection.mark_idle()  // A shutdown doesn't wait for a connection that is between requests.
     line = connection.read_line(max_line_size)
-    reply = answer(protocol.parse(line)) catch refusal {
+    reply = session.answer(protocol.parse(line)) catch refusal {
+      // A file that's piped in carries on past a bad line, and mustn't start with that line
+      // missing.
+      session.draft = none
       connection.send("ERR {refusal.message()}\n")
 
       // The client may be speaking some other protocol.
@@ -33,14 +43,20 @@ pub fn handle_connection(edit connection: listener.Connection) {
   }
 }
 
-fn answer(request: Request) -> Text {
+fn Session.answer(edit self, request: Request) -> Text {
   match request {
-    :comment => ""
-    :history(after) => {
-      events = shared_state.read(Shared, state => state.history.page_after(after))
-      listing(events.map(event => event.line()))
+    :comment => return ""
+    :query(query) =>
+      return listing(shared_state.read(Shared, state => commands.look_up(state, query)))
+    :site(zones) => @draft = Site(zones)
+    :load(step) => commands.load(edit @draft, step)
+    :start => {
+      site = @draft.take() else fail Refusal.not_loading
+      shared_state.change(Shared, (state, _) => state.install(site))
     }
   }
+
+  "OK\n"
 }
 
 fn listing(lines: [Text]) -> Text {

@@ -1,0 +1,22 @@
+// Carries out requests. Nothing here waits, so its tests need no network.
+import ./protocol { LoadStep, Query }
+import ./refusal { Refusal }
+import ./simulator { Simulator }
+import ./site { Site }
+import ./status
+
+// Adds to the site that a connection is loading.
+pub fn load(edit draft: Site?, step: LoadStep) {
+  edit site = draft else fail Refusal.not_loading
+  match step {
+    :device(name, zone, kind) => site.add_device(name, zone, kind)
+  }
+}
+
+// Returns the lines of the answer.
+pub fn look_up(simulator: Simulator, query: Query) -> List<Text> {
+  match query {
+    :status => [simulator.summary()] + status.lines(simulator.panel)
+    :history(after) => simulator.history.page_after(after).map(event => event.line())
+  }
+}

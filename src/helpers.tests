@@ -1,0 +1,37 @@
+// Drives a Simulator by the protocol's own lines, without a network.
+import ./commands
+import ./protocol
+import ./simulator { Simulator }
+import ./site { Site }
+
+pub type Bench { pub simulator: Simulator = Simulator(), draft: Site? = none, seen: Int = 0 }
+
+// Returns a bench that's running this site, with no news waiting.
+pub fn Bench.new(site: Str) -> Bench {
+  var bench = Bench {}
+  bench.run("{site}\nSTART")
+  _ = bench.news()
+  bench
+}
+
+// Fails at the first line that's refused.
+pub fn Bench.run(edit self, lines: Str) {
+  for line in lines.lines() {
+    match protocol.parse(line) {
+      :comment => {}
+      :site(zones) => @draft = Site(zones)
+      :load(step) => commands.load(edit @draft, step)
+      :start => @simulator.install(@draft.take() else panic("no site was loaded"))
+      :query(_) => panic("a bench has methods for queries")
+    }
+  }
+}
+
+pub fn Bench.status(self) -> List<Text> { commands.look_up(@simulator, :status) }
+
+// Returns the events since the last call.
+pub fn Bench.news(edit self) -> List<Text> {
+  events = @simulator.history.page_after(@seen)
+  @seen = @simulator.history.latest
+  events.map(event => event.text)
+}
