@@ -1,5 +1,5 @@
 // Carries out requests. Nothing here waits, so its tests need no network.
-import ./protocol { LoadStep, Query }
+import ./protocol { Command, LoadStep, Query }
 import ./refusal { Refusal }
 import ./simulator { Simulator }
 import ./site { Site }
@@ -10,6 +10,16 @@ pub fn load(edit draft: Site?, step: LoadStep) {
   edit site = draft else fail Refusal.not_loading
   match step {
     :device(name, zone, kind) => site.add_device(name, zone, kind)
+    :effect(causes, action, targets) => site.add_effect(causes, action, targets)
+  }
+}
+
+// If this fails, discard the simulator, since it may have been changed.
+pub fn run(edit simulator: Simulator, command: Command) {
+  match command {
+    :press(device) => simulator.operate(panel => panel.press(panel.find(device)))
+    :restore(device) => simulator.operate(panel => panel.restore(panel.find(device)))
+    :reset => simulator.reset()
   }
 }
 

@@ -22,6 +22,11 @@ pub fn Bench.run(edit self, lines: Str) {
       :site(zones) => @draft = Site(zones)
       :load(step) => commands.load(edit @draft, step)
       :start => @simulator.install(@draft.take() else panic("no site was loaded"))
+      :command(command) => {
+        var changed = @simulator  // As in the server, a refused command leaves no trace.
+        commands.run(edit changed, command)
+        @simulator = changed
+      }
       :query(_) => panic("a bench has methods for queries")
     }
   }
@@ -34,4 +39,10 @@ pub fn Bench.news(edit self) -> List<Text> {
   events = @simulator.history.page_after(@seen)
   @seen = @simulator.history.latest
   events.map(event => event.text)
+}
+
+// Runs the lines, and returns the events since the last look.
+pub fn Bench.after(edit self, lines: Str) -> List<Text> {
+  @run(lines)
+  @news()
 }

@@ -1,7 +1,9 @@
 // The panel and its building. Nothing here waits or reads a clock.
 import ./device { Device }
+import ./name { Name }
+import ./refusal { Refusal }
 import ./site { Site }
-import ./zone { Zone }
+import ./zone { Action, Zone, ZoneId }
 
 pub type Panel { pub readonly zones: List<Zone>, pub readonly devices: List<Device> }
   claim every device in @devices { device.zone < @zones.size }
@@ -9,3 +11,45 @@ pub type Panel { pub readonly zones: List<Zone>, pub readonly devices: List<Devi
 pub fn Panel.new(site: Site) -> Panel { Panel { zones: site.zones, devices: site.devices } }
 
 pub fn Panel.empty() -> Panel { Panel { zones: [], devices: [] } }
+
+// Returns the device's position on the loop.
+pub fn Panel.find(self, name: Name) -> Size {
+  @devices.find_where(device => device.name == name) else fail Refusal.no_such_device(name)
+}
+
+// Outputs aren't stored. They're worked out from the alarms, so they can't be left behind.
+pub fn Panel.orders(self, action: Action, target: ZoneId) -> Bool {
+  @zones.any(zone => zone.calls_for(action, target))
+}
+
+// ## What happens in the building
+
+pub fn Panel.press(edit self, at: Size) {
+  edit device = @devices[at]
+  if device.kind is not :call_point(_) { fail Refusal.not_a_call_point }
+  device.kind = :call_point(true)
+  @zones[device.zone].hear_call_point(at)
+}
+
+// Puts a call point back, as its key does. The alarm stays until the panel is reset.
+pub fn Panel.restore(edit self, at: Size) {
+  edit device = @devices[at]
+  if device.kind is not :call_point(_) { fail Refusal.not_a_call_point }
+  device.kind = :call_point(false)
+}
+
+// ## The panel's buttons
+
+pub fn Panel.reset(edit self) {
+  causes = @devices.filter(device => device.has_cause())
+  if not causes.is_empty() {
+    fail Refusal.cause_remains(causes.map(device => device.name))
+  }
+
+  for edit zone in @zones { zone.reset() }
+}
+
+// Whether no zone has an alarm, and nothing is about to raise one.
+pub fn Panel.is_at_rest(self) -> Bool {
+  @zones.all(zone => zone.alarm is :normal) and not @devices.any(device => device.has_cause())
+}

@@ -2,20 +2,28 @@
 import ./device { Kind }
 import ./name { Name }
 import ./refusal { Refusal }
+import ./site { Zones }
+import ./zone { Action }
 
 pub type Request =
   | comment  // A blank line, or one that begins with #. It gets no reply.
   | site(zones: List<Name>)
   | load(LoadStep)
   | start
+  | command(Command)
   | query(Query)
 
-pub type LoadStep = device(name: Name, zone: Name, kind: Kind)
+pub type LoadStep =
+  | device(name: Name, zone: Name, kind: Kind)
+  | effect(causes: Zones, action: Action, targets: Zones)
+
+pub type Command = press(device: Name) | restore(device: Name) | reset
 
 pub type Query = status | history(after: Int)
 
 const verbs: List<Text> = [
-  "SITE", "CALLPOINT", "SOUNDER", "DOOR", "DAMPER", "START",
+  "SITE", "CALLPOINT", "SOUNDER", "DOOR", "DAMPER", "EFFECT", "START",
+  "PRESS", "RESTORE", "RESET",
   "STATUS", "HISTORY",
 ]
 
@@ -28,11 +36,17 @@ pub fn parse(line: [u8]) -> Request {
   words = text.words().list()
   match words {
     ["SITE", _, ..] => :site(words[1..].map(word => parse_name(word)))
-    ["CALLPOINT", name, zone] => parse_device(name, zone, :call_point)
+    ["CALLPOINT", name, zone] => parse_device(name, zone, :call_point(false))
     ["SOUNDER", name, zone] => parse_device(name, zone, :sounder)
     ["DOOR", name, zone] => parse_device(name, zone, :door)
     ["DAMPER", name, zone] => parse_device(name, zone, :damper)
+    ["EFFECT", causes, action, targets] =>
+      :load(:effect(parse_zones(causes), parse_action(action), parse_zones(targets)))
     ["START"] => :start
+
+    ["PRESS", device] => :command(:press(parse_name(device)))
+    ["RESTORE", device] => :command(:restore(parse_name(device)))
+    ["RESET"] => :command(:reset)
 
     ["STATUS"] => :query(:status)
     ["HISTORY"] => :query(:history(0))
@@ -46,6 +60,12 @@ pub fn parse(line: [u8]) -> Request {
 fn parse_device(name: Str, zone: Str, kind: Kind) -> Request {
   :load(:device(parse_name(name), parse_name(zone), kind))
 }
+
+fn parse_zones(word: Str) -> Zones {
+  if word == "*" { :all } else { :one(parse_name(word)) }
+}
+
+fn parse_action(word: Str) -> Action { Action.from_name(word) else fail Refusal.bad_value(word) }
 
 fn parse_name(word: Str) -> Name { Name.of(word) else fail Refusal.bad_value(word) }
 

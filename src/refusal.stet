@@ -10,6 +10,11 @@ pub type Refusal =
   | no_such_zone(name: Text)
   | too_many_zones
   | too_many_devices
+  | never_sounds(zone: Text)  // A fire in this zone would evacuate nobody.
+  | in_alarm
+  | no_such_device(name: Text)
+  | not_a_call_point
+  | cause_remains(devices: List<Text>)
 
 // What the client is told, after "ERR".
 pub fn Refusal.message(self) -> Text {
@@ -23,5 +28,10 @@ pub fn Refusal.message(self) -> Text {
     :no_such_zone(name) => "no-such-zone {name}"
     :too_many_zones => "too-many-zones"
     :too_many_devices => "too-many-devices"
+    :never_sounds(zone) => "never-sounds {zone}"
+    :in_alarm => "in-alarm"
+    :no_such_device(name) => "no-such-device {name}"
+    :not_a_call_point => "not-a-callpoint"
+    :cause_remains(devices) => "cause-remains {devices.join(" ")}"
   }
 }

@@ -2,8 +2,9 @@
 import shared_state { SharedState, Visitor }
 import ./history { History }
 import ./panel { Panel }
+import ./refusal { Refusal }
 import ./site { Site }
-import ./status
+import ./status { Status }
 
 pub shared port Shared = SharedState<Simulator>
 
@@ -28,7 +29,24 @@ pub fn new_shared() -> SharedState<Simulator> {
 pub fn Simulator.summary(self) -> Text { "panel time {@now} event {@history.latest}" }
 
 pub fn Simulator.install(edit self, site: Site) {
+  site.check_alarms_sound()
+
+  // Otherwise loading a site would be a way around a refused reset.
+  if not @panel.is_at_rest() { fail Refusal.in_alarm }
   @panel = Panel(site)
   @history.add(@now, "loaded")
   for line in status.lines(@panel) { @history.add(@now, line) }
+}
+
+// Changes the panel, and records what that does to its status.
+pub fn Simulator.operate(edit self, change: fn(edit Panel) fails Refusal) {
+  before = Status(@panel)
+  change(edit @panel)
+  for line in status.changes(@panel, before, Status(@panel)) { @history.add(@now, line) }
+}
+
+pub fn Simulator.reset(edit self) {
+  // If the reset is refused, this event is dropped along with the rest of the change.
+  @history.add(@now, "reset")
+  @operate(panel => panel.reset())
 }

@@ -3,9 +3,11 @@
 import ./device { Device, Kind }
 import ./name { Name }
 import ./refusal { Refusal }
-import ./zone { Zone, ZoneId, max_zones }
+import ./zone { Action, Zone, ZoneId, max_zones }
 
 const max_devices = 500
+
+pub type Zones = one(Name) | all
 
 pub type Site {
   pub readonly zones: List<Zone> = [],
@@ -18,7 +20,7 @@ pub fn Site.new(zone_names: [Name]) -> Site {
   var zones = List<Zone>()
   for name in zone_names {
     if zones.any(zone => zone.name == name) { fail Refusal.duplicate(name) }
-    zones.push(Zone { name })
+    zones.push(Zone(name))
   }
 
   Site { zones }
@@ -34,4 +36,30 @@ pub fn Site.add_device(edit self, name: Name, zone_name: Name, kind: Kind) {
   if @devices.size >= max_devices { fail Refusal.too_many_devices }
   if @devices.any(device => device.name == name) { fail Refusal.duplicate(name) }
   @devices.push(Device { name, zone: @find_zone(zone_name), kind })
+}
+
+fn Site.select(self, zones: Zones) -> List<ZoneId> {
+  match zones {
+    :one(name) => [@find_zone(name)]
+    :all => List.filled_by(@zones.size, id => ZoneId(id))
+  }
+}
+
+pub fn Site.add_effect(edit self, causes: Zones, action: Action, targets: Zones) {
+  cause_ids = @select(causes)
+  target_ids = @select(targets)
+  for cause in cause_ids {
+    for target in target_ids { @zones[cause].set_effect(action, target) }
+  }
+}
+
+// Refuses a table under which some call point or detector could raise an alarm that nobody hears.
+pub fn Site.check_alarms_sound(self) {
+  sounders = @devices.filter(device => device.kind is :sounder)
+  for device in @devices {
+    zone = @zones[device.zone]
+    if device.is_input() and not sounders.any(sounder => zone.has_effect(:evacuate, sounder.zone)) {
+      fail Refusal.never_sounds(zone.name)
+    }
+  }
 }

@@ -27,3 +27,12 @@ test "a site can have 64 zones and 500 devices" {
   expect Bench("SITE {zones} more") fails :too_many_zones
   expect Bench("SITE {zones}\n{doors}\nDOOR more z0") fails :too_many_devices
 }
+
+test "a site can't start if one of its alarms would evacuate nobody" {
+  site = "SITE hall foyer\nCALLPOINT exit hall\nSOUNDER bell foyer"
+  expect Bench(site) fails :never_sounds("hall")
+  expect Bench("{site}\nEFFECT hall evacuate hall") fails :never_sounds("hall")
+  expect Bench("{site}\nEFFECT hall alert foyer") fails :never_sounds("hall")
+  expect Bench("{site}\nEFFECT foyer evacuate foyer") fails :never_sounds("hall")
+  expect Bench("{site}\nEFFECT * evacuate *").status().has("callpoint exit hall ready")
+}

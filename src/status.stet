@@ -1,19 +1,86 @@
-// What the panel shows: one line for each zone and device.
+// What the panel shows: one line for each zone and device. The history is made by comparing two
+// statuses, so no rule has to remember to report what it changed.
 import ./device { Device }
 import ./panel { Panel }
+import ./zone { Alarm }
 
-pub fn lines(panel: Panel) -> List<Text> {
-  panel.zones.map(zone => "zone {zone.name} normal")
-    + panel.devices.map(device => device_line(panel, device))
+type ZoneStatus = normal | fire(by: Size)
+
+table DeviceState | kind: Str {
+  ready           | "callpoint"
+  pressed         | "callpoint"
+  quiet           | "sounder"
+  alert           | "sounder"
+  evacuate        | "sounder"
+  held            | "door"
+  released        | "door"
+  open            | "damper"
+  closed          | "damper"
 }
 
-fn device_line(panel: Panel, device: Device) -> Text {
-  (kind, state) = match device.kind {
-    :call_point => ("callpoint", "ready")
-    :sounder => ("sounder", "quiet")
-    :door => ("door", "held")
-    :damper => ("damper", "open")
+pub type Status { zones: List<ZoneStatus>, devices: List<DeviceState> }
+
+pub fn Status.new(panel: Panel) -> Status {
+  Status {
+    zones: panel.zones.map(zone => zone_status(zone.alarm)),
+    devices: panel.devices.map(device => device_state(panel, device)),
+  }
+}
+
+fn zone_status(alarm: Alarm) -> ZoneStatus {
+  match alarm {
+    :normal => :normal
+    :fire(by) => :fire(by)
+  }
+}
+
+fn device_state(panel: Panel, device: Device) -> DeviceState {
+  match device.kind {
+    :call_point(is_pressed) => if is_pressed { :pressed } else { :ready }
+    :sounder if panel.orders(:evacuate, device.zone) => :evacuate
+    :sounder if panel.orders(:alert, device.zone) => :alert
+    :sounder => :quiet
+    :door => if panel.orders(:release, device.zone) { :released } else { :held }
+    :damper => if panel.orders(:close, device.zone) { :closed } else { :open }
+  }
+}
+
+// ## As text
+
+pub fn lines(panel: Panel) -> List<Text> {
+  status = Status(panel)
+  var shown = List<Text>()
+  for at, zone in status.zones { shown.push(zone_line(panel, at, zone)) }
+  for at, device in status.devices { shown.push(device_line(panel, at, device)) }
+  shown
+}
+
+// Returns the lines that differ, with causes before their effects: inputs, zones and then outputs.
+pub fn changes(panel: Panel, before: Status, after: Status) -> List<Text> {
+  var inputs = List<Text>(), zones = List<Text>(), outputs = List<Text>()
+  for at, zone in after.zones {
+    if zone != before.zones[at] { zones.push(zone_line(panel, at, zone)) }
   }
 
-  "{kind} {device.name} {panel.zones[device.zone].name} {state}"
+  for at, device in after.devices {
+    if device == before.devices[at] { continue }
+    edit group = if panel.devices[at].is_input() { inputs } else { outputs }
+    group.push(device_line(panel, at, device))
+  }
+
+  inputs + zones + outputs
+}
+
+fn zone_line(panel: Panel, at: Size, status: ZoneStatus) -> Text {
+  state: Text = match status {
+    :normal => "normal"
+    :fire(by) => "fire {panel.devices[by].name}"
+  }
+
+  "zone {panel.zones[at].name} {state}"
+}
+
+fn device_line(panel: Panel, at: Size, state: DeviceState) -> Text {
+  device = panel.devices[at]
+  "{state.kind} {device.name} {panel.zones[device.zone].name} {state.name}"
 }

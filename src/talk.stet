@@ -48,6 +48,8 @@ fn Session.answer(edit self, request: Request) -> Text {
     :comment => return ""
     :query(query) =>
       return listing(shared_state.read(Shared, state => commands.look_up(state, query)))
+    :command(command) =>
+      shared_state.change(Shared, (state, _) => commands.run(edit state, command))
     :site(zones) => @draft = Site(zones)
     :load(step) => commands.load(edit @draft, step)
     :start => {

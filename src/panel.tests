@@ -1,0 +1,53 @@
+import ./helpers { Bench }
+
+const venue = """
+  SITE hall kitchen
+  CALLPOINT exit hall
+  SOUNDER bell hall
+  DOOR servery hall
+  CALLPOINT back kitchen
+  SOUNDER horn kitchen
+  DAMPER duct kitchen
+  EFFECT hall evacuate hall
+  EFFECT kitchen evacuate kitchen
+  EFFECT * alert *
+  EFFECT * release hall
+  EFFECT kitchen close kitchen
+  """
+
+test "a call point operates the outputs that the table gives for its zone" {
+  var bench = Bench(venue)
+  expect bench.after("PRESS exit") == [
+    "callpoint exit hall pressed",
+    "zone hall fire exit",
+    "sounder bell hall evacuate",
+    "door servery hall released",
+    "sounder horn kitchen alert",
+  ]
+  expect bench.after("PRESS back") == [
+    "callpoint back kitchen pressed",
+    "zone kitchen fire back",
+    "sounder horn kitchen evacuate",
+    "damper duct kitchen closed",
+  ]
+  expect bench.run("PRESS bell") fails :not_a_call_point
+  expect bench.run("RESTORE bell") fails :not_a_call_point
+  expect bench.run("PRESS nothing") fails :no_such_device("nothing")
+}
+
+test "an alarm stays until it's reset, which is refused while a call point is pressed" {
+  var bench = Bench(venue)
+  _ = bench.after("PRESS exit\nPRESS back")
+  expect bench.run("RESET") fails :cause_remains(["exit", "back"])
+  expect bench.after("RESTORE exit") == ["callpoint exit hall ready"]
+  expect bench.run("RESET") fails :cause_remains(["back"])
+  expect bench.after("RESTORE back\nRESET")[1..4]
+    == ["reset", "zone hall normal", "zone kitchen normal"]
+  expect bench.status()[1..] == Bench(venue).status()[1..]
+}
+
+test "loading a site isn't a way to end an alarm" {
+  var bench = Bench(venue)
+  expect bench.run("PRESS exit\nRESTORE exit\nSITE attic\nSTART") fails :in_alarm
+  expect bench.after("RESET\nSITE attic\nSTART").last_items(2) == ["loaded", "zone attic normal"]
+}
