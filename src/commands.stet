@@ -17,6 +17,7 @@ pub fn load(edit draft: Site?, step: LoadStep) {
 // If this fails, discard the simulator, since it may have been changed.
 pub fn run(edit simulator: Simulator, command: Command) {
   match command {
+    :smoke(device, level) => simulator.operate(panel => panel.set_smoke(panel.find(device), level))
     :press(device) => simulator.operate(panel => panel.press(panel.find(device)))
     :restore(device) => simulator.operate(panel => panel.restore(panel.find(device)))
     :reset => simulator.reset()

@@ -1,17 +1,23 @@
 // The things that are wired to the loop.
+import ./detector { Detector }
 import ./name { Name }
 import ./zone { ZoneId }
 
-pub type Kind = call_point(is_pressed: Bool) | sounder | door | damper
+pub type Kind = detector(Detector) | call_point(is_pressed: Bool) | sounder | door | damper
 
 pub data Device { name: Name, zone: ZoneId, kind: Kind }
 
-pub fn Device.is_input(self) -> Bool { @kind is :call_point(_) }
+pub fn Device.is_input(self) -> Bool { @kind is :detector(_) | :call_point(_) }
 
 // Whether the device has a reason to raise the alarm now.
 pub fn Device.has_cause(self) -> Bool {
   match @kind {
+    :detector(detector) => detector.is_tripped or detector.sees_smoke()
     :call_point(is_pressed) => is_pressed
     :sounder | :door | :damper => false
   }
+}
+
+pub fn Device.is_settled(self) -> Bool {
+  if @kind is :detector(detector) { detector.is_settled() } else { true }
 }

@@ -27,6 +27,7 @@ pub fn Bench.run(edit self, lines: Str) {
         commands.run(edit changed, command)
         @simulator = changed
       }
+      :advance(seconds) => @simulator.advance(seconds)
       :query(_) => panic("a bench has methods for queries")
     }
   }

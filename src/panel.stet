@@ -1,4 +1,5 @@
 // The panel and its building. Nothing here waits or reads a clock.
+import ./detector { Level }
 import ./device { Device }
 import ./name { Name }
 import ./refusal { Refusal }
@@ -37,6 +38,24 @@ pub fn Panel.restore(edit self, at: Size) {
   if device.kind is not :call_point(_) { fail Refusal.not_a_call_point }
   device.kind = :call_point(false)
 }
+
+pub fn Panel.set_smoke(edit self, at: Size, level: Level) {
+  :detector(detector) = edit @devices[at].kind else fail Refusal.not_a_detector
+  detector.set_smoke(level)
+}
+
+// ## Time
+
+pub fn Panel.pass_second(edit self) {
+  for at, edit device in @devices {
+    if edit device.kind is :detector(detector) {
+      if detector.sample() { @zones[device.zone].hear_detector(at) }
+    }
+  }
+}
+
+// Whether `pass_second` would change nothing, so that the clock can skip ahead.
+pub fn Panel.is_settled(self) -> Bool { @devices.all(device => device.is_settled()) }
 
 // ## The panel's buttons
 

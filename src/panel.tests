@@ -8,6 +8,8 @@ const venue = """
   CALLPOINT back kitchen
   SOUNDER horn kitchen
   DAMPER duct kitchen
+  DETECTOR stage hall
+  DETECTOR range kitchen 600
   EFFECT hall evacuate hall
   EFFECT kitchen evacuate kitchen
   EFFECT * alert *
@@ -50,4 +52,18 @@ test "loading a site isn't a way to end an alarm" {
   var bench = Bench(venue)
   expect bench.run("PRESS exit\nRESTORE exit\nSITE attic\nSTART") fails :in_alarm
   expect bench.after("RESET\nSITE attic\nSTART").last_items(2) == ["loaded", "zone attic normal"]
+}
+
+test "a detector raises its zone's alarm, and holds off a reset until it has cleared" {
+  var bench = Bench(venue)
+  expect bench.after("SMOKE range 599\nSMOKE stage 300\nADVANCE 9s").is_empty()
+  expect bench.after("ADVANCE 1s")[..2] == ["detector stage hall smoke", "zone hall fire stage"]
+  expect bench.run("ADVANCE 30d\nRESET") fails :cause_remains(["stage"])
+  expect bench.run("SMOKE stage 0\nADVANCE 9s\nRESET") fails :cause_remains(["stage"])
+  expect bench.after("ADVANCE 1s") == ["detector stage hall clear"]
+
+  // Smoke that has come back counts, though it hasn't tripped the detector again yet.
+  expect bench.run("SMOKE stage 300\nRESET") fails :cause_remains(["stage"])
+  expect bench.after("SMOKE stage 299\nRESET").has("zone hall normal")
+  expect bench.run("SMOKE exit 300") fails :not_a_detector
 }

@@ -1,9 +1,12 @@
 // Parses a line into a request. README.md lists the commands.
+import ./detector { Detector, Level, Threshold, default_threshold }
 import ./device { Kind }
 import ./name { Name }
 import ./refusal { Refusal }
 import ./site { Zones }
 import ./zone { Action }
+
+const max_advance = 30 * 24 * 3600
 
 pub type Request =
   | comment  // A blank line, or one that begins with #. It gets no reply.
@@ -11,20 +14,24 @@ pub type Request =
   | load(LoadStep)
   | start
   | command(Command)
+  | advance(seconds: Size)
   | query(Query)
 
 pub type LoadStep =
   | device(name: Name, zone: Name, kind: Kind)
   | effect(causes: Zones, action: Action, targets: Zones)
 
-pub type Command = press(device: Name) | restore(device: Name) | reset
+pub type Command =
+  | smoke(device: Name, level: Level)
+  | press(device: Name)
+  | restore(device: Name)
+  | reset
 
 pub type Query = status | history(after: Int)
 
 const verbs: List<Text> = [
-  "SITE", "CALLPOINT", "SOUNDER", "DOOR", "DAMPER", "EFFECT", "START",
-  "PRESS", "RESTORE", "RESET",
-  "STATUS", "HISTORY",
+  "SITE", "DETECTOR", "CALLPOINT", "SOUNDER", "DOOR", "DAMPER", "EFFECT", "START",
+  "SMOKE", "PRESS", "RESTORE", "RESET", "ADVANCE", "STATUS", "HISTORY",
 ]
 
 pub fn parse(line: [u8]) -> Request {
@@ -36,6 +43,9 @@ pub fn parse(line: [u8]) -> Request {
   words = text.words().list()
   match words {
     ["SITE", _, ..] => :site(words[1..].map(word => parse_name(word)))
+    ["DETECTOR", name, zone] => parse_device(name, zone, :detector(Detector(default_threshold)))
+    ["DETECTOR", name, zone, threshold] =>
+      parse_device(name, zone, :detector(Detector(parse_threshold(threshold))))
     ["CALLPOINT", name, zone] => parse_device(name, zone, :call_point(false))
     ["SOUNDER", name, zone] => parse_device(name, zone, :sounder)
     ["DOOR", name, zone] => parse_device(name, zone, :door)
@@ -44,9 +54,11 @@ pub fn parse(line: [u8]) -> Request {
       :load(:effect(parse_zones(causes), parse_action(action), parse_zones(targets)))
     ["START"] => :start
 
+    ["SMOKE", device, level] => :command(:smoke(parse_name(device), parse_level(level)))
     ["PRESS", device] => :command(:press(parse_name(device)))
     ["RESTORE", device] => :command(:restore(parse_name(device)))
     ["RESET"] => :command(:reset)
+    ["ADVANCE", time] => :advance(parse_seconds(time, max_advance))
 
     ["STATUS"] => :query(:status)
     ["HISTORY"] => :query(:history(0))
@@ -70,3 +82,28 @@ fn parse_action(word: Str) -> Action { Action.from_name(word) else fail Refusal.
 fn parse_name(word: Str) -> Name { Name.of(word) else fail Refusal.bad_value(word) }
 
 fn parse_number(word: Str) -> Int { word.parse_digits(10) else fail Refusal.bad_value(word) }
+
+fn parse_level(word: Str) -> Level {
+  Level.of(parse_number(word)) else fail Refusal.bad_value(word)
+}
+
+fn parse_threshold(word: Str) -> Threshold {
+  Threshold.of(parse_number(word)) else fail Refusal.bad_value(word)
+}
+
+// Reads a time such as 90s, 5m, 12h or 30d.
+fn parse_seconds(word: Str, limit: Size) -> Size {
+  claim if succeeds { result <= limit }
+
+  unit = match word.last_bytes(1) {
+    "s" => 1
+    "m" => 60
+    "h" => 3600
+    "d" => 24 * 3600
+    else => fail Refusal.bad_value(word)
+  }
+
+  count = word[..word.size - 1].parse_digits(10) else fail Refusal.bad_value(word)
+  if count > limit / unit { fail Refusal.bad_value(word) }
+  count * unit
+}

@@ -14,6 +14,7 @@ pub type Refusal =
   | in_alarm
   | no_such_device(name: Text)
   | not_a_call_point
+  | not_a_detector
   | cause_remains(devices: List<Text>)
 
 // What the client is told, after "ERR".
@@ -32,6 +33,7 @@ pub fn Refusal.message(self) -> Text {
     :in_alarm => "in-alarm"
     :no_such_device(name) => "no-such-device {name}"
     :not_a_call_point => "not-a-callpoint"
+    :not_a_detector => "not-a-detector"
     :cause_remains(devices) => "cause-remains {devices.join(" ")}"
   }
 }

@@ -50,3 +50,13 @@ pub fn Simulator.reset(edit self) {
   @history.add(@now, "reset")
   @operate(panel => panel.reset())
 }
+
+pub fn Simulator.advance(edit self, seconds: Size) {
+  end = @now + seconds
+  while @now < end and not @panel.is_settled() {
+    @now += 1
+    @operate(panel => panel.pass_second())
+  }
+
+  @now = end
+}

@@ -7,6 +7,8 @@ import ./zone { Alarm }
 type ZoneStatus = normal | fire(by: Size)
 
 table DeviceState | kind: Str {
+  clear           | "detector"
+  smoke           | "detector"
   ready           | "callpoint"
   pressed         | "callpoint"
   quiet           | "sounder"
@@ -36,6 +38,7 @@ fn zone_status(alarm: Alarm) -> ZoneStatus {
 
 fn device_state(panel: Panel, device: Device) -> DeviceState {
   match device.kind {
+    :detector(detector) => if detector.is_tripped { :smoke } else { :clear }
     :call_point(is_pressed) => if is_pressed { :pressed } else { :ready }
     :sounder if panel.orders(:evacuate, device.zone) => :evacuate
     :sounder if panel.orders(:alert, device.zone) => :alert

@@ -50,6 +50,7 @@ fn Session.answer(edit self, request: Request) -> Text {
       return listing(shared_state.read(Shared, state => commands.look_up(state, query)))
     :command(command) =>
       shared_state.change(Shared, (state, _) => commands.run(edit state, command))
+    :advance(seconds) => shared_state.change(Shared, (state, _) => state.advance(seconds))
     :site(zones) => @draft = Site(zones)
     :load(step) => commands.load(edit @draft, step)
     :start => {

@@ -44,4 +44,6 @@ pub fn Zone.calls_for(self, action: Action, target: ZoneId) -> Bool {
 
 pub fn Zone.hear_call_point(edit self, by: Size) { @alarm = :fire(by) }
 
+pub fn Zone.hear_detector(edit self, by: Size) { @alarm = :fire(by) }
+
 pub fn Zone.reset(edit self) { @alarm = :normal }
