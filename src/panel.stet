@@ -47,6 +47,7 @@ pub fn Panel.set_smoke(edit self, at: Size, level: Level) {
 // ## Time
 
 pub fn Panel.pass_second(edit self) {
+  for edit zone in @zones { zone.pass_second() }
   for at, edit device in @devices {
     if edit device.kind is :detector(detector) {
       if detector.sample() { @zones[device.zone].hear_detector(at) }
@@ -55,7 +56,9 @@ pub fn Panel.pass_second(edit self) {
 }
 
 // Whether `pass_second` would change nothing, so that the clock can skip ahead.
-pub fn Panel.is_settled(self) -> Bool { @devices.all(device => device.is_settled()) }
+pub fn Panel.is_settled(self) -> Bool {
+  @zones.all(zone => zone.is_settled()) and @devices.all(device => device.is_settled())
+}
 
 // ## The panel's buttons
 

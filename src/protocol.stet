@@ -4,7 +4,7 @@ import ./device { Kind }
 import ./name { Name }
 import ./refusal { Refusal }
 import ./site { Zones }
-import ./zone { Action }
+import ./zone { Action, Delay, max_delay }
 
 const max_advance = 30 * 24 * 3600
 
@@ -19,7 +19,7 @@ pub type Request =
 
 pub type LoadStep =
   | device(name: Name, zone: Name, kind: Kind)
-  | effect(causes: Zones, action: Action, targets: Zones)
+  | effect(causes: Zones, action: Action, targets: Zones, delay: Delay)
 
 pub type Command =
   | smoke(device: Name, level: Level)
@@ -50,8 +50,9 @@ pub fn parse(line: [u8]) -> Request {
     ["SOUNDER", name, zone] => parse_device(name, zone, :sounder)
     ["DOOR", name, zone] => parse_device(name, zone, :door)
     ["DAMPER", name, zone] => parse_device(name, zone, :damper)
-    ["EFFECT", causes, action, targets] =>
-      :load(:effect(parse_zones(causes), parse_action(action), parse_zones(targets)))
+    ["EFFECT", causes, action, targets] => parse_effect(causes, action, targets, 0)
+    ["EFFECT", causes, action, targets, delay] =>
+      parse_effect(causes, action, targets, parse_seconds(delay, max_delay))
     ["START"] => :start
 
     ["SMOKE", device, level] => :command(:smoke(parse_name(device), parse_level(level)))
@@ -71,6 +72,10 @@ pub fn parse(line: [u8]) -> Request {
 
 fn parse_device(name: Str, zone: Str, kind: Kind) -> Request {
   :load(:device(parse_name(name), parse_name(zone), kind))
+}
+
+fn parse_effect(causes: Str, action: Str, targets: Str, delay: Delay) -> Request {
+  :load(:effect(parse_zones(causes), parse_action(action), parse_zones(targets), delay))
 }
 
 fn parse_zones(word: Str) -> Zones {

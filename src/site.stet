@@ -3,7 +3,7 @@
 import ./device { Device, Kind }
 import ./name { Name }
 import ./refusal { Refusal }
-import ./zone { Action, Zone, ZoneId, max_zones }
+import ./zone { Action, Delay, Zone, ZoneId, max_zones }
 
 const max_devices = 500
 
@@ -45,11 +45,12 @@ fn Site.select(self, zones: Zones) -> List<ZoneId> {
   }
 }
 
-pub fn Site.add_effect(edit self, causes: Zones, action: Action, targets: Zones) {
+// A later row replaces an earlier one, so a table can give a general rule and then its exceptions.
+pub fn Site.add_effect(edit self, causes: Zones, action: Action, targets: Zones, delay: Delay) {
   cause_ids = @select(causes)
   target_ids = @select(targets)
   for cause in cause_ids {
-    for target in target_ids { @zones[cause].set_effect(action, target) }
+    for target in target_ids { @zones[cause].set_effect(action, target, delay) }
   }
 }
 

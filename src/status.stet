@@ -32,7 +32,7 @@ pub fn Status.new(panel: Panel) -> Status {
 fn zone_status(alarm: Alarm) -> ZoneStatus {
   match alarm {
     :normal => :normal
-    :fire(by) => :fire(by)
+    :fire(fire) => :fire(fire.by)
   }
 }
 

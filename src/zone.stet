@@ -2,8 +2,10 @@
 import ./name { Name }
 
 pub const max_zones = 64
+pub const max_delay = 600
 
 pub type ZoneId = Int where 0 <= it < max_zones
+pub type Delay = Int where 0 <= it <= max_delay  // In seconds.
 
 pub table Action | is_sound: Bool {
   alert          | true   // Sounders pulse, to tell people to get ready.
@@ -12,38 +14,62 @@ pub table Action | is_sound: Bool {
   close          | false  // Dampers close.
 }
 
-// `by` is the position of the device that raised the alarm most recently.
-pub type Alarm = normal | fire(by: Size)
+pub data Fire {
+  by: Size,      // The position of the device that raised the alarm most recently.
+  stage: Delay,  // The effects with this delay or less are due. It counts the seconds.
+}
+
+pub type Alarm = normal | fire(Fire)
 
 pub type Zone {
   pub readonly name: Name,
   pub readonly alarm: Alarm = :normal,
 
-  // For each target zone and action, whether a fire here calls for it.
-  effects: [[Bool; 4]; max_zones] = [[false; 4]; max_zones],
+  // For each target zone and action, how long after a fire here it's due, if at all.
+  delays: [[Delay?; 4]; max_zones] = [[none; 4]; max_zones],
 }
 
 pub fn Zone.new(name: Name) -> Zone { Zone { name } }
 
 // ## The table
 
+pub fn Zone.delay(self, action: Action, target: ZoneId) -> Delay? { @delays[target][Int(action)] }
+
 pub fn Zone.has_effect(self, action: Action, target: ZoneId) -> Bool {
-  @effects[target][Int(action)]
+  @delay(action, target) is not none
 }
 
-pub fn Zone.set_effect(edit self, action: Action, target: ZoneId) {
-  @effects[target][Int(action)] = true
+pub fn Zone.set_effect(edit self, action: Action, target: ZoneId, delay: Delay) {
+  @delays[target][Int(action)] = delay
 }
 
 // Whether this zone's alarm needs that action in the target zone now.
 pub fn Zone.calls_for(self, action: Action, target: ZoneId) -> Bool {
-  @alarm is :fire(_) and @has_effect(action, target)
+  @alarm is :fire(fire) and @delay(action, target) is some(delay) and delay <= fire.stage
 }
 
 // ## The alarm
 
-pub fn Zone.hear_call_point(edit self, by: Size) { @alarm = :fire(by) }
+// A person has seen the fire, so every stage is due at once.
+pub fn Zone.hear_call_point(edit self, by: Size) { @alarm = :fire(Fire { by, stage: max_delay }) }
 
-pub fn Zone.hear_detector(edit self, by: Size) { @alarm = :fire(by) }
+pub fn Zone.hear_detector(edit self, by: Size) {
+  @alarm = match @alarm {
+    :normal => :fire(Fire { by, stage: 0 })
+    :fire(fire) => :fire(Fire { by, stage: fire.stage })
+  }
+}
+
+pub fn Zone.pass_second(edit self) {
+  if edit @alarm is :fire(fire) and fire.stage < max_delay { fire.stage += 1 }
+}
+
+// Whether `pass_second` would change nothing.
+pub fn Zone.is_settled(self) -> Bool {
+  match @alarm {
+    :normal => true
+    :fire(fire) => fire.stage == max_delay
+  }
+}
 
 pub fn Zone.reset(edit self) { @alarm = :normal }
