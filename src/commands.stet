@@ -10,6 +10,7 @@ pub fn load(edit draft: Site?, step: LoadStep) {
   edit site = draft else fail Refusal.not_loading
   match step {
     :device(name, zone, kind) => site.add_device(name, zone, kind)
+    :confirm(zones, wait) => site.allow_wait(zones, wait)
     :effect(causes, action, targets, delay) => site.add_effect(causes, action, targets, delay)
   }
 }

@@ -47,7 +47,10 @@ pub fn Panel.set_smoke(edit self, at: Size, level: Level) {
 // ## Time
 
 pub fn Panel.pass_second(edit self) {
-  for edit zone in @zones { zone.pass_second() }
+  for edit zone in @zones {
+    zone.pass_second(zone.alarm is :waiting(wait) and not @devices[wait.by].has_cause())
+  }
+
   for at, edit device in @devices {
     if edit device.kind is :detector(detector) {
       if detector.sample() { @zones[device.zone].hear_detector(at) }

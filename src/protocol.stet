@@ -20,6 +20,7 @@ pub type Request =
 pub type LoadStep =
   | device(name: Name, zone: Name, kind: Kind)
   | effect(causes: Zones, action: Action, targets: Zones, delay: Delay)
+  | confirm(zones: Zones, wait: Delay)
 
 pub type Command =
   | smoke(device: Name, level: Level)
@@ -30,7 +31,7 @@ pub type Command =
 pub type Query = status | history(after: Int)
 
 const verbs: List<Text> = [
-  "SITE", "DETECTOR", "CALLPOINT", "SOUNDER", "DOOR", "DAMPER", "EFFECT", "START",
+  "SITE", "DETECTOR", "CALLPOINT", "SOUNDER", "DOOR", "DAMPER", "EFFECT", "CONFIRM", "START",
   "SMOKE", "PRESS", "RESTORE", "RESET", "ADVANCE", "STATUS", "HISTORY",
 ]
 
@@ -53,6 +54,7 @@ pub fn parse(line: [u8]) -> Request {
     ["EFFECT", causes, action, targets] => parse_effect(causes, action, targets, 0)
     ["EFFECT", causes, action, targets, delay] =>
       parse_effect(causes, action, targets, parse_seconds(delay, max_delay))
+    ["CONFIRM", zones, wait] => :load(:confirm(parse_zones(zones), parse_seconds(wait, max_delay)))
     ["START"] => :start
 
     ["SMOKE", device, level] => :command(:smoke(parse_name(device), parse_level(level)))

@@ -11,6 +11,7 @@ test "a value that's out of range is named" {
     ("ADVANCE", "721h"),
     ("ADVANCE", "9223372036854775807d"),
     ("EFFECT a alert b", "601s"),
+    ("CONFIRM a", "11m"),
     ("SMOKE a", "10001"),
     ("DETECTOR a b", "99"),
     ("DETECTOR a b", "1001"),

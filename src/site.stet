@@ -54,6 +54,10 @@ pub fn Site.add_effect(edit self, causes: Zones, action: Action, targets: Zones,
   }
 }
 
+pub fn Site.allow_wait(edit self, zones: Zones, wait: Delay) {
+  for id in @select(zones) { @zones[id].set_wait(wait) }
+}
+
 // Refuses a table under which some call point or detector could raise an alarm that nobody hears.
 pub fn Site.check_alarms_sound(self) {
   sounders = @devices.filter(device => device.kind is :sounder)

@@ -4,7 +4,7 @@ import ./device { Device }
 import ./panel { Panel }
 import ./zone { Alarm }
 
-type ZoneStatus = normal | fire(by: Size)
+type ZoneStatus = normal | waiting(by: Size) | fire(by: Size)
 
 table DeviceState | kind: Str {
   clear           | "detector"
@@ -32,6 +32,7 @@ pub fn Status.new(panel: Panel) -> Status {
 fn zone_status(alarm: Alarm) -> ZoneStatus {
   match alarm {
     :normal => :normal
+    :waiting(wait) => :waiting(wait.by)
     :fire(fire) => :fire(fire.by)
   }
 }
@@ -77,6 +78,7 @@ pub fn changes(panel: Panel, before: Status, after: Status) -> List<Text> {
 fn zone_line(panel: Panel, at: Size, status: ZoneStatus) -> Text {
   state: Text = match status {
     :normal => "normal"
+    :waiting(by) => "waiting {panel.devices[by].name}"
     :fire(by) => "fire {panel.devices[by].name}"
   }
 

@@ -19,11 +19,15 @@ pub data Fire {
   stage: Delay,  // The effects with this delay or less are due. It counts the seconds.
 }
 
-pub type Alarm = normal | fire(Fire)
+// One detector has tripped, and the zone is waiting for a second opinion.
+pub data Wait { by: Size, seconds_left: Delay }
+
+pub type Alarm = normal | waiting(Wait) | fire(Fire)
 
 pub type Zone {
   pub readonly name: Name,
   pub readonly alarm: Alarm = :normal,
+  pub readonly wait: Delay = 0,  // How long a lone detector may wait for a second opinion.
 
   // For each target zone and action, how long after a fire here it's due, if at all.
   delays: [[Delay?; 4]; max_zones] = [[none; 4]; max_zones],
@@ -43,6 +47,8 @@ pub fn Zone.set_effect(edit self, action: Action, target: ZoneId, delay: Delay) 
   @delays[target][Int(action)] = delay
 }
 
+pub fn Zone.set_wait(edit self, wait: Delay) { @wait = wait }
+
 // Whether this zone's alarm needs that action in the target zone now.
 pub fn Zone.calls_for(self, action: Action, target: ZoneId) -> Bool {
   @alarm is :fire(fire) and @delay(action, target) is some(delay) and delay <= fire.stage
@@ -53,21 +59,33 @@ pub fn Zone.calls_for(self, action: Action, target: ZoneId) -> Bool {
 // A person has seen the fire, so every stage is due at once.
 pub fn Zone.hear_call_point(edit self, by: Size) { @alarm = :fire(Fire { by, stage: max_delay }) }
 
+// The second opinion can be the same detector tripping again, or smoke that came and went could
+// outlast every wait.
 pub fn Zone.hear_detector(edit self, by: Size) {
   @alarm = match @alarm {
-    :normal => :fire(Fire { by, stage: 0 })
+    :normal if @wait > 0 => :waiting(Wait { by, seconds_left: @wait })
+    :normal | :waiting(_) => :fire(Fire { by, stage: 0 })
     :fire(fire) => :fire(Fire { by, stage: fire.stage })
   }
 }
 
-pub fn Zone.pass_second(edit self) {
-  if edit @alarm is :fire(fire) and fire.stage < max_delay { fire.stage += 1 }
+// `is_all_clear` says whether the detector that began a wait is known to have cleared.
+pub fn Zone.pass_second(edit self, is_all_clear: Bool) {
+  @alarm = match @alarm {
+    :normal => :normal
+    :waiting(wait) if wait.seconds_left > 1 =>
+      :waiting(Wait { ..wait, seconds_left: wait.seconds_left - 1 })
+    :waiting(_) if is_all_clear => :normal
+    :waiting(wait) => :fire(Fire { by: wait.by, stage: 0 })
+    :fire(fire) => :fire(Fire { ..fire, stage: min(fire.stage + 1, max_delay) })
+  }
 }
 
 // Whether `pass_second` would change nothing.
 pub fn Zone.is_settled(self) -> Bool {
   match @alarm {
     :normal => true
+    :waiting(_) => false
     :fire(fire) => fire.stage == max_delay
   }
 }

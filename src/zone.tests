@@ -36,3 +36,42 @@ test "a call point skips every delay, even one that's already running" {
   expect bench.status().last_items(3)
     == ["sounder bell hall evacuate", "sounder horn foyer evacuate", "damper duct foyer closed"]
 }
+
+// ## A second opinion
+
+// Returns a bench whose hall has just begun a minute's wait.
+fn waiting_hall() -> Bench {
+  var bench = Bench("{staged}\nDETECTOR lobby foyer\nCONFIRM * 1m")
+  expect bench.after(smoke("stage")) == ["detector stage hall smoke", "zone hall waiting stage"]
+  bench
+}
+
+test "another detector in the zone ends the wait, and one elsewhere doesn't" {
+  var bench = waiting_hall()
+  expect bench.after(smoke("lobby")) == ["detector lobby foyer smoke", "zone foyer waiting lobby"]
+  expect bench.after(smoke("floor"))
+    == ["detector floor hall smoke", "zone hall fire floor", "sounder bell hall evacuate"]
+}
+
+test "a call point doesn't wait" {
+  var bench = waiting_hall()
+  expect bench.after("PRESS exit").has("sounder bell hall evacuate")
+}
+
+test "a lone detector is believed if its smoke outlasts the wait" {
+  var bench = waiting_hall()
+  expect bench.after("ADVANCE 59s").is_empty()
+  expect bench.after("ADVANCE 1s") == ["zone hall fire stage", "sounder bell hall evacuate"]
+}
+
+test "smoke that clears during the wait sounds nothing" {
+  var bench = waiting_hall()
+  expect bench.after("SMOKE stage 0\nADVANCE 59s") == ["detector stage hall clear"]
+  expect bench.after("ADVANCE 1s") == ["zone hall normal"]
+}
+
+test "smoke that clears and comes back is its own second opinion" {
+  var bench = waiting_hall()
+  bench.run("SMOKE stage 0\nADVANCE 20s")
+  expect bench.after(smoke("stage")).has("zone hall fire stage")
+}
