@@ -21,6 +21,8 @@ pub fn run(edit simulator: Simulator, command: Command) {
     :smoke(device, level) => simulator.operate(panel => panel.set_smoke(panel.find(device), level))
     :press(device) => simulator.operate(panel => panel.press(panel.find(device)))
     :restore(device) => simulator.operate(panel => panel.restore(panel.find(device)))
+    :acknowledge => simulator.acknowledge()
+    :silence => simulator.silence()
     :reset => simulator.reset()
   }
 }

@@ -35,12 +35,14 @@ pub fn Bench.run(edit self, lines: Str) {
 
 pub fn Bench.status(self) -> List<Text> { commands.look_up(@simulator, :status) }
 
-// Returns the events since the last call.
+// Returns the events since the last call, apart from the buzzer's, which `is_buzzing` covers.
 pub fn Bench.news(edit self) -> List<Text> {
   events = @simulator.history.page_after(@seen)
   @seen = @simulator.history.latest
-  events.map(event => event.text)
+  events.map(event => event.text).filter(text => not text.starts_with("buzzer"))
 }
+
+pub fn Bench.is_buzzing(self) -> Bool { @status()[0].ends_with("buzzer on") }
 
 // Runs the lines, and returns the events since the last look.
 pub fn Bench.after(edit self, lines: Str) -> List<Text> {

@@ -32,7 +32,8 @@ test "a bad argument is refused, and a line that isn't a command ends the sessio
 test "nobody sees a site until it's started, and a bad line drops it" with scenarios {
   with_server(() => {
     expect send("a", "SITE hall\nDOOR main hall\n") == "OK\nOK\n"
-    expect send("b", "STATUS\nSTART\n") == "OK 1\npanel time 0 event 1\nERR not-loading\n"
+    expect send("b", "STATUS\nSTART\n")
+      == "OK 1\npanel time 0 event 1 buzzer off\nERR not-loading\n"
     expect send("a", "START\n") == "OK\n"
     expect send("b", "SITE attic\nDOOR hatch atic\nSTART\n")
       == "OK\nERR no-such-zone atic\nERR not-loading\n"

@@ -65,6 +65,11 @@ pub fn Panel.is_settled(self) -> Bool {
 
 // ## The panel's buttons
 
+pub fn Panel.silence(edit self) {
+  if not @zones.any(zone => zone.alarm is :fire(_)) { fail Refusal.no_fire }
+  for edit zone in @zones { zone.silence() }
+}
+
 pub fn Panel.reset(edit self) {
   causes = @devices.filter(device => device.has_cause())
   if not causes.is_empty() {

@@ -67,3 +67,44 @@ test "a detector raises its zone's alarm, and holds off a reset until it has cle
   expect bench.after("SMOKE stage 299\nRESET").has("zone hall normal")
   expect bench.run("SMOKE exit 300") fails :not_a_detector
 }
+
+test "silencing stops the sounders, and leaves doors and dampers as they are" {
+  var bench = Bench(venue)
+  expect bench.run("SILENCE") fails :no_fire
+  _ = bench.after("PRESS back")
+  expect bench.after("SILENCE") == [
+    "silence",
+    "zone kitchen silenced back",
+    "sounder bell hall quiet",
+    "sounder horn kitchen quiet",
+  ]
+  expect bench.after("ADVANCE 30d").is_empty()
+}
+
+test "a later alarm from another zone sounds the very sounders that were silenced" {
+  var bench = Bench(venue)
+  _ = bench.after("PRESS back\nSILENCE")
+  expect bench.after(each("PRESS exit", "SMOKE stage 300\nADVANCE 10s")).last_items(2)
+    == ["sounder bell hall evacuate", "sounder horn kitchen alert"]
+}
+
+test "so does a new alarm from the silenced zone" {
+  var bench = Bench(venue)
+  _ = bench.after("PRESS exit\nSILENCE")
+  expect bench.after(each("PRESS exit", "SMOKE stage 300\nADVANCE 10s"))
+    .has("sounder bell hall evacuate")
+}
+
+test "the buzzer sounds for each new alarm, until it's acknowledged" {
+  var bench = Bench(venue)
+  bench.run("PRESS exit\nSILENCE")
+  expect bench.is_buzzing()
+  bench.run("ACK\nACK")
+  expect not bench.is_buzzing()
+  bench.run("RESTORE exit\nRESET")
+  expect not bench.is_buzzing()
+  bench.run("PRESS back")
+  expect bench.is_buzzing()
+  buzzer = bench.simulator.history.page_after(0).filter(event => event.text.starts_with("buzzer"))
+  expect buzzer.map(event => event.text) == ["buzzer on", "buzzer off", "buzzer on"]
+}

@@ -26,13 +26,15 @@ pub type Command =
   | smoke(device: Name, level: Level)
   | press(device: Name)
   | restore(device: Name)
+  | acknowledge
+  | silence
   | reset
 
 pub type Query = status | history(after: Int)
 
 const verbs: List<Text> = [
   "SITE", "DETECTOR", "CALLPOINT", "SOUNDER", "DOOR", "DAMPER", "EFFECT", "CONFIRM", "START",
-  "SMOKE", "PRESS", "RESTORE", "RESET", "ADVANCE", "STATUS", "HISTORY",
+  "SMOKE", "PRESS", "RESTORE", "ACK", "SILENCE", "RESET", "ADVANCE", "STATUS", "HISTORY",
 ]
 
 pub fn parse(line: [u8]) -> Request {
@@ -60,6 +62,8 @@ pub fn parse(line: [u8]) -> Request {
     ["SMOKE", device, level] => :command(:smoke(parse_name(device), parse_level(level)))
     ["PRESS", device] => :command(:press(parse_name(device)))
     ["RESTORE", device] => :command(:restore(parse_name(device)))
+    ["ACK"] => :command(:acknowledge)
+    ["SILENCE"] => :command(:silence)
     ["RESET"] => :command(:reset)
     ["ADVANCE", time] => :advance(parse_seconds(time, max_advance))
 

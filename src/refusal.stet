@@ -15,6 +15,7 @@ pub type Refusal =
   | no_such_device(name: Text)
   | not_a_call_point
   | not_a_detector
+  | no_fire  // There is nothing to silence.
   | cause_remains(devices: List<Text>)
 
 // What the client is told, after "ERR".
@@ -34,6 +35,7 @@ pub fn Refusal.message(self) -> Text {
     :no_such_device(name) => "no-such-device {name}"
     :not_a_call_point => "not-a-callpoint"
     :not_a_detector => "not-a-detector"
+    :no_fire => "no-fire"
     :cause_remains(devices) => "cause-remains {devices.join(" ")}"
   }
 }

@@ -12,6 +12,7 @@ pub type Simulator {
   pub readonly now: Int = 0,  // Simulated seconds since the server started.
   pub readonly panel: Panel = Panel.empty(),
   pub readonly history: History = History(),
+  is_buzzing: Bool = false,
 }
 
 pub fn Simulator.new() -> Simulator {
@@ -26,7 +27,9 @@ pub fn new_shared() -> SharedState<Simulator> {
   shared_state.new(Simulator(), Simulator.visit_tables)
 }
 
-pub fn Simulator.summary(self) -> Text { "panel time {@now} event {@history.latest}" }
+pub fn Simulator.summary(self) -> Text {
+  "panel time {@now} event {@history.latest} buzzer {if @is_buzzing { "on" } else { "off" }}"
+}
 
 pub fn Simulator.install(edit self, site: Site) {
   site.check_alarms_sound()
@@ -42,14 +45,34 @@ pub fn Simulator.install(edit self, site: Site) {
 pub fn Simulator.operate(edit self, change: fn(edit Panel) fails Refusal) {
   before = Status(@panel)
   change(edit @panel)
-  for line in status.changes(@panel, before, Status(@panel)) { @history.add(@now, line) }
+  after = Status(@panel)
+  for line in status.changes(@panel, before, after) { @history.add(@now, line) }
+  if not @is_buzzing and status.needs_attention(before, after) {
+    @is_buzzing = true
+    @history.add(@now, "buzzer on")
+  }
+}
+
+// ## The panel's buttons
+// Each press is recorded before its effects. If it's refused, the whole change is dropped.
+
+pub fn Simulator.acknowledge(edit self) {
+  if not @is_buzzing { return }
+  @is_buzzing = false
+  @history.add(@now, "buzzer off")
+}
+
+pub fn Simulator.silence(edit self) {
+  @history.add(@now, "silence")
+  @operate(panel => panel.silence())
 }
 
 pub fn Simulator.reset(edit self) {
-  // If the reset is refused, this event is dropped along with the rest of the change.
   @history.add(@now, "reset")
   @operate(panel => panel.reset())
 }
+
+// ## Time
 
 pub fn Simulator.advance(edit self, seconds: Size) {
   end = @now + seconds

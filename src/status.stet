@@ -4,7 +4,7 @@ import ./device { Device }
 import ./panel { Panel }
 import ./zone { Alarm }
 
-type ZoneStatus = normal | waiting(by: Size) | fire(by: Size)
+type ZoneStatus = normal | waiting(by: Size) | fire(by: Size) | silenced(by: Size)
 
 table DeviceState | kind: Str {
   clear           | "detector"
@@ -33,7 +33,7 @@ fn zone_status(alarm: Alarm) -> ZoneStatus {
   match alarm {
     :normal => :normal
     :waiting(wait) => :waiting(wait.by)
-    :fire(fire) => :fire(fire.by)
+    :fire(fire) => if fire.is_silenced { :silenced(fire.by) } else { :fire(fire.by) }
   }
 }
 
@@ -47,6 +47,19 @@ fn device_state(panel: Panel, device: Device) -> DeviceState {
     :door => if panel.orders(:release, device.zone) { :released } else { :held }
     :damper => if panel.orders(:close, device.zone) { :closed } else { :open }
   }
+}
+
+// Whether something has happened that a person has to acknowledge.
+pub fn needs_attention(before: Status, after: Status) -> Bool {
+  for at, zone in after.zones {
+    if zone != before.zones[at] and zone is :waiting(_) | :fire(_) { return true }
+  }
+
+  for at, device in after.devices {
+    if device != before.devices[at] and device is :smoke | :pressed { return true }
+  }
+
+  false
 }
 
 // ## As text
@@ -80,6 +93,7 @@ fn zone_line(panel: Panel, at: Size, status: ZoneStatus) -> Text {
     :normal => "normal"
     :waiting(by) => "waiting {panel.devices[by].name}"
     :fire(by) => "fire {panel.devices[by].name}"
+    :silenced(by) => "silenced {panel.devices[by].name}"
   }
 
   "zone {panel.zones[at].name} {state}"

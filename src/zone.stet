@@ -17,6 +17,7 @@ pub table Action | is_sound: Bool {
 pub data Fire {
   by: Size,      // The position of the device that raised the alarm most recently.
   stage: Delay,  // The effects with this delay or less are due. It counts the seconds.
+  is_silenced: Bool = false,
 }
 
 // One detector has tripped, and the zone is waiting for a second opinion.
@@ -49,9 +50,16 @@ pub fn Zone.set_effect(edit self, action: Action, target: ZoneId, delay: Delay) 
 
 pub fn Zone.set_wait(edit self, wait: Delay) { @wait = wait }
 
-// Whether this zone's alarm needs that action in the target zone now.
+// Whether this zone's alarm needs that action in the target zone now. Silence belongs to the zone
+// that has the fire, and not to a sounder, so it can't hold back another zone's alarm.
 pub fn Zone.calls_for(self, action: Action, target: ZoneId) -> Bool {
-  @alarm is :fire(fire) and @delay(action, target) is some(delay) and delay <= fire.stage
+  :fire(fire) = @alarm else return false
+  if action.is_sound and fire.is_silenced { return false }
+  @delay(action, target) is some(delay) and delay <= fire.stage
+}
+
+fn Zone.has_sound_at(self, stage: Delay) -> Bool {
+  @delays.any(row => row[Int(Action.alert)] == stage or row[Int(Action.evacuate)] == stage)
 }
 
 // ## The alarm
@@ -77,7 +85,11 @@ pub fn Zone.pass_second(edit self, is_all_clear: Bool) {
       :waiting(Wait { ..wait, seconds_left: wait.seconds_left - 1 })
     :waiting(_) if is_all_clear => :normal
     :waiting(wait) => :fire(Fire { by: wait.by, stage: 0 })
-    :fire(fire) => :fire(Fire { ..fire, stage: min(fire.stage + 1, max_delay) })
+    :fire(fire) if fire.stage == max_delay => :fire(fire)
+    :fire(fire) => {
+      stage = fire.stage + 1
+      :fire(Fire { by: fire.by, stage, is_silenced: fire.is_silenced and not @has_sound_at(stage) })
+    }
   }
 }
 
@@ -88,6 +100,11 @@ pub fn Zone.is_settled(self) -> Bool {
     :waiting(_) => false
     :fire(fire) => fire.stage == max_delay
   }
+}
+
+// This lasts until the zone's next alarm, or its next stage of sound.
+pub fn Zone.silence(edit self) {
+  if edit @alarm is :fire(fire) { fire.is_silenced = true }
 }
 
 pub fn Zone.reset(edit self) { @alarm = :normal }

@@ -37,6 +37,16 @@ test "a call point skips every delay, even one that's already running" {
     == ["sounder bell hall evacuate", "sounder horn foyer evacuate", "damper duct foyer closed"]
 }
 
+test "silence lasts until the next stage of sound" {
+  var bench = Bench(staged)
+  _ = bench.after("{smoke("stage")}\nSILENCE")
+  expect bench.after("ADVANCE 29s").is_empty()
+  expect bench.after("ADVANCE 1s")
+    == ["zone hall fire stage", "sounder bell hall evacuate", "sounder horn foyer alert"]
+  _ = bench.after("ADVANCE 2m\nSILENCE")
+  expect bench.after("ADVANCE 1h") == ["damper duct foyer closed"]
+}
+
 // ## A second opinion
 
 // Returns a bench whose hall has just begun a minute's wait.
@@ -74,4 +84,10 @@ test "smoke that clears and comes back is its own second opinion" {
   var bench = waiting_hall()
   bench.run("SMOKE stage 0\nADVANCE 20s")
   expect bench.after(smoke("stage")).has("zone hall fire stage")
+}
+
+test "silencing another zone doesn't touch a wait" {
+  var bench = Bench("{staged}\nDETECTOR lobby foyer\nEFFECT foyer evacuate foyer\nCONFIRM foyer 1m")
+  _ = bench.after("{smoke("lobby")}\nPRESS exit\nSILENCE")
+  expect bench.after("ADVANCE 1m") == ["zone foyer fire lobby", "sounder horn foyer evacuate"]
 }
