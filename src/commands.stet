@@ -19,6 +19,8 @@ pub fn load(edit draft: Site?, step: LoadStep) {
 pub fn run(edit simulator: Simulator, command: Command) {
   match command {
     :smoke(device, level) => simulator.operate(panel => panel.set_smoke(panel.find(device), level))
+    :dust(device, level, per_hour) =>
+      simulator.operate(panel => panel.set_dust(panel.find(device), level, per_hour))
     :press(device) => simulator.operate(panel => panel.press(panel.find(device)))
     :restore(device) => simulator.operate(panel => panel.restore(panel.find(device)))
     :acknowledge => simulator.acknowledge()

@@ -7,6 +7,10 @@ pub const default_threshold = 300
 // How long smoke that's just at the threshold takes to trip a detector. Thicker smoke is quicker.
 const seconds_at_threshold = 10
 
+// The allowance for dust rises this slowly, and only this far, so that it can't follow a fire.
+const allowance_per_hour = 5
+const max_allowance = 500
+
 pub type Level = Int where 0 <= it <= max_level
 pub type Threshold = Int where 100 <= it <= 1_000
 
@@ -15,14 +19,24 @@ pub type Detector {
   pub readonly smoke: Level = 0,
   pub readonly is_tripped: Bool = false,
   evidence: Int = 0,
+  dust: Level = 0,
+  dust_per_hour: Level = 0,
+  allowance: Level = 0,  // How much of the reading is put down to dust.
 }
+  claim @allowance <= max_allowance and @allowance <= @smoke + @dust
   claim 0 <= @evidence <= @threshold * seconds_at_threshold
 
 pub Detector is Equal
 
 pub fn Detector.new(threshold: Threshold) -> Detector { Detector { threshold } }
 
-fn Detector.signal(self) -> Int { @smoke }
+// The chamber can't tell smoke from dust, except by how fast it came.
+fn Detector.reading(self) -> Int { @smoke + @dust }
+
+fn Detector.signal(self) -> Int { @reading() - @allowance }
+
+// Whether the allowance is used up, so that more dust brings a false alarm closer.
+pub fn Detector.is_dirty(self) -> Bool { @allowance == max_allowance }
 
 pub fn Detector.sees_smoke(self) -> Bool { @signal() >= @threshold }
 
@@ -35,7 +49,36 @@ pub fn Detector.is_settled(self) -> Bool {
   }
 }
 
-pub fn Detector.set_smoke(edit self, level: Level) { @smoke = level }
+pub fn Detector.set_smoke(edit self, level: Level) {
+  // However dirty the detector is, it sees smoke that rises by its threshold.
+  claim if level >= old @smoke + @threshold { @sees_smoke() }
+
+  // Smoke that creeps up can pass for dust, but only so far.
+  claim if level >= @threshold + 500 { @sees_smoke() }
+
+  @smoke = level
+  @allowance = min(@allowance, @reading())
+}
+
+pub fn Detector.set_dust(edit self, level: Level, per_hour: Level) {
+  // A detector that has been cleaned isn't left allowing for dust that's gone.
+  claim if @smoke >= @threshold { @sees_smoke() }
+
+  @dust = level
+  @dust_per_hour = per_hour
+  @allowance = min(@allowance, level)
+}
+
+pub fn Detector.pass_hour(edit self) {
+  // Smoke that has been seen is never written off as dust.
+  claim if (old self).sees_smoke() { @sees_smoke() }
+
+  was_quiet = not @sees_smoke() and not @is_tripped
+  @dust = min(@dust + @dust_per_hour, max_level)  // By then the chamber is full.
+  if was_quiet {
+    @allowance = min(min(@allowance + allowance_per_hour, max_allowance), @reading())
+  }
+}
 
 // Takes one second's sample, and returns whether that tripped the detector. Evidence drains
 // gradually, so smoke that comes in waves adds up, and a tripped detector doesn't flicker.

@@ -39,3 +39,41 @@ test "a tripped detector clears after ten seconds of clean air" {
   detector.hold(0, 1)
   expect not detector.is_tripped
 }
+
+// ## Dust
+
+fn dusty(hours: Int) -> Detector {
+  var detector = Detector(300)
+  detector.set_dust(0, 5)
+  for _ in 0..hours { detector.pass_hour() }
+  detector
+}
+
+test "a dusty detector is exactly as sensitive as a clean one" {
+  var detector = dusty(each(1, 60, 100))
+  expect detector.seconds_to_trip(299) is none
+  expect detector.seconds_to_trip(300) == 10
+}
+
+test "a detector that's cleaned with smoke in it sees that smoke" {
+  var detector = dusty(100)
+  detector.set_smoke(300)
+  detector.set_dust(0, 0)
+  expect detector.seconds_to_trip(300) == 10 and not detector.is_dirty()
+}
+
+test "a sudden cloud of dust looks like smoke" {
+  var detector = Detector(300)
+  detector.set_dust(300, 0)
+  expect detector.seconds_to_trip(0) == 10
+}
+
+test "a fire that smolders as slowly as dust settles is still seen in the end" {
+  var detector = Detector(300)
+  while not detector.sees_smoke() {
+    detector.set_smoke(detector.smoke + 5)
+    detector.pass_hour()
+  }
+
+  expect detector.smoke == 800
+}

@@ -44,7 +44,18 @@ pub fn Panel.set_smoke(edit self, at: Size, level: Level) {
   detector.set_smoke(level)
 }
 
+pub fn Panel.set_dust(edit self, at: Size, level: Level, per_hour: Level) {
+  :detector(detector) = edit @devices[at].kind else fail Refusal.not_a_detector
+  detector.set_dust(level, per_hour)
+}
+
 // ## Time
+
+pub fn Panel.pass_hour(edit self) {
+  for edit device in @devices {
+    if edit device.kind is :detector(detector) { detector.pass_hour() }
+  }
+}
 
 pub fn Panel.pass_second(edit self) {
   for edit zone in @zones {

@@ -58,7 +58,10 @@ test "a detector raises its zone's alarm, and holds off a reset until it has cle
   var bench = Bench(venue)
   expect bench.after("SMOKE range 599\nSMOKE stage 300\nADVANCE 9s").is_empty()
   expect bench.after("ADVANCE 1s")[..2] == ["detector stage hall smoke", "zone hall fire stage"]
-  expect bench.run("ADVANCE 30d\nRESET") fails :cause_remains(["stage"])
+
+  // Smoke that was seen stays a cause. Smoke that lingers below the threshold passes for dust.
+  expect bench.after("ADVANCE 30d") == ["detector range kitchen clear dirty"]
+  expect bench.run("RESET") fails :cause_remains(["stage"])
   expect bench.run("SMOKE stage 0\nADVANCE 9s\nRESET") fails :cause_remains(["stage"])
   expect bench.after("ADVANCE 1s") == ["detector stage hall clear"]
 
@@ -107,4 +110,16 @@ test "the buzzer sounds for each new alarm, until it's acknowledged" {
   expect bench.is_buzzing()
   buzzer = bench.simulator.history.page_after(0).filter(event => event.text.starts_with("buzzer"))
   expect buzzer.map(event => event.text) == ["buzzer on", "buzzer off", "buzzer on"]
+}
+
+test "slow dust is allowed for, then reported, and only then raises a false alarm" {
+  var bench = Bench(venue)
+  expect bench.after("DUST stage 0 5\nADVANCE 99h").is_empty()
+  expect bench.after("ADVANCE 1h") == ["detector stage hall clear dirty"] and bench.is_buzzing()
+  expect bench.after("ADVANCE 60h\nADVANCE 9s").is_empty()
+  expect bench.after("ADVANCE 1s")[..2]
+    == ["detector stage hall smoke dirty", "zone hall fire stage"]
+  expect bench.run("RESET") fails :cause_remains(["stage"])
+  expect bench.after("DUST stage 0\nADVANCE 10s\nRESET")[..3]
+    == ["detector stage hall smoke", "detector stage hall clear", "reset"]
 }

@@ -24,6 +24,7 @@ pub type LoadStep =
 
 pub type Command =
   | smoke(device: Name, level: Level)
+  | dust(device: Name, level: Level, per_hour: Level)
   | press(device: Name)
   | restore(device: Name)
   | acknowledge
@@ -34,7 +35,7 @@ pub type Query = status | history(after: Int)
 
 const verbs: List<Text> = [
   "SITE", "DETECTOR", "CALLPOINT", "SOUNDER", "DOOR", "DAMPER", "EFFECT", "CONFIRM", "START",
-  "SMOKE", "PRESS", "RESTORE", "ACK", "SILENCE", "RESET", "ADVANCE", "STATUS", "HISTORY",
+  "SMOKE", "DUST", "PRESS", "RESTORE", "ACK", "SILENCE", "RESET", "ADVANCE", "STATUS", "HISTORY",
 ]
 
 pub fn parse(line: [u8]) -> Request {
@@ -60,6 +61,9 @@ pub fn parse(line: [u8]) -> Request {
     ["START"] => :start
 
     ["SMOKE", device, level] => :command(:smoke(parse_name(device), parse_level(level)))
+    ["DUST", device, level] => :command(:dust(parse_name(device), parse_level(level), 0))
+    ["DUST", device, level, per_hour] =>
+      :command(:dust(parse_name(device), parse_level(level), parse_level(per_hour)))
     ["PRESS", device] => :command(:press(parse_name(device)))
     ["RESTORE", device] => :command(:restore(parse_name(device)))
     ["ACK"] => :command(:acknowledge)

@@ -17,6 +17,7 @@ pub type Refusal =
   | not_a_detector
   | no_fire  // There is nothing to silence.
   | cause_remains(devices: List<Text>)
+  | stopping  // The server is shutting down, and only part of the time has passed.
 
 // What the client is told, after "ERR".
 pub fn Refusal.message(self) -> Text {
@@ -37,5 +38,6 @@ pub fn Refusal.message(self) -> Text {
     :not_a_detector => "not-a-detector"
     :no_fire => "no-fire"
     :cause_remains(devices) => "cause-remains {devices.join(" ")}"
+    :stopping => "stopping"
   }
 }

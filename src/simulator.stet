@@ -6,6 +6,8 @@ import ./refusal { Refusal }
 import ./site { Site }
 import ./status { Status }
 
+pub const hour = 3600
+
 pub shared port Shared = SharedState<Simulator>
 
 pub type Simulator {
@@ -76,10 +78,14 @@ pub fn Simulator.reset(edit self) {
 
 pub fn Simulator.advance(edit self, seconds: Size) {
   end = @now + seconds
-  while @now < end and not @panel.is_settled() {
-    @now += 1
-    @operate(panel => panel.pass_second())
+  while @now < end {
+    // Nothing happens to a settled panel until the top of the hour.
+    next_hour = (@now / hour + 1) * hour
+    @now = if @panel.is_settled() { min(next_hour, end) } else { @now + 1 }
+    is_new_hour = @now == next_hour
+    @operate(panel => {
+      panel.pass_second()
+      if is_new_hour { panel.pass_hour() }
+    })
   }
-
-  @now = end
 }

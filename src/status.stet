@@ -20,12 +20,14 @@ table DeviceState | kind: Str {
   closed          | "damper"
 }
 
-pub type Status { zones: List<ZoneStatus>, devices: List<DeviceState> }
+data DeviceStatus { state: DeviceState, is_dirty: Bool }
+
+pub type Status { zones: List<ZoneStatus>, devices: List<DeviceStatus> }
 
 pub fn Status.new(panel: Panel) -> Status {
   Status {
     zones: panel.zones.map(zone => zone_status(zone.alarm)),
-    devices: panel.devices.map(device => device_state(panel, device)),
+    devices: panel.devices.map(device => device_status(panel, device)),
   }
 }
 
@@ -34,6 +36,13 @@ fn zone_status(alarm: Alarm) -> ZoneStatus {
     :normal => :normal
     :waiting(wait) => :waiting(wait.by)
     :fire(fire) => if fire.is_silenced { :silenced(fire.by) } else { :fire(fire.by) }
+  }
+}
+
+fn device_status(panel: Panel, device: Device) -> DeviceStatus {
+  DeviceStatus {
+    state: device_state(panel, device),
+    is_dirty: device.kind is :detector(detector) and detector.is_dirty(),
   }
 }
 
@@ -56,7 +65,9 @@ pub fn needs_attention(before: Status, after: Status) -> Bool {
   }
 
   for at, device in after.devices {
-    if device != before.devices[at] and device is :smoke | :pressed { return true }
+    earlier = before.devices[at]
+    if device.state != earlier.state and device.state is :smoke | :pressed { return true }
+    if device.is_dirty and not earlier.is_dirty { return true }
   }
 
   false
@@ -99,7 +110,9 @@ fn zone_line(panel: Panel, at: Size, status: ZoneStatus) -> Text {
   "zone {panel.zones[at].name} {state}"
 }
 
-fn device_line(panel: Panel, at: Size, state: DeviceState) -> Text {
+fn device_line(panel: Panel, at: Size, status: DeviceStatus) -> Text {
   device = panel.devices[at]
-  "{state.kind} {device.name} {panel.zones[device.zone].name} {state.name}"
+  var line = "{status.state.kind} {device.name} {panel.zones[device.zone].name} {status.state.name}"
+  if status.is_dirty { line.add(" dirty") }
+  line
 }

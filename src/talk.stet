@@ -3,6 +3,7 @@ import net
 import shared_state
 import tasks
 import server/listener
+import ./clock
 import ./commands
 import ./protocol { Request }
 import ./refusal { Refusal }
@@ -50,7 +51,7 @@ fn Session.answer(edit self, request: Request) -> Text {
       return listing(shared_state.read(Shared, state => commands.look_up(state, query)))
     :command(command) =>
       shared_state.change(Shared, (state, _) => commands.run(edit state, command))
-    :advance(seconds) => shared_state.change(Shared, (state, _) => state.advance(seconds))
+    :advance(seconds) => clock.advance(seconds)
     :site(zones) => @draft = Site(zones)
     :load(step) => commands.load(edit @draft, step)
     :start => {
