@@ -56,8 +56,8 @@ pub fn Detector.set_smoke(edit self, level: Level) {
   // Smoke that creeps up can pass for dust, but only so far.
   claim if level >= @threshold + 500 { @sees_smoke() }
 
+  @allowance = min(@allowance, level + @dust)
   @smoke = level
-  @allowance = min(@allowance, @reading())
 }
 
 pub fn Detector.set_dust(edit self, level: Level, per_hour: Level) {
