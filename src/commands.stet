@@ -23,6 +23,8 @@ pub fn run(edit simulator: Simulator, command: Command) {
       simulator.operate(panel => panel.set_dust(panel.find(device), level, per_hour))
     :press(device) => simulator.operate(panel => panel.press(panel.find(device)))
     :restore(device) => simulator.operate(panel => panel.restore(panel.find(device)))
+    :cable(from, to, condition) =>
+      simulator.operate(panel => panel.set_cable(panel.segment_between(from, to), condition))
     :acknowledge => simulator.acknowledge()
     :silence => simulator.silence()
     :reset => simulator.reset()

@@ -33,7 +33,7 @@ test "nobody sees a site until it's started, and a bad line drops it" with scena
   with_server(() => {
     expect send("a", "SITE hall\nDOOR main hall\n") == "OK\nOK\n"
     expect send("b", "STATUS\nSTART\n")
-      == "OK 1\npanel time 0 event 1 buzzer off\nERR not-loading\n"
+      == "OK 2\npanel time 0 event 1 buzzer off\nloop intact\nERR not-loading\n"
     expect send("a", "START\n") == "OK\n"
     expect send("b", "SITE attic\nDOOR hatch atic\nSTART\n")
       == "OK\nERR no-such-zone atic\nERR not-loading\n"

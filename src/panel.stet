@@ -4,18 +4,45 @@ import ./device { Device }
 import ./name { Name }
 import ./refusal { Refusal }
 import ./site { Site }
+import ./wiring { Condition, Wiring }
 import ./zone { Action, Zone, ZoneId }
 
-pub type Panel { pub readonly zones: List<Zone>, pub readonly devices: List<Device> }
+// A place where a segment of cable ends: a device, or one of the panel's two terminals.
+pub type Joint = out | device(Name) | back
+
+pub type Panel {
+  pub readonly zones: List<Zone>,
+  pub readonly devices: List<Device>,
+  pub readonly wiring: Wiring,
+}
+  claim @wiring.segments.size == @devices.size + 1
   claim every device in @devices { device.zone < @zones.size }
 
-pub fn Panel.new(site: Site) -> Panel { Panel { zones: site.zones, devices: site.devices } }
+pub fn Panel.new(site: Site) -> Panel {
+  Panel { zones: site.zones, devices: site.devices, wiring: Wiring(site.devices.size) }
+}
 
-pub fn Panel.empty() -> Panel { Panel { zones: [], devices: [] } }
+pub fn Panel.empty() -> Panel { Panel { zones: [], devices: [], wiring: Wiring(0) } }
 
 // Returns the device's position on the loop.
 pub fn Panel.find(self, name: Name) -> Size {
   @devices.find_where(device => device.name == name) else fail Refusal.no_such_device(name)
+}
+
+// Returns the segment between two joints, given in either order.
+pub fn Panel.segment_between(self, one: Joint, other: Joint) -> Size {
+  a = @segments_before(one)
+  b = @segments_before(other)
+  if (a - b).abs() != 1 { fail Refusal.not_neighbors }
+  min(a, b)
+}
+
+fn Panel.segments_before(self, joint: Joint) -> Size {
+  match joint {
+    :out => 0
+    :device(name) => @find(name) + 1
+    :back => @devices.size + 1
+  }
 }
 
 // Outputs aren't stored. They're worked out from the alarms, so they can't be left behind.
@@ -47,6 +74,10 @@ pub fn Panel.set_smoke(edit self, at: Size, level: Level) {
 pub fn Panel.set_dust(edit self, at: Size, level: Level, per_hour: Level) {
   :detector(detector) = edit @devices[at].kind else fail Refusal.not_a_detector
   detector.set_dust(level, per_hour)
+}
+
+pub fn Panel.set_cable(edit self, segment: Size, condition: Condition) {
+  @wiring.set(segment, condition)
 }
 
 // ## Time

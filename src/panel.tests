@@ -51,7 +51,8 @@ test "an alarm stays until it's reset, which is refused while a call point is pr
 test "loading a site isn't a way to end an alarm" {
   var bench = Bench(venue)
   expect bench.run("PRESS exit\nRESTORE exit\nSITE attic\nSTART") fails :in_alarm
-  expect bench.after("RESET\nSITE attic\nSTART").last_items(2) == ["loaded", "zone attic normal"]
+  expect bench.after("RESET\nSITE attic\nSTART").last_items(3)
+    == ["loaded", "loop intact", "zone attic normal"]
 }
 
 test "a detector raises its zone's alarm, and holds off a reset until it has cleared" {

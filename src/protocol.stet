@@ -2,8 +2,10 @@
 import ./detector { Detector, Level, Threshold, default_threshold }
 import ./device { Kind }
 import ./name { Name }
+import ./panel { Joint }
 import ./refusal { Refusal }
 import ./site { Zones }
+import ./wiring { Condition }
 import ./zone { Action, Delay, max_delay }
 
 const max_advance = 30 * 24 * 3600
@@ -27,6 +29,7 @@ pub type Command =
   | dust(device: Name, level: Level, per_hour: Level)
   | press(device: Name)
   | restore(device: Name)
+  | cable(from: Joint, to: Joint, condition: Condition)
   | acknowledge
   | silence
   | reset
@@ -35,7 +38,8 @@ pub type Query = status | history(after: Int)
 
 const verbs: List<Text> = [
   "SITE", "DETECTOR", "CALLPOINT", "SOUNDER", "DOOR", "DAMPER", "EFFECT", "CONFIRM", "START",
-  "SMOKE", "DUST", "PRESS", "RESTORE", "ACK", "SILENCE", "RESET", "ADVANCE", "STATUS", "HISTORY",
+  "SMOKE", "DUST", "PRESS", "RESTORE", "BREAK", "SHORT", "REPAIR",
+  "ACK", "SILENCE", "RESET", "ADVANCE", "STATUS", "HISTORY",
 ]
 
 pub fn parse(line: [u8]) -> Request {
@@ -66,6 +70,10 @@ pub fn parse(line: [u8]) -> Request {
       :command(:dust(parse_name(device), parse_level(level), parse_level(per_hour)))
     ["PRESS", device] => :command(:press(parse_name(device)))
     ["RESTORE", device] => :command(:restore(parse_name(device)))
+    ["BREAK", from, to] => :command(:cable(parse_joint(from), parse_joint(to), :broken))
+    ["SHORT", from, to] => :command(:cable(parse_joint(from), parse_joint(to), :shorted))
+    ["REPAIR", from, to] => :command(:cable(parse_joint(from), parse_joint(to), :sound))
+
     ["ACK"] => :command(:acknowledge)
     ["SILENCE"] => :command(:silence)
     ["RESET"] => :command(:reset)
@@ -86,6 +94,14 @@ fn parse_device(name: Str, zone: Str, kind: Kind) -> Request {
 
 fn parse_effect(causes: Str, action: Str, targets: Str, delay: Delay) -> Request {
   :load(:effect(parse_zones(causes), parse_action(action), parse_zones(targets), delay))
+}
+
+fn parse_joint(word: Str) -> Joint {
+  match word {
+    "OUT" => :out
+    "RETURN" => :back
+    else => :device(parse_name(word))
+  }
 }
 
 fn parse_zones(word: Str) -> Zones {

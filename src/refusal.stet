@@ -15,6 +15,7 @@ pub type Refusal =
   | no_such_device(name: Text)
   | not_a_call_point
   | not_a_detector
+  | not_neighbors
   | no_fire  // There is nothing to silence.
   | cause_remains(devices: List<Text>)
   | stopping  // The server is shutting down, and only part of the time has passed.
@@ -36,6 +37,7 @@ pub fn Refusal.message(self) -> Text {
     :no_such_device(name) => "no-such-device {name}"
     :not_a_call_point => "not-a-callpoint"
     :not_a_detector => "not-a-detector"
+    :not_neighbors => "not-neighbors"
     :no_fire => "no-fire"
     :cause_remains(devices) => "cause-remains {devices.join(" ")}"
     :stopping => "stopping"

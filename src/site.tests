@@ -3,6 +3,7 @@ import ./helpers { Bench }
 test "a loaded site is shown in the order that it's wired" {
   bench = Bench("SITE hall foyer\nDOOR main foyer\nSOUNDER bell hall\nDAMPER duct hall")
   expect bench.status()[1..] == [
+    "loop intact",
     "zone hall normal",
     "zone foyer normal",
     "door main foyer held",

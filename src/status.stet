@@ -1,7 +1,8 @@
-// What the panel shows: one line for each zone and device. The history is made by comparing two
-// statuses, so no rule has to remember to report what it changed.
+// What the panel shows: one line for the loop, and one for each zone and device. The history is
+// made by comparing two statuses, so no rule has to remember to report what it changed.
 import ./device { Device }
 import ./panel { Panel }
+import ./wiring { Diagnosis, Fault }
 import ./zone { Alarm }
 
 type ZoneStatus = normal | waiting(by: Size) | fire(by: Size) | silenced(by: Size)
@@ -22,10 +23,11 @@ table DeviceState | kind: Str {
 
 data DeviceStatus { state: DeviceState, is_dirty: Bool }
 
-pub type Status { zones: List<ZoneStatus>, devices: List<DeviceStatus> }
+pub type Status { wiring: Diagnosis, zones: List<ZoneStatus>, devices: List<DeviceStatus> }
 
 pub fn Status.new(panel: Panel) -> Status {
   Status {
+    wiring: panel.wiring.diagnosis,
     zones: panel.zones.map(zone => zone_status(zone.alarm)),
     devices: panel.devices.map(device => device_status(panel, device)),
   }
@@ -60,6 +62,7 @@ fn device_state(panel: Panel, device: Device) -> DeviceState {
 
 // Whether something has happened that a person has to acknowledge.
 pub fn needs_attention(before: Status, after: Status) -> Bool {
+  if after.wiring != before.wiring and after.wiring is not :intact { return true }
   for at, zone in after.zones {
     if zone != before.zones[at] and zone is :waiting(_) | :fire(_) { return true }
   }
@@ -77,14 +80,18 @@ pub fn needs_attention(before: Status, after: Status) -> Bool {
 
 pub fn lines(panel: Panel) -> List<Text> {
   status = Status(panel)
-  var shown = List<Text>()
+  var shown: List<Text> = [loop_line(panel, status.wiring)]
   for at, zone in status.zones { shown.push(zone_line(panel, at, zone)) }
   for at, device in status.devices { shown.push(device_line(panel, at, device)) }
   shown
 }
 
-// Returns the lines that differ, with causes before their effects: inputs, zones and then outputs.
+// Returns the lines that differ, with causes before their effects: the loop, inputs, zones and then
+// outputs.
 pub fn changes(panel: Panel, before: Status, after: Status) -> List<Text> {
+  var cable = List<Text>()
+  if after.wiring != before.wiring { cable.push(loop_line(panel, after.wiring)) }
+
   var inputs = List<Text>(), zones = List<Text>(), outputs = List<Text>()
   for at, zone in after.zones {
     if zone != before.zones[at] { zones.push(zone_line(panel, at, zone)) }
@@ -96,7 +103,22 @@ pub fn changes(panel: Panel, before: Status, after: Status) -> List<Text> {
     group.push(device_line(panel, at, device))
   }
 
-  inputs + zones + outputs
+  cable + inputs + zones + outputs
+}
+
+fn loop_line(panel: Panel, diagnosis: Diagnosis) -> Text {
+  match diagnosis {
+    :intact => "loop intact"
+    :single(fault) => "loop {fault_words(panel, fault)}"
+    :split(first, last) => "loop {fault_words(panel, first)} {fault_words(panel, last)}"
+  }
+}
+
+fn fault_words(panel: Panel, fault: Fault) -> Text {
+  at = fault.segment
+  from: Str = if at == 0 { "OUT" } else { panel.devices[at - 1].name }
+  to: Str = if at == panel.devices.size { "RETURN" } else { panel.devices[at].name }
+  "{if fault.is_short { "short" } else { "break" }} {from} {to}"
 }
 
 fn zone_line(panel: Panel, at: Size, status: ZoneStatus) -> Text {
