@@ -5,7 +5,12 @@ import ./zone { ZoneId }
 
 pub type Kind = detector(Detector) | call_point(is_pressed: Bool) | sounder | door | damper
 
-pub data Device { name: Name, zone: ZoneId, kind: Kind }
+pub data Device {
+  name: Name,
+  zone: ZoneId,
+  kind: Kind,
+  has_unheard_alarm: Bool = false,  // It was pressed or tripped, and the panel can't reach it yet.
+}
 
 pub fn Device.is_input(self) -> Bool { @kind is :detector(_) | :call_point(_) }
 

@@ -56,7 +56,8 @@ pub fn Panel.press(edit self, at: Size) {
   edit device = @devices[at]
   if device.kind is not :call_point(_) { fail Refusal.not_a_call_point }
   device.kind = :call_point(true)
-  @zones[device.zone].hear_call_point(at)
+  device.has_unheard_alarm = true
+  @poll(at)
 }
 
 // Puts a call point back, as its key does. The alarm stays until the panel is reset.
@@ -78,6 +79,16 @@ pub fn Panel.set_dust(edit self, at: Size, level: Level, per_hour: Level) {
 
 pub fn Panel.set_cable(edit self, segment: Size, condition: Condition) {
   @wiring.set(segment, condition)
+  for at in 0..@devices.size { @poll(at) }
+}
+
+// Hears the device's alarm, if it has a new one and isn't cut off.
+fn Panel.poll(edit self, at: Size) {
+  edit device = @devices[at]
+  if not device.has_unheard_alarm or not @wiring.reaches(at) { return }
+  device.has_unheard_alarm = false
+  edit zone = @zones[device.zone]
+  if device.kind is :call_point(_) { zone.hear_call_point(at) } else { zone.hear_detector(at) }
 }
 
 // ## Time
@@ -90,13 +101,20 @@ pub fn Panel.pass_hour(edit self) {
 
 pub fn Panel.pass_second(edit self) {
   for edit zone in @zones {
-    zone.pass_second(zone.alarm is :waiting(wait) and not @devices[wait.by].has_cause())
+    zone.pass_second(
+      zone.alarm is :waiting(wait)
+        and @wiring.reaches(wait.by)
+        and not @devices[wait.by].has_cause()
+    )
   }
 
-  for at, edit device in @devices {
+  for at in 0..@devices.size {
+    edit device = @devices[at]
     if edit device.kind is :detector(detector) {
-      if detector.sample() { @zones[device.zone].hear_detector(at) }
+      if detector.sample() { device.has_unheard_alarm = true }
     }
+
+    @poll(at)
   }
 }
 
@@ -113,15 +131,25 @@ pub fn Panel.silence(edit self) {
 }
 
 pub fn Panel.reset(edit self) {
-  causes = @devices.filter(device => device.has_cause())
-  if not causes.is_empty() {
-    fail Refusal.cause_remains(causes.map(device => device.name))
+  var causes = List<Text>()
+  for at, device in @devices {
+    if @holds_off_reset(at) { causes.push(device.name) }
   }
 
+  if not causes.is_empty() { fail Refusal.cause_remains(causes) }
   for edit zone in @zones { zone.reset() }
+}
+
+fn Panel.holds_off_reset(self, at: Size) -> Bool {
+  device = @devices[at]
+  if @wiring.reaches(at) { return device.has_cause() }
+
+  // The fire may be what cut it off, so the panel doesn't assume that it has cleared.
+  device.is_input() and @zones[device.zone].alarm is not :normal
 }
 
 // Whether no zone has an alarm, and nothing is about to raise one.
 pub fn Panel.is_at_rest(self) -> Bool {
-  @zones.all(zone => zone.alarm is :normal) and not @devices.any(device => device.has_cause())
+  @zones.all(zone => zone.alarm is :normal)
+    and not @devices.any(device => device.has_cause() or device.has_unheard_alarm)
 }

@@ -1,27 +1,29 @@
 // What the panel shows: one line for the loop, and one for each zone and device. The history is
 // made by comparing two statuses, so no rule has to remember to report what it changed.
-import ./device { Device }
+import ./device { Device, Kind }
 import ./panel { Panel }
 import ./wiring { Diagnosis, Fault }
 import ./zone { Alarm }
 
 type ZoneStatus = normal | waiting(by: Size) | fire(by: Size) | silenced(by: Size)
 
-table DeviceState | kind: Str {
-  clear           | "detector"
-  smoke           | "detector"
-  ready           | "callpoint"
-  pressed         | "callpoint"
-  quiet           | "sounder"
-  alert           | "sounder"
-  evacuate        | "sounder"
-  held            | "door"
-  released        | "door"
-  open            | "damper"
-  closed          | "damper"
-}
+type DeviceState =
+  | unknown  // An input that's cut off.
+  // A detector.
+  | clear
+  | smoke
+  // A call point.
+  | ready
+  | pressed
+  | quiet
+  | alert
+  | evacuate
+  | held
+  | released
+  | open
+  | closed
 
-data DeviceStatus { state: DeviceState, is_dirty: Bool }
+data DeviceStatus { state: DeviceState, is_dirty: Bool = false, is_cut_off: Bool = false }
 
 pub type Status { wiring: Diagnosis, zones: List<ZoneStatus>, devices: List<DeviceStatus> }
 
@@ -29,7 +31,7 @@ pub fn Status.new(panel: Panel) -> Status {
   Status {
     wiring: panel.wiring.diagnosis,
     zones: panel.zones.map(zone => zone_status(zone.alarm)),
-    devices: panel.devices.map(device => device_status(panel, device)),
+    devices: List.filled_by(panel.devices.size, at => device_status(panel, at)),
   }
 }
 
@@ -41,11 +43,25 @@ fn zone_status(alarm: Alarm) -> ZoneStatus {
   }
 }
 
-fn device_status(panel: Panel, device: Device) -> DeviceStatus {
+fn device_status(panel: Panel, at: Size) -> DeviceStatus {
+  device = panel.devices[at]
+  if not panel.wiring.reaches(at) {
+    return DeviceStatus { state: state_when_cut_off(device.kind), is_cut_off: true }
+  }
+
   DeviceStatus {
     state: device_state(panel, device),
     is_dirty: device.kind is :detector(detector) and detector.is_dirty(),
   }
+}
+
+// Outputs draw their power from the loop, and doors and dampers fail safe without it.
+table state_when_cut_off(kind: Kind) -> DeviceState {
+  :detector(_)   => :unknown
+  :call_point(_) => :unknown
+  :sounder       => :quiet
+  :door          => :released
+  :damper        => :closed
 }
 
 fn device_state(panel: Panel, device: Device) -> DeviceState {
@@ -134,7 +150,17 @@ fn zone_line(panel: Panel, at: Size, status: ZoneStatus) -> Text {
 
 fn device_line(panel: Panel, at: Size, status: DeviceStatus) -> Text {
   device = panel.devices[at]
-  var line = "{status.state.kind} {device.name} {panel.zones[device.zone].name} {status.state.name}"
+  var line =
+    "{kind_word(device.kind)} {device.name} {panel.zones[device.zone].name} {status.state.name}"
   if status.is_dirty { line.add(" dirty") }
+  if status.is_cut_off { line.add(" cut-off") }
   line
+}
+
+table kind_word(kind: Kind) -> Str {
+  :detector(_)   => "detector"
+  :call_point(_) => "callpoint"
+  :sounder       => "sounder"
+  :door          => "door"
+  :damper        => "damper"
 }

@@ -41,3 +41,53 @@ test "a fault between two others can't be seen until one of those is repaired" {
   expect bench.after("BREAK servery bell").is_empty()
   expect bench.after("REPAIR exit stage")[0] == "loop break servery bell short duct front"
 }
+
+// ## Devices that are cut off
+
+test "two faults name each device between them, and doors and dampers fail safe" {
+  var bench = Bench(ring)
+  _ = bench.after("BREAK exit stage")
+  expect bench.after("SHORT front horn") == [
+    "loop break exit stage short front horn",
+    "detector stage hall unknown cut-off",
+    "callpoint front foyer unknown cut-off",
+    "door servery hall released cut-off",
+    "sounder bell hall quiet cut-off",
+    "damper duct foyer closed cut-off",
+  ]
+  expect bench.after("PRESS exit")
+    == ["callpoint exit hall pressed", "zone hall fire exit", "sounder horn foyer evacuate"]
+  expect bench.after("REPAIR exit stage").has("sounder bell hall evacuate")
+}
+
+test "an alarm from a device that's cut off is heard as soon as it's connected" {
+  (alarm, by) = each(
+    ("PRESS exit", "exit"),
+    ("PRESS exit\nRESTORE exit\nRESET", "exit"),
+    ("SMOKE stage 300\nADVANCE 1m", "stage"),
+  )
+  var bench = Bench(ring)
+  _ = bench.after("BREAK OUT exit\nBREAK stage servery")
+  expect bench.after(alarm).all(event => event == "reset")
+  expect bench.run("SITE attic\nSTART") fails :in_alarm
+  expect bench.after("REPAIR OUT exit").has("zone hall fire {by}")
+}
+
+test "cutting off the cause doesn't allow a reset" {
+  var bench = Bench(ring)
+  bench.run("PRESS exit\nBREAK OUT exit\nBREAK exit stage\nRESTORE exit")
+  expect bench.run("RESET") fails :cause_remains(["exit"])
+  expect bench.after("REPAIR OUT exit\nRESET").has("zone hall normal")
+}
+
+test "a wait ends in a fire if its detector has been cut off" {
+  var bench = Bench("{ring}\nCONFIRM hall 1m")
+  bench.run("SMOKE stage 300\nADVANCE 10s\nBREAK exit stage\nBREAK stage servery\nSMOKE stage 0")
+  expect bench.after("ADVANCE 1m").has("zone hall fire stage")
+}
+
+test "a repair doesn't sound an alarm again that was heard and silenced" {
+  var bench = Bench(ring)
+  bench.run("PRESS exit\nSILENCE\nBREAK OUT exit\nBREAK exit stage\nREPAIR OUT exit")
+  expect bench.status().has("zone hall silenced exit")
+}
