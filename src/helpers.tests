@@ -28,7 +28,7 @@ pub fn Bench.run(edit self, lines: Str) {
         @simulator = changed
       }
       :advance(seconds) => @simulator.advance(seconds)
-      :query(_) => panic("a bench has methods for queries")
+      :query(_) | :watch(_) => panic("a bench has methods for queries")
     }
   }
 }

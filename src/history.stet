@@ -22,11 +22,14 @@ pub fn History.add(edit self, time: Int, take text: Text) {
   if @events.size() > max_events { @events.pop_front() }
 }
 
+// A number that's too high may be from before a restart, and its reader would miss alarms.
+pub fn History.check_number(self, number: Int) {
+  if number > @latest { fail Refusal.no_such_event }
+}
+
 // Returns the oldest events that come after the given number, a page at most.
 pub fn History.page_after(self, number: Int) -> List<Event> {
-  // Such a number may be from before a restart, and its reader would miss alarms without knowing.
-  if number > @latest { fail Refusal.no_such_event }
-
+  @check_number(number)
   unread = min(@latest - number, @events.size())
   first = @events.size() - unread
   List.filled_by(min(unread, page_size), offset => {

@@ -1,5 +1,6 @@
 // These tests run the real main on a simulated network and clock.
-import server/scenarios { checkpoint, send_sigterm, write_bytes }
+import tasks
+import server/scenarios { checkpoint, send_sigterm, wait, write_bytes }
 
 fn with_server(scenario: fn()) {
   scenarios.run(main, settings: ["--listen", "127.0.0.1:8090"], scenario)
@@ -41,9 +42,65 @@ test "nobody sees a site until it's started, and a bad line drops it" with scena
   })
 }
 
+// This makes events 2 to 10.
+fn load_venue() {
+  site = """
+    SITE hall foyer
+    CALLPOINT exit hall
+    CALLPOINT front foyer
+    DETECTOR stage hall
+    SOUNDER bell hall
+    SOUNDER horn foyer
+    EFFECT * evacuate *
+    START
+    """
+  expect send("installer", "{site}\n") == "OK\n".repeat(8)
+}
+
+test "a watcher is sent each event in order, however long it has been quiet" with scenarios {
+  with_server(() => {
+    load_venue()
+    expect send("monitor", "WATCH\n") == "OK\n"
+    wait(1h)
+    expect send("a", "BREAK exit front\nACK\n") == "OK\nOK\n"
+    expect send("monitor", "")
+      == "EVENT 11 0 loop break exit front\nEVENT 12 0 buzzer on\nEVENT 13 0 buzzer off\n"
+    expect send("monitor", "REPAIR exit front\n") == "OK\nEVENT 14 0 loop intact\n"
+    expect send("late", "WATCH 15\nWATCH 13\n") == "ERR no-such-event\nOK\nEVENT 14 0 loop intact\n"
+  })
+}
+
+test "a refused command leaves nothing in the history" with scenarios {
+  with_server(() => {
+    load_venue()
+    expect send("a", "SMOKE stage 300\nSILENCE\nRESET\nHISTORY 10\n")
+      == "OK\nERR no-fire\nERR cause-remains stage\nOK 0\n"
+  })
+}
+
+test "whatever order callers act in, the latest alarm is sounding unless silence came after"
+    with scenarios {
+  with_server(() => {
+    load_venue()
+    expect send("a", "PRESS exit\nRESTORE exit\n") == "OK\nOK\n"
+    expect send("monitor", "WATCH\n") == "OK\n"
+    lines = ["SILENCE\n", "PRESS front\n", "RESET\n"]
+    replies = simulate(only: [], () => tasks.map_index(3, i => send("caller-{i}", lines[i])))
+
+    events = send("monitor", "")
+    (_, rest) = events.cut_text("zone foyer fire front\n")
+    since_press = rest else panic("the press wasn't reported")
+    expect not since_press.contains("reset")
+    expect replies[2] == if events.contains("reset") { "OK\n" } else { "ERR cause-remains front\n" }
+    is_sounding = send("a", "STATUS\n").contains("sounder horn foyer evacuate")
+    expect is_sounding == not since_press.contains(" silence\n")
+  })
+}
+
 test "a shutdown doesn't wait for an idle client" with scenarios {
   with_server(() => {
     expect send("a", "HISTORY 1\n") == "OK 0\n"
+    expect send("monitor", "WATCH\n") == "OK\n"
     since = checkpoint()
     send_sigterm()
     expect since.exit_codes() == [0]

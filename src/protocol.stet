@@ -18,6 +18,7 @@ pub type Request =
   | command(Command)
   | advance(seconds: Size)
   | query(Query)
+  | watch(after: Int?)
 
 pub type LoadStep =
   | device(name: Name, zone: Name, kind: Kind)
@@ -39,7 +40,7 @@ pub type Query = status | history(after: Int)
 const verbs: List<Text> = [
   "SITE", "DETECTOR", "CALLPOINT", "SOUNDER", "DOOR", "DAMPER", "EFFECT", "CONFIRM", "START",
   "SMOKE", "DUST", "PRESS", "RESTORE", "BREAK", "SHORT", "REPAIR",
-  "ACK", "SILENCE", "RESET", "ADVANCE", "STATUS", "HISTORY",
+  "ACK", "SILENCE", "RESET", "ADVANCE", "STATUS", "HISTORY", "WATCH",
 ]
 
 pub fn parse(line: [u8]) -> Request {
@@ -82,6 +83,8 @@ pub fn parse(line: [u8]) -> Request {
     ["STATUS"] => :query(:status)
     ["HISTORY"] => :query(:history(0))
     ["HISTORY", after] => :query(:history(parse_number(after)))
+    ["WATCH"] => :watch(none)
+    ["WATCH", after] => :watch(parse_number(after))
 
     [verb, ..] if verbs.any(known => known == verb) => fail Refusal.bad_arguments
     else => fail Refusal.unknown_command

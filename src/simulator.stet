@@ -1,5 +1,6 @@
 // The state that all connections share.
 import shared_state { SharedState, Visitor }
+import tasks
 import ./history { History }
 import ./panel { Panel }
 import ./refusal { Refusal }
@@ -7,6 +8,7 @@ import ./site { Site }
 import ./status { Status }
 
 pub const hour = 3600
+pub const event_added = tasks.Notify.new()
 
 pub shared port Shared = SharedState<Simulator>
 
@@ -27,6 +29,15 @@ fn Simulator.visit_tables(edit self, edit visitor: Visitor) { @history.visit_tab
 
 pub fn new_shared() -> SharedState<Simulator> {
   shared_state.new(Simulator(), Simulator.visit_tables)
+}
+
+// Makes a change to the shared state, whole or not at all, and wakes the watchers if there's news.
+pub fn change(make: pure fn(edit Simulator) fails Refusal) {
+  shared_state.change(Shared, (state, tx) => {
+    latest = state.history.latest
+    make(edit state)
+    if state.history.latest != latest { tx.wake_all(event_added) }
+  })
 }
 
 pub fn Simulator.summary(self) -> Text {

@@ -7,7 +7,7 @@ import ./clock
 import ./commands
 import ./protocol { Request }
 import ./refusal { Refusal }
-import ./simulator { Shared }
+import ./simulator { Shared, event_added }
 import ./site { Site }
 
 const max_line_size = 4096
@@ -22,13 +22,18 @@ pub const options: listener.Options = listener.Options {
 }
 
 // What a connection remembers between its requests.
-type Session { draft: Site? = none }
+type Session {
+  draft: Site? = none,
+
+  // If it's watching, the last event that it was sent. It follows the history at its own pace, so a
+  // slow watcher costs no memory and holds up nobody.
+  watched: Int? = none,
+}
 
 pub fn handle_connection(edit connection: listener.Connection) {
   var session = Session {}
   loop {
-    connection.mark_idle()  // A shutdown doesn't wait for a connection that is between requests.
-    line = connection.read_line(max_line_size)
+    line = session.next_line(edit connection) else continue
     reply = session.answer(protocol.parse(line)) catch refusal {
       // A file that's piped in carries on past a bad line, and mustn't start with that line
       // missing.
@@ -44,19 +49,43 @@ pub fn handle_connection(edit connection: listener.Connection) {
   }
 }
 
+// Sends a watcher its news, and returns none if there's more before its next line has arrived.
+fn Session.next_line(edit self, edit connection: listener.Connection) -> List<u8>? {
+  if edit @watched is some(watched) {
+    events = shared_state.read(Shared, state => state.history.page_after(watched)) catch _ {
+      panic("WATCH checked the number")
+    }
+
+    if events.last() is some(last) { watched = last.number }
+    connection.send(events.map(event => "EVENT {event.line()}\n").join(""))
+    connection.idle_timeout = forever  // It may only listen. TCP keepalive drops a dead one.
+  }
+
+  connection.mark_idle()  // A shutdown doesn't wait for a connection that is between requests.
+  connection.read_line_or(max_line_size, event_added, () => @has_news())
+}
+
+fn Session.has_news(self) -> Bool {
+  @watched is some(watched) and shared_state.read(Shared, state => state.history.latest > watched)
+}
+
 fn Session.answer(edit self, request: Request) -> Text {
   match request {
     :comment => return ""
     :query(query) =>
       return listing(shared_state.read(Shared, state => commands.look_up(state, query)))
-    :command(command) =>
-      shared_state.change(Shared, (state, _) => commands.run(edit state, command))
+    :command(command) => simulator.change(state => commands.run(edit state, command))
     :advance(seconds) => clock.advance(seconds)
+    :watch(after) => @watched = shared_state.read(Shared, state => {
+      number = after else state.history.latest
+      state.history.check_number(number)
+      number
+    })
     :site(zones) => @draft = Site(zones)
     :load(step) => commands.load(edit @draft, step)
     :start => {
       site = @draft.take() else fail Refusal.not_loading
-      shared_state.change(Shared, (state, _) => state.install(site))
+      simulator.change(state => state.install(site))
     }
   }
 
