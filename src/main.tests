@@ -3,7 +3,7 @@ import tasks
 import server/scenarios { checkpoint, send_sigterm, wait, write_bytes }
 
 fn with_server(scenario: fn()) {
-  scenarios.run(main, settings: ["--listen", "127.0.0.1:8090"], scenario)
+  scenarios.run(main, settings: ["--listen", "127.0.0.1:8090", "--manual-clock"], scenario)
 }
 
 // Sends text on the named connection, which stays open, and returns what arrives within a second.
@@ -94,6 +94,26 @@ test "whatever order callers act in, the latest alarm is sounding unless silence
     expect replies[2] == if events.contains("reset") { "OK\n" } else { "ERR cause-remains front\n" }
     is_sounding = send("a", "STATUS\n").contains("sounder horn foyer evacuate")
     expect is_sounding == not since_press.contains(" silence\n")
+  })
+}
+
+test "without --manual-clock, time passes by itself, and ADVANCE adds to it" with scenarios {
+  scenarios.run(main, settings: ["--listen", "127.0.0.1:8090"], () => {
+    load_venue()
+    expect send("a", "WATCH\nADVANCE 1d\nSMOKE stage 300\n") == "OK\nOK\nOK\n"
+    wait(7s)
+    expect send("a", "") == ""
+    wait(2s)
+    expect send("a", "").starts_with("EVENT 11 86410 detector stage hall smoke\n")
+  })
+}
+
+test "callers that skip ahead at once each add their time" with scenarios {
+  with_server(() => {
+    replies =
+      simulate(only: [], () => tasks.map_index(3, i => send("caller-{i}", "ADVANCE 150m\n")))
+    expect replies == ["OK\n", "OK\n", "OK\n"]
+    expect send("a", "STATUS\n").contains("panel time 27000 ")
   })
 }
 
