@@ -1,0 +1,263 @@
+// Compares the simulator with a slow model that shares none of its code. The model lives through
+// every second, walks the cable to each device, and keeps the times at which things happened.
+import random
+import ./helpers { Bench }
+
+const zone_names: List<Text> = ["hall", "foyer"]
+const waits = [40, 0]
+
+// The word that loads each device, its name and its zone.
+const wired: List<(Text, Text, Int)> = [
+  ("DETECTOR", "stage", 0),
+  ("SOUNDER", "bell", 0),
+  ("CALLPOINT", "exit", 0),
+  ("DOOR", "main", 1),
+  ("DETECTOR", "floor", 0),
+  ("DETECTOR", "lobby", 1),
+  ("DAMPER", "duct", 0),
+  ("SOUNDER", "horn", 1),
+  ("CALLPOINT", "front", 1),
+]
+
+// Each row's cause, action, target and delay.
+const rows: List<(Int, Text, Int, Int)> = [
+  (0, "evacuate", 0, 0),
+  (0, "alert", 1, 5),
+  (0, "evacuate", 1, 30),
+  (0, "close", 0, 45),
+  (1, "evacuate", 1, 3),
+  (1, "alert", 0, 0),
+  (1, "release", 1, 20),
+]
+
+fn site() -> Text {
+  devices = wired.map(((kind, name, zone)) => "{kind} {name} {zone_names[zone]}")
+  effects = rows.map(((cause, action, target, delay)) => {
+    "EFFECT {zone_names[cause]} {action} {zone_names[target]} {delay}s"
+  })
+
+  "SITE hall foyer\nCONFIRM hall 40s\n{devices.join("\n")}\n{effects.join("\n")}"
+}
+
+type Input {
+  is_on: Bool = false,  // Pressed or tripped.
+  is_unheard: Bool = false,
+  smoke: Int = 0,
+  dust: Int = 0,
+  growth: Int = 0,
+  allowance: Int = 0,
+  evidence: Int = 0,
+}
+
+fn Input.signal(self) -> Int { @smoke + @dust - @allowance }
+
+type Area { state: Text = "normal", by: Int = 0, since: Int = 0, is_manual: Bool = false }
+
+type Model {
+  now: Int = 0,
+  inputs: List<Input> = List.filled(9, Input {}),
+  areas: List<Area> = List.filled(2, Area {}),
+  cable: List<Text> = List.filled(10, ""),  // Each is "", "break" or "short".
+}
+
+fn Model.is_connected(self, at: Int) -> Bool {
+  @cable[..at + 1].all(fault => fault == "") or @cable[at + 1..].all(fault => fault == "")
+}
+
+fn Model.has_cause(self, at: Int) -> Bool { @inputs[at].is_on or @inputs[at].signal() >= 300 }
+
+fn Model.listen(edit self) {
+  for at, (kind, _, zone) in wired {
+    if not @inputs[at].is_unheard or not @is_connected(at) { continue }
+    @inputs[at].is_unheard = false
+    edit area = @areas[zone]
+    if area.state is "normal" | "waiting" { area.since = @now }
+    may_wait = kind == "DETECTOR" and area.state == "normal" and waits[zone] > 0
+    area.state = if may_wait { "waiting" } else { "fire" }
+    area.is_manual = area.is_manual or kind == "CALLPOINT"
+    area.by = at
+  }
+}
+
+fn Model.tick(edit self) {
+  @now += 1
+  for zone in 0..2 {
+    Area { state, by, since, is_manual } = @areas[zone]
+    if state == "waiting" and @now == since + waits[zone] {
+      is_fire = @has_cause(by) or not @is_connected(by)
+      @areas[zone] = if is_fire { Area { state: "fire", by, since: @now } } else { Area {} }
+    } else if state == "silenced" and not is_manual {
+      for (cause, action, _, delay) in rows {
+        if cause == zone and action is "alert" | "evacuate" and @now == since + delay {
+          @areas[zone].state = "fire"
+        }
+      }
+    }
+  }
+
+  for at, edit input in @inputs {
+    if wired[at].0 != "DETECTOR" { continue }
+    input.evidence += if input.signal() >= 300 { input.signal() } else { -300 }
+    input.evidence = input.evidence.clamp(0, 3000)
+    if input.evidence == 3000 and not input.is_on { input.is_unheard = true }
+    input.is_on = input.evidence == 3000 or (input.is_on and input.evidence > 0)
+    if @now % 3600 == 0 {
+      is_quiet = not input.is_on and input.signal() < 300
+      input.dust = min(input.dust + input.growth, 10_000)
+      if is_quiet { input.allowance += min(input.signal(), 5) }
+    }
+  }
+
+  @listen()
+}
+
+fn Model.is_due(self, action: Str, target: Int) -> Bool {
+  rows.any(row => {
+    area = @areas[row.0]
+    is_live = area.state == "fire" or (area.state == "silenced" and action is "release" | "close")
+    row.1 == action
+      and row.2 == target
+      and is_live
+      and (area.is_manual or @now >= area.since + row.3)
+  })
+}
+
+fn joint(at: Int) -> Text {
+  if at < 0 { "OUT" } else if at == 9 { "RETURN" } else { wired[at].1 }
+}
+
+fn Model.status(self) -> List<Text> {
+  var faults = List<Text>()
+  for at, fault in @cable {
+    if fault != "" { faults.push("{fault} {joint(at - 1)} {joint(at)}") }
+  }
+
+  if faults.size > 2 { faults.remove_range(1, faults.size - 1) }
+  var lines: List<Text> = [
+    if faults.is_empty() { "loop intact" } else { "loop {faults.join(" ")}" },
+  ]
+  for zone, area in @areas {
+    by: Text = if area.state == "normal" { "" } else { " {wired[area.by].1}" }
+    lines.push("zone {zone_names[zone]} {area.state}{by}")
+  }
+
+  for at, (kind, name, zone) in wired {
+    lines.push("{kind.lower_ascii()} {name} {zone_names[zone]} {@device_state(at)}")
+  }
+
+  lines
+}
+
+fn Model.device_state(self, at: Int) -> Text {
+  (kind, _, zone) = wired[at]
+  is_lost = not @is_connected(at)
+  state = match kind {
+    "DETECTOR" | "CALLPOINT" if is_lost => "unknown"
+    "DETECTOR" => if @inputs[at].is_on { "smoke" } else { "clear" }
+    "CALLPOINT" => if @inputs[at].is_on { "pressed" } else { "ready" }
+    "DOOR" => if is_lost or @is_due("release", zone) { "released" } else { "held" }
+    "DAMPER" => if is_lost or @is_due("close", zone) { "closed" } else { "open" }
+    _ if not is_lost and @is_due("evacuate", zone) => "evacuate"
+    _ if not is_lost and @is_due("alert", zone) => "alert"
+    else => "quiet"
+  }
+
+  if is_lost { "{state} cut-off" } else { state }
+}
+
+// Takes a random step. Returns its line, and whether the panel has to accept it.
+fn Model.step(edit self, edit rng: random.Rng) -> (Text, Bool) {
+  detector = [0, 4, 5][rng.below(3)]
+  call_point = [2, 8][rng.below(2)]
+  segment = [0, 1, 3, 5, 9][rng.below(5)]
+  level = [0, 0, 0, 0, 0, 295, 300, 3000][rng.below(8)]
+  line: Text = match rng.below(40) {
+    0..=9 => {
+      edit input = @inputs[detector]
+      input.smoke = level
+      input.allowance = min(input.allowance, level + input.dust)
+      "SMOKE {wired[detector].1} {level}"
+    }
+    10 => {
+      growth = [0, 5, 150][rng.below(3)]
+      edit input = @inputs[detector]
+      input = Input {
+        ..input,
+        dust: level / 10,
+        growth,
+        allowance: min(input.allowance, level / 10),
+      }
+
+      "DUST {wired[detector].1} {level / 10} {growth}"
+    }
+    11 => {
+      @inputs[call_point] = Input { is_on: true, is_unheard: true }
+      "PRESS {wired[call_point].1}"
+    }
+    12..=15 => {
+      @inputs[call_point].is_on = false
+      "RESTORE {wired[call_point].1}"
+    }
+    16..=20 => {
+      @cable[segment] = ["", "", "", "", "break", "short"][rng.below(6)]
+      verb: Text = if @cable[segment] == "" { "REPAIR" } else { @cable[segment].upper_ascii() }
+      "{verb} {joint(segment - 1)} {joint(segment)}"
+    }
+    21..=23 => return ("SILENCE", @silence())
+    24..=29 => return ("RESET", @reset())
+    else => {
+      seconds = [1, 2, 5, 10, 10, 15, 30, 40, 2000][rng.below(9)]
+      for _ in 0..seconds { @tick() }
+      "ADVANCE {seconds}s"
+    }
+  }
+
+  @listen()
+  (line, true)
+}
+
+fn Model.silence(edit self) -> Bool {
+  for edit area in @areas {
+    if area.state == "fire" { area.state = "silenced" }
+  }
+
+  @areas.any(area => area.state == "silenced")
+}
+
+fn Model.reset(edit self) -> Bool {
+  for at, (kind, _, zone) in wired {
+    if kind is not "DETECTOR" | "CALLPOINT" { continue }
+    if if @is_connected(at) { @has_cause(at) } else { @areas[zone].state != "normal" } {
+      return false
+    }
+  }
+
+  @areas = List.filled(2, Area {})
+  true
+}
+
+// What a status line or an event is about, such as "zone hall".
+fn subject(line: Str) -> Text {
+  if line.starts_with("loop") { "loop" } else { line.words().list().first_items(2).join(" ") }
+}
+
+// A walk is too short for a detector to use up its allowance, so panel.tests covers that.
+test "the panel agrees with the model, and so does a monitor that only reads the history" {
+  var rng = random.new(each(0..60)), model = Model {}, bench = Bench(site())
+  var monitor = Map.of(model.status(), line => (subject(line), line))
+  for _ in 0..400 {
+    (line, is_allowed) = model.step(edit rng)
+    if is_allowed {
+      bench.run(line)
+    } else {
+      expect bench.run(line) fails :no_fire | :cause_remains(_)
+    }
+
+    for event in bench.news() {
+      if event is not "silence" | "reset" { monitor[subject(event)] = event }
+    }
+
+    expect bench.status()[1..] == model.status()
+    expect monitor.values() == model.status()
+  }
+}
