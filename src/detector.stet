@@ -98,3 +98,20 @@ pub fn Detector.sample(edit self) -> Bool {
 
   @is_tripped and not was_tripped
 }
+
+// This is here for its claim: whatever a detector has been through, smoke that it sees for ten
+// seconds leaves it tripped.
+pub fn trips_in_ten_seconds(start: Detector) -> Bool {
+  require start.sees_smoke()
+  claim result
+
+  var detector = start
+  for second in 0..10 {
+    invariant detector.sees_smoke() and detector.evidence >= second * detector.threshold
+    invariant second < 10 or detector.is_tripped
+
+    _ = detector.sample()
+  }
+
+  detector.is_tripped
+}

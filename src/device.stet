@@ -14,8 +14,13 @@ pub data Device {
 
 pub fn Device.is_input(self) -> Bool { @kind is :detector(_) | :call_point(_) }
 
+pub fn Device.is_call_point(self) -> Bool { @kind is :call_point(_) }
+
 // Whether the device has a reason to raise the alarm now.
 pub fn Device.has_cause(self) -> Bool {
+  claim if @kind is :call_point(is_pressed) { result == is_pressed }
+  claim if @kind is :detector(detector) and detector.sees_smoke() { result }
+
   match @kind {
     :detector(detector) => detector.is_tripped or detector.sees_smoke()
     :call_point(is_pressed) => is_pressed

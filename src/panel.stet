@@ -47,14 +47,41 @@ fn Panel.segments_before(self, joint: Joint) -> Size {
 
 // Outputs aren't stored. They're worked out from the alarms, so they can't be left behind.
 pub fn Panel.orders(self, action: Action, target: ZoneId) -> Bool {
+  // A fire that isn't silenced gets each effect that's due, whatever other zones were silenced.
+  claim every zone in @zones {
+    if zone.alarm is :fire(fire) and not fire.is_silenced {
+      if zone.delay(action, target) is some(delay) and delay <= fire.stage { result }
+    }
+  }
+
+  // Nothing operates without a fire.
+  claim if result {
+    any zone in @zones { zone.alarm is :fire(_) }
+  }
+
   @zones.any(zone => zone.calls_for(action, target))
 }
 
 // ## What happens in the building
 
 pub fn Panel.press(edit self, at: Size) {
+  require at < @devices.size
+  claim succeeds == (old @devices)[at].is_call_point()
+
+  // Whatever came before, every effect in its zone's row of the table is ordered at once.
+  spec zone = (old @devices)[at].zone
+  claim if succeeds and @wiring.reaches(at) {
+    every action: Action, target: ZoneId {
+      if (old @zones)[zone].has_effect(action, target) { @orders(action, target) }
+    }
+  }
+
+  // If it's cut off, the press is kept for `set_cable`.
+  claim if succeeds and not @wiring.reaches(at) { @devices[at].has_unheard_alarm }
+  claim silences_nothing(old @zones, @zones)
+
   edit device = @devices[at]
-  if device.kind is not :call_point(_) { fail Refusal.not_a_call_point }
+  if not device.is_call_point() { fail Refusal.not_a_call_point }
   device.kind = :call_point(true)
   device.has_unheard_alarm = true
   @poll(at)
@@ -63,7 +90,7 @@ pub fn Panel.press(edit self, at: Size) {
 // Puts a call point back, as its key does. The alarm stays until the panel is reset.
 pub fn Panel.restore(edit self, at: Size) {
   edit device = @devices[at]
-  if device.kind is not :call_point(_) { fail Refusal.not_a_call_point }
+  if not device.is_call_point() { fail Refusal.not_a_call_point }
   device.kind = :call_point(false)
 }
 
@@ -78,6 +105,15 @@ pub fn Panel.set_dust(edit self, at: Size, level: Level, per_hour: Level) {
 }
 
 pub fn Panel.set_cable(edit self, segment: Size, condition: Condition) {
+  // A call point that was pressed while it was cut off alarms as soon as it's connected.
+  claim every at, device in old @devices {
+    if device.is_call_point() and device.has_unheard_alarm and @wiring.reaches(at) {
+      device.zone < @zones.size and @zones[device.zone].is_in_full_alarm()
+    }
+  }
+
+  claim silences_nothing(old @zones, @zones)
+
   @wiring.set(segment, condition)
   for at in 0..@devices.size { @poll(at) }
 }
@@ -88,7 +124,7 @@ fn Panel.poll(edit self, at: Size) {
   if not device.has_unheard_alarm or not @wiring.reaches(at) { return }
   device.has_unheard_alarm = false
   edit zone = @zones[device.zone]
-  if device.kind is :call_point(_) { zone.hear_call_point(at) } else { zone.hear_detector(at) }
+  if device.is_call_point() { zone.hear_call_point(at) } else { zone.hear_detector(at) }
 }
 
 // ## Time
@@ -100,6 +136,8 @@ pub fn Panel.pass_hour(edit self) {
 }
 
 pub fn Panel.pass_second(edit self) {
+  claim silences_nothing(old @zones, @zones)
+
   for edit zone in @zones {
     zone.pass_second(
       zone.alarm is :waiting(wait)
@@ -126,11 +164,35 @@ pub fn Panel.is_settled(self) -> Bool {
 // ## The panel's buttons
 
 pub fn Panel.silence(edit self) {
+  // A zone that isn't in fire yet is left as it was, so its alarm will sound when it comes.
+  claim @zones.size == old @zones.size
+  claim every id, zone in old @zones { zone.alarm is :fire(_) or identical(@zones[id], zone) }
+
   if not @zones.any(zone => zone.alarm is :fire(_)) { fail Refusal.no_fire }
   for edit zone in @zones { zone.silence() }
 }
 
 pub fn Panel.reset(edit self) {
+  // No alarm is ended while a device in its zone has a cause, even a device that's cut off.
+  claim if succeeds {
+    every device in old @devices {
+      (old @zones)[device.zone].alarm is :normal or not device.has_cause()
+    }
+  }
+
+  claim if fails {
+    identical(self, old self)
+  } else {
+    every zone in @zones { zone.alarm is :normal }
+  }
+
+  // It does work once the causes are gone and every device is connected.
+  claim if (every at, device in old @devices {
+    (old @wiring).reaches(at) and not device.has_cause()
+  }) {
+    succeeds
+  }
+
   var causes = List<Text>()
   for at, device in @devices {
     if @holds_off_reset(at) { causes.push(device.name) }
@@ -152,4 +214,12 @@ fn Panel.holds_off_reset(self, at: Size) -> Bool {
 pub fn Panel.is_at_rest(self) -> Bool {
   @zones.all(zone => zone.alarm is :normal)
     and not @devices.any(device => device.has_cause() or device.has_unheard_alarm)
+}
+
+// ## Terms for claims
+
+spec fn silences_nothing(before: [Zone], after: [Zone]) -> Bool {
+  before.size == after.size and every id in 0..after.size {
+    if after[id].is_silenced() { before[id].is_silenced() }
+  }
 }

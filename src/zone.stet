@@ -70,6 +70,13 @@ pub fn Zone.hear_call_point(edit self, by: Size) { @alarm = :fire(Fire { by, sta
 // The second opinion can be the same detector tripping again, or smoke that came and went could
 // outlast every wait.
 pub fn Zone.hear_detector(edit self, by: Size) {
+  // Only the first detector can wait, and only as long as the table allows.
+  claim if old @alarm is :normal and @wait > 0 {
+    @alarm is :waiting(wait) and wait.seconds_left == @wait
+  } else {
+    @alarm is :fire(fire) and not fire.is_silenced
+  }
+
   @alarm = match @alarm {
     :normal if @wait > 0 => :waiting(Wait { by, seconds_left: @wait })
     :normal | :waiting(_) => :fire(Fire { by, stage: 0 })
@@ -79,6 +86,18 @@ pub fn Zone.hear_detector(edit self, by: Size) {
 
 // `is_all_clear` says whether the detector that began a wait is known to have cleared.
 pub fn Zone.pass_second(edit self, is_all_clear: Bool) {
+  // A wait always runs down, and ends in a fire unless its detector has cleared.
+  claim if old @alarm is :waiting(before) {
+    match @alarm {
+      :waiting(after) => 0 < after.seconds_left < before.seconds_left
+      :fire(fire) => not fire.is_silenced
+      :normal => is_all_clear
+    }
+  }
+
+  // A fire doesn't go out by itself.
+  claim if old @alarm is :fire(before) { @alarm is :fire(after) and after.stage >= before.stage }
+
   @alarm = match @alarm {
     :normal => :normal
     :waiting(wait) if wait.seconds_left > 1 =>
@@ -108,3 +127,12 @@ pub fn Zone.silence(edit self) {
 }
 
 pub fn Zone.reset(edit self) { @alarm = :normal }
+
+// ## Terms for claims
+
+pub spec fn Zone.is_silenced(self) -> Bool { @alarm is :fire(fire) and fire.is_silenced }
+
+// The zone is in fire, with nothing silenced and no stage still to come.
+pub spec fn Zone.is_in_full_alarm(self) -> Bool {
+  @alarm is :fire(fire) and not fire.is_silenced and fire.stage == max_delay
+}
