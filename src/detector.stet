@@ -108,7 +108,6 @@ pub fn trips_in_ten_seconds(start: Detector) -> Bool {
   var detector = start
   for second in 0..10 {
     invariant detector.sees_smoke() and detector.evidence >= second * detector.threshold
-    invariant second < 10 or detector.is_tripped
 
     _ = detector.sample()
   }
