@@ -1,0 +1,105 @@
+#!/usr/bin/env python3
+"""Runs the largest site through the built server, on real sockets and the real clock."""
+import os
+import socket
+import subprocess
+import time
+
+PORT = int(os.environ["PORT"])
+ZONES = [f"{n:02}".ljust(32, "z") for n in range(64)]
+KINDS = ["DETECTOR", "SOUNDER", "DOOR", "CALLPOINT", "SOUNDER", "DAMPER", "SOUNDER", "DETECTOR"]
+DEVICES = [(KINDS[n // 64], f"{n:03}".ljust(32, "d"), ZONES[n % 64]) for n in range(500)]
+NAMES = [name for _, name, _ in DEVICES]
+
+
+class Client:
+    def __init__(self):
+        self.socket = socket.create_connection(("127.0.0.1", PORT), timeout=60)
+        self.replies = self.socket.makefile()
+
+    def send(self, line):
+        self.socket.sendall(f"{line}\n".encode())
+
+    def read(self):
+        return self.replies.readline().rstrip("\n")
+
+    def do(self, *lines):
+        for line in lines:
+            self.send(line)
+            reply = self.read()
+            assert reply == "OK", (line, reply)
+
+    def ask(self, line):
+        self.send(line)
+        return [self.read() for _ in range(int(self.read().split()[1]))]
+
+    def latest_event(self):
+        return int(self.ask("STATUS")[0].split()[4])
+
+
+def load(client):
+    client.do("SITE " + " ".join(ZONES), *(" ".join(device) for device in DEVICES))
+    for action in ["alert", "evacuate", "release", "close"]:
+        client.do(f"EFFECT * {action} * 10m")
+    client.do("CONFIRM * 10m", "START")
+
+
+def real_time_passes(client):
+    client.do(f"SMOKE {NAMES[0]} 3000")
+    deadline = time.monotonic() + 30
+    while f"zone {ZONES[0]} waiting {NAMES[0]}" not in client.ask("STATUS"):
+        assert time.monotonic() < deadline, "the clock didn't run"
+        time.sleep(0.1)
+    client.do(f"SMOKE {NAMES[0]} 0", "ADVANCE 10s", "RESET")
+
+
+def a_month_of_fires(client):
+    """Dust sets off each zone in a different hour, so that few seconds can be skipped."""
+    for n in range(64):
+        client.do(f"DUST {NAMES[n]} {4 * n} 8")
+    for n in range(448, 500):
+        client.do(f"DUST {NAMES[n]} 0 1")
+    client.do("ADVANCE 30d")
+    assert sum(line.split()[2:3] == ["fire"] for line in client.ask("STATUS")) == 64
+
+
+def many_watchers(client):
+    watchers = [Client() for _ in range(100)]
+    for watcher in watchers:
+        watcher.do("WATCH")
+    before = client.latest_event()
+    client.do(f"BREAK OUT {NAMES[0]}", f"SHORT {NAMES[-1]} RETURN")
+    expected = [f"EVENT {line}" for line in client.ask(f"HISTORY {before}")]
+    assert {line.split()[4] for line in expected if line.endswith("cut-off")} == set(NAMES)
+    for watcher in watchers:
+        assert [watcher.read() for _ in expected] == expected
+
+
+def a_full_history(client):
+    """A watcher that stops reading holds up nobody, and later catches up in order."""
+    stalled = Client()
+    stalled.do("WATCH")
+    for _ in range(150):
+        client.do(f"REPAIR OUT {NAMES[0]}", f"BREAK OUT {NAMES[0]}")
+    latest = client.latest_event()
+    page = client.ask("HISTORY")
+    assert len(page) == 1000 and int(page[0].split()[0]) == latest - 99_999
+    number = 0
+    while number < latest:
+        previous, number = number, int(stalled.read().split()[1])
+        assert number > previous
+
+
+command = [os.environ["PROGRAM"], "--listen", f"127.0.0.1:{PORT}"]
+server = subprocess.Popen(command, stdout=subprocess.PIPE)
+try:
+    assert server.stdout.readline().startswith(b"listening")
+    installer = Client()
+    for step in [load, real_time_passes, a_month_of_fires, many_watchers, a_full_history]:
+        start = time.monotonic()
+        step(installer)
+        print(f"{step.__name__}: {time.monotonic() - start:.2f} s")
+    server.terminate()
+    assert server.wait(10) == 0
+finally:
+    server.kill()
