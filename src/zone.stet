@@ -25,27 +25,34 @@ pub data Wait { by: Size, seconds_left: Delay }
 
 pub type Alarm = normal | waiting(Wait) | fire(Fire)
 
+// For each target zone and action, how long after a fire it's due, if at all.
+type Delays = [[Delay?; 4]; max_zones]
+
+const no_delays: Delays = [[none; 4]; max_zones]
+
 pub type Zone {
   pub readonly name: Name,
   pub readonly alarm: Alarm = :normal,
   pub readonly wait: Delay = 0,  // How long a lone detector may wait for a second opinion.
 
-  // For each target zone and action, how long after a fire here it's due, if at all.
-  delays: [[Delay?; 4]; max_zones] = [[none; 4]; max_zones],
+  // It's shared, since every change to the panel copies its zones.
+  delays: Frozen<Delays> = Frozen.of(no_delays),
 }
 
 pub fn Zone.new(name: Name) -> Zone { Zone { name } }
 
 // ## The table
 
-pub fn Zone.delay(self, action: Action, target: ZoneId) -> Delay? { @delays[target][Int(action)] }
+pub fn Zone.delay(self, action: Action, target: ZoneId) -> Delay? {
+  @delays.value[target][Int(action)]
+}
 
 pub fn Zone.has_effect(self, action: Action, target: ZoneId) -> Bool {
   @delay(action, target) is not none
 }
 
 pub fn Zone.set_effect(edit self, action: Action, target: ZoneId, delay: Delay) {
-  @delays[target][Int(action)] = delay
+  @delays.edit_value(delays => { delays[target][Int(action)] = delay })
 }
 
 pub fn Zone.set_wait(edit self, wait: Delay) { @wait = wait }
@@ -59,7 +66,7 @@ pub fn Zone.calls_for(self, action: Action, target: ZoneId) -> Bool {
 }
 
 fn Zone.has_sound_at(self, stage: Delay) -> Bool {
-  @delays.any(row => row[Int(Action.alert)] == stage or row[Int(Action.evacuate)] == stage)
+  @delays.value.any(row => row[Int(Action.alert)] == stage or row[Int(Action.evacuate)] == stage)
 }
 
 // ## The alarm
