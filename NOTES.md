@@ -14,3 +14,17 @@
 4. One break in the loop loses no device, and is reported between the right two.
 5. Allowing for dust never hides a fire, and a wait for a second opinion always ends.
 6. The history tells me every change, in order, and names each device that's cut off.
+
+## Other rules
+- A second opinion is any other trip in the same zone during the wait, including the first detector clearing and tripping again. No output operates during a wait.
+- A zone's delays count from when it went to fire. Later detectors don't restart them.
+- A new trip or press in a silenced zone sounds it again. Silencing doesn't move doors or dampers, and is refused if no zone is in fire.
+- Reset is also refused for a detector that's over its threshold but hasn't tripped yet, and for any detector or call point that's cut off in a zone with an alarm.
+- Only ACK stops the buzzer. Neither silence nor reset needs an ACK first.
+- Every device has an isolator, so a short loses no more than a break. With several faults, only the nearest to each terminal is reported.
+- A sounder that's cut off is quiet, a door is released and a damper is closed, until it's connected again.
+- Dust settles and is allowed for at the top of each simulated hour. Smoke that lingers under the threshold is allowed for as if it were dust, and a sudden cloud of dust counts as smoke.
+- Setting a detector's dust or smoke lower takes back the allowance for what's gone, at once.
+- A long ADVANCE goes an hour at a time, and other callers' commands can land between those hours.
+- Loading a site keeps the history, the time and the buzzer, and clears the smoke, dust and wiring faults.
+- A line can have 4,096 bytes. A connection that isn't watching is closed after 15 idle minutes.
