@@ -21,6 +21,12 @@ pub fn Device.has_cause(self) -> Bool {
   claim if @kind is :call_point(is_pressed) { result == is_pressed }
   claim if @kind is :detector(detector) and detector.sees_smoke() { result }
 
+  // Nothing else can hold off a reset.
+  claim if result {
+    @is_call_point()
+      or (@kind is :detector(detector) and (detector.is_tripped or detector.sees_smoke()))
+  }
+
   match @kind {
     :detector(detector) => detector.is_tripped or detector.sees_smoke()
     :call_point(is_pressed) => is_pressed
