@@ -20,6 +20,7 @@ pub fn Device.is_call_point(self) -> Bool { @kind is :call_point(_) }
 pub fn Device.has_cause(self) -> Bool {
   claim if @kind is :call_point(is_pressed) { result == is_pressed }
   claim if @kind is :detector(detector) and detector.sees_smoke() { result }
+  claim if @kind is :detector(detector) and detector.is_tripped { result }
 
   // Nothing else can hold off a reset.
   claim if result {

@@ -180,6 +180,19 @@ pub fn Panel.reset(edit self) {
     }
   }
 
+  // It's refused for a connected device with a cause, even in a normal zone, and for a cut-off
+  // input in a zone with an alarm, even with no cause. Nothing else refuses it.
+  claim fails == any at in 0..@devices.size { (old self).is_in_the_way(at) }
+
+  // The refusal names each of those devices.
+  claim if fails :cause_remains(names) {
+    every at, device in @devices {
+      if @is_in_the_way(at) { names.has(device.name) }
+    }
+  } else {
+    succeeds
+  }
+
   claim if fails {
     identical(self, old self)
   } else {
@@ -217,6 +230,17 @@ pub fn Panel.is_at_rest(self) -> Bool {
 }
 
 // ## Terms for claims
+
+// NOTES.md's rule for a reset. It's spelled out, so that it shares no slip with `has_cause`.
+spec fn Panel.is_in_the_way(self, at: Size) -> Bool {
+  device = @devices[at]
+  match device.kind {
+    :sounder | :door | :damper => false
+    _ if not @wiring.reaches(at) => @zones[device.zone].alarm is not :normal
+    :call_point(is_pressed) => is_pressed
+    :detector(detector) => detector.is_tripped or detector.sees_smoke()
+  }
+}
 
 spec fn silences_nothing(before: [Zone], after: [Zone]) -> Bool {
   before.size == after.size and every id in 0..after.size {

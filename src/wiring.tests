@@ -80,6 +80,20 @@ test "cutting off the cause doesn't allow a reset" {
   expect bench.after("REPAIR OUT exit\nRESET").has("zone hall normal")
 }
 
+test "a cut-off input holds off a reset with no cause, but only if its own zone has an alarm" {
+  var bench = Bench(ring)
+  bench.run("PRESS exit\nRESTORE exit\nBREAK exit stage\nBREAK horn RETURN")
+  expect bench.run("RESET") fails :cause_remains(["stage"])
+  expect bench.after("BREAK stage servery\nREPAIR exit stage\nRESET").has("zone hall normal")
+}
+
+test "smoke that hasn't tripped its detector holds off the reset of another zone" {
+  var bench = Bench(ring)
+  bench.run("PRESS front\nRESTORE front\nSMOKE stage 300")
+  expect bench.status().has("zone hall normal")
+  expect bench.run("RESET") fails :cause_remains(["stage"])
+}
+
 test "a wait ends in a fire if its detector has been cut off" {
   var bench = Bench("{ring}\nCONFIRM hall 1m")
   bench.run("SMOKE stage 300\nADVANCE 10s\nBREAK exit stage\nBREAK stage servery\nSMOKE stage 0")
