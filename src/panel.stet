@@ -5,7 +5,7 @@ import ./name { Name }
 import ./refusal { Refusal }
 import ./site { Site }
 import ./wiring { Condition, Wiring }
-import ./zone { Action, Zone, ZoneId }
+import ./zone { Action, Fire, Zone, ZoneId }
 
 // A place where a segment of cable ends: a device, or one of the panel's two terminals.
 pub type Joint = out | device(Name) | back
@@ -17,6 +17,8 @@ pub type Panel {
 }
   claim @wiring.segments.size == @devices.size + 1
   claim every device in @devices { device.zone < @zones.size }
+  // Only a reset ends a fire, or takes back a stage that it has reached.
+  claim every method except [reset] { keeps_fires(old @zones, @zones) }
 
 pub fn Panel.new(site: Site) -> Panel {
   Panel { zones: site.zones, devices: site.devices, wiring: Wiring(site.devices.size) }
@@ -168,6 +170,15 @@ pub fn Panel.silence(edit self) {
   claim @zones.size == old @zones.size
   claim every id, zone in old @zones { zone.alarm is :fire(_) or identical(@zones[id], zone) }
 
+  // A zone in fire is silenced, and that's all that happens to it.
+  claim every id, zone in old @zones {
+    if zone.alarm is :fire(fire) {
+      @zones[id].alarm == :fire(Fire { ..fire, is_silenced: true })
+    }
+  }
+
+  claim succeeds == any zone in old @zones { zone.alarm is :fire(_) }
+
   if not @zones.any(zone => zone.alarm is :fire(_)) { fail Refusal.no_fire }
   for edit zone in @zones { zone.silence() }
 }
@@ -239,6 +250,14 @@ spec fn Panel.is_in_the_way(self, at: Size) -> Bool {
     _ if not @wiring.reaches(at) => @zones[device.zone].alarm is not :normal
     :call_point(is_pressed) => is_pressed
     :detector(detector) => detector.is_tripped or detector.sees_smoke()
+  }
+}
+
+spec fn keeps_fires(before: [Zone], after: [Zone]) -> Bool {
+  before.size == after.size and every id in 0..after.size {
+    if before[id].alarm is :fire(earlier) {
+      after[id].alarm is :fire(later) and later.stage >= earlier.stage
+    }
   }
 }
 

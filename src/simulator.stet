@@ -45,6 +45,16 @@ pub fn Simulator.summary(self) -> Text {
 }
 
 pub fn Simulator.install(edit self, site: Site) {
+  // Replacing the panel never ends an alarm, or loses one that it has yet to hear.
+  claim if succeeds {
+    (every zone in old @panel.zones { zone.alarm is :normal })
+      and every device in old @panel.devices {
+        not device.has_cause() and not device.has_unheard_alarm
+      }
+  } else {
+    identical(@panel, old @panel)
+  }
+
   site.check_alarms_sound()
 
   // Otherwise loading a site would be a way around a refused reset.
