@@ -38,3 +38,13 @@ pub fn Device.has_cause(self) -> Bool {
 pub fn Device.is_settled(self) -> Bool {
   if @kind is :detector(detector) { detector.is_settled() } else { true }
 }
+
+// ## Terms for claims
+
+pub spec fn Device.is_installed_as(self, other: Device) -> Bool {
+  @name == other.name and @zone == other.zone and match @kind {
+    :detector(mine) => other.kind is :detector(theirs) and mine.threshold == theirs.threshold
+    :call_point(_) => other.kind is :call_point(_)
+    :sounder | :door | :damper => @kind == other.kind
+  }
+}

@@ -19,6 +19,18 @@ pub type Panel {
   claim every device in @devices { device.zone < @zones.size }
   // Only a reset ends a fire, or takes back a stage that it has reached.
   claim every method except [reset] { keeps_fires(old @zones, @zones) }
+  // An alarm goes unheard only while its device is cut off.
+  claim every at, device in @devices {
+    if device.has_unheard_alarm { device.is_input() and not @wiring.reaches(at) }
+  }
+  // Nothing drops it meanwhile, and it reaches its zone with the change that connects the device.
+  claim every method {
+    @devices.size == old @devices.size and every at, device in old @devices {
+      if device.has_unheard_alarm { @has_taken_alarm(at) }
+    }
+  }
+  // Nothing changes what was installed.
+  claim every method { @has_same_site(old self) }
 
 pub fn Panel.new(site: Site) -> Panel {
   Panel { zones: site.zones, devices: site.devices, wiring: Wiring(site.devices.size) }
@@ -86,7 +98,7 @@ pub fn Panel.press(edit self, at: Size) {
   if not device.is_call_point() { fail Refusal.not_a_call_point }
   device.kind = :call_point(true)
   device.has_unheard_alarm = true
-  @poll(at)
+  poll(@wiring, at, edit device, edit @zones[device.zone])
 }
 
 // Puts a call point back, as its key does. The alarm stays until the panel is reset.
@@ -117,15 +129,14 @@ pub fn Panel.set_cable(edit self, segment: Size, condition: Condition) {
   claim silences_nothing(old @zones, @zones)
 
   @wiring.set(segment, condition)
-  for at in 0..@devices.size { @poll(at) }
+  for at, edit device in @devices { poll(@wiring, at, edit device, edit @zones[device.zone]) }
 }
 
-// Hears the device's alarm, if it has a new one and isn't cut off.
-fn Panel.poll(edit self, at: Size) {
-  edit device = @devices[at]
-  if not device.has_unheard_alarm or not @wiring.reaches(at) { return }
+// Hears the device's alarm, if it has a new one and isn't cut off. This isn't a method, because the
+// panel's claims don't hold until it has run.
+fn poll(wiring: Wiring, at: Size, edit device: Device, edit zone: Zone) {
+  if not device.has_unheard_alarm or not wiring.reaches(at) { return }
   device.has_unheard_alarm = false
-  edit zone = @zones[device.zone]
   if device.is_call_point() { zone.hear_call_point(at) } else { zone.hear_detector(at) }
 }
 
@@ -148,13 +159,12 @@ pub fn Panel.pass_second(edit self) {
     )
   }
 
-  for at in 0..@devices.size {
-    edit device = @devices[at]
+  for at, edit device in @devices {
     if edit device.kind is :detector(detector) {
       if detector.sample() { device.has_unheard_alarm = true }
     }
 
-    @poll(at)
+    poll(@wiring, at, edit device, edit @zones[device.zone])
   }
 }
 
@@ -251,6 +261,21 @@ spec fn Panel.is_in_the_way(self, at: Size) -> Bool {
     :call_point(is_pressed) => is_pressed
     :detector(detector) => detector.is_tripped or detector.sees_smoke()
   }
+}
+
+// The device's alarm has just reached its zone, or is kept because the device is cut off.
+spec fn Panel.has_taken_alarm(self, at: Size) -> Bool {
+  device = @devices[at]
+  if not @wiring.reaches(at) { return device.has_unheard_alarm }
+  zone = @zones[device.zone]
+  if device.is_call_point() { zone.is_in_full_alarm() } else { zone.has_new_alarm() }
+}
+
+pub spec fn Panel.has_same_site(self, other: Panel) -> Bool {
+  @zones.size == other.zones.size
+    and @devices.size == other.devices.size
+    and (every id, zone in @zones { zone.is_installed_as(other.zones[id]) })
+    and every at, device in @devices { device.is_installed_as(other.devices[at]) }
 }
 
 spec fn keeps_fires(before: [Zone], after: [Zone]) -> Bool {

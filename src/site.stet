@@ -13,7 +13,7 @@ pub type Site {
   pub readonly zones: List<Zone> = [],
   pub readonly devices: List<Device> = [],  // In the order that they're wired.
 }
-  claim every device in @devices { device.zone < @zones.size }
+  claim every device in @devices { device.zone < @zones.size and not device.has_unheard_alarm }
 
 pub fn Site.new(zone_names: [Name]) -> Site {
   if zone_names.size > max_zones { fail Refusal.too_many_zones }

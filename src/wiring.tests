@@ -64,7 +64,9 @@ test "an alarm from a device that's cut off is heard as soon as it's connected" 
   (alarm, by) = each(
     ("PRESS exit", "exit"),
     ("PRESS exit\nRESTORE exit\nRESET", "exit"),
+    ("PRESS exit\nRESTORE exit\nADVANCE 30d\nRESET\nADVANCE 1s", "exit"),
     ("SMOKE stage 300\nADVANCE 1m", "stage"),
+    ("SMOKE stage 300\nADVANCE 1m\nSMOKE stage 0\nDUST stage 0\nADVANCE 30d\nRESET", "stage"),
   )
   var bench = Bench(ring)
   _ = bench.after("BREAK OUT exit\nBREAK stage servery")

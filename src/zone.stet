@@ -143,3 +143,16 @@ pub spec fn Zone.is_silenced(self) -> Bool { @alarm is :fire(fire) and fire.is_s
 pub spec fn Zone.is_in_full_alarm(self) -> Bool {
   @alarm is :fire(fire) and not fire.is_silenced and fire.stage == max_delay
 }
+
+// The zone is in fire and isn't silenced, or is at the start of a wait that its table allows.
+pub spec fn Zone.has_new_alarm(self) -> Bool {
+  match @alarm {
+    :normal => false
+    :waiting(wait) => 0 < wait.seconds_left == @wait
+    :fire(fire) => not fire.is_silenced
+  }
+}
+
+pub spec fn Zone.is_installed_as(self, other: Zone) -> Bool {
+  @name == other.name and @wait == other.wait and identical(@delays, other.delays)
+}
