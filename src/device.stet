@@ -5,6 +5,15 @@ import ./zone { ZoneId }
 
 pub type Kind = detector(Detector) | call_point(is_pressed: Bool) | sounder | door | damper
 
+// Whether it's a call point that's pressed, or a detector that's tripped.
+pub fn Kind.is_active(self) -> Bool {
+  match self {
+    :detector(detector) => detector.is_tripped
+    :call_point(is_pressed) => is_pressed
+    :sounder | :door | :damper => false
+  }
+}
+
 pub data Device {
   name: Name,
   zone: ZoneId,

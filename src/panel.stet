@@ -5,7 +5,7 @@ import ./name { Name }
 import ./refusal { Refusal }
 import ./site { Site }
 import ./wiring { Condition, Wiring }
-import ./zone { Action, Fire, Zone, ZoneId }
+import ./zone { Action, Alarm, Fire, Zone, ZoneId }
 
 // A place where a segment of cable ends: a device, or one of the panel's two terminals.
 pub type Joint = out | device(Name) | back
@@ -29,6 +29,14 @@ pub type Panel {
       if device.has_unheard_alarm { @has_taken_alarm(at) }
     }
   }
+  // A connected device that's pressed or tripped is never ignored.
+  claim every at, device in @devices {
+    if device.kind.is_active() {
+      device.has_unheard_alarm or @zones[device.zone].is_acting_on(at)
+    }
+  }
+  // A zone's alarm is put down to one of its own inputs, and only a detector's can wait.
+  claim every id, zone in @zones { is_raised_in(id, zone.alarm, @devices) }
   // Nothing changes what was installed.
   claim every method { @has_same_site(old self) }
 
@@ -149,6 +157,25 @@ pub fn Panel.pass_hour(edit self) {
 }
 
 pub fn Panel.pass_second(edit self) {
+  // A detector's trip reaches its zone in the same second, or is kept if it's cut off.
+  claim every at, device in old @devices {
+    if @devices[at].kind.is_active() and not device.kind.is_active() { @has_taken_alarm(at) }
+  }
+
+  // A wait runs down, and ends in a fire unless its detector is connected and has cleared.
+  claim every id, zone in old @zones {
+    if zone.alarm is :waiting(before) {
+      (@zones[id].alarm is :fire(fire) and not fire.is_silenced)
+        or if before.seconds_left > 1 {
+          @zones[id].alarm is :waiting(after)
+            and after.by == before.by
+            and after.seconds_left == before.seconds_left - 1
+        } else {
+          @wiring.reaches(before.by) and not (old @devices)[before.by].has_cause()
+        }
+    }
+  }
+
   claim silences_nothing(old @zones, @zones)
 
   for edit zone in @zones {
@@ -269,6 +296,15 @@ spec fn Panel.has_taken_alarm(self, at: Size) -> Bool {
   if not @wiring.reaches(at) { return device.has_unheard_alarm }
   zone = @zones[device.zone]
   if device.is_call_point() { zone.is_in_full_alarm() } else { zone.has_new_alarm() }
+}
+
+spec fn is_raised_in(zone: Int, alarm: Alarm, devices: [Device]) -> Bool {
+  match alarm {
+    :normal => true
+    :waiting(wait) =>
+      devices.get(wait.by) is some(by) and by.zone == zone and by.kind is :detector(_)
+    :fire(fire) => devices.get(fire.by) is some(by) and by.zone == zone and by.is_input()
+  }
 }
 
 pub spec fn Panel.has_same_site(self, other: Panel) -> Bool {

@@ -13,7 +13,9 @@ pub type Site {
   pub readonly zones: List<Zone> = [],
   pub readonly devices: List<Device> = [],  // In the order that they're wired.
 }
-  claim every device in @devices { device.zone < @zones.size and not device.has_unheard_alarm }
+  claim every device in @devices { device.zone < @zones.size }
+  claim every device in @devices { not device.kind.is_active() and not device.has_unheard_alarm }
+  claim every zone in @zones { zone.alarm is :normal }
 
 pub fn Site.new(zone_names: [Name]) -> Site {
   if zone_names.size > max_zones { fail Refusal.too_many_zones }
@@ -33,6 +35,8 @@ fn Site.find_zone(self, name: Name) -> ZoneId {
 }
 
 pub fn Site.add_device(edit self, name: Name, zone_name: Name, kind: Kind) {
+  require not kind.is_active()
+
   if @devices.size >= max_devices { fail Refusal.too_many_devices }
   if @devices.any(device => device.name == name) { fail Refusal.duplicate(name) }
   @devices.push(Device { name, zone: @find_zone(zone_name), kind })

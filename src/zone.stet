@@ -153,6 +153,11 @@ pub spec fn Zone.has_new_alarm(self) -> Bool {
   }
 }
 
+// The zone is in fire, or is waiting for a second opinion on this very device.
+pub spec fn Zone.is_acting_on(self, device: Int) -> Bool {
+  @alarm is :fire(_) or (@alarm is :waiting(wait) and wait.by == device)
+}
+
 pub spec fn Zone.is_installed_as(self, other: Zone) -> Bool {
   @name == other.name and @wait == other.wait and identical(@delays, other.delays)
 }
