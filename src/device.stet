@@ -1,7 +1,7 @@
 // The things that are wired to the loop.
 import ./detector { Detector }
 import ./name { Name }
-import ./zone { ZoneId }
+import ./zone { Zone, ZoneId }
 
 pub type Kind = detector(Detector) | call_point(is_pressed: Bool) | sounder | door | damper
 
@@ -21,7 +21,11 @@ pub data Device {
   has_unheard_alarm: Bool = false,  // It was pressed or tripped, and the panel can't reach it yet.
 }
 
-pub fn Device.is_input(self) -> Bool { @kind is :detector(_) | :call_point(_) }
+pub fn Device.is_input(self) -> Bool {
+  claim result == (@kind is not :sounder | :door | :damper)
+
+  @kind is :detector(_) | :call_point(_)
+}
 
 pub fn Device.is_call_point(self) -> Bool { @kind is :call_point(_) }
 
@@ -56,4 +60,8 @@ pub spec fn Device.is_installed_as(self, other: Device) -> Bool {
     :call_point(_) => other.kind is :call_point(_)
     :sounder | :door | :damper => @kind == other.kind
   }
+}
+
+pub spec fn Device.is_evacuated_by(self, cause: Zone) -> Bool {
+  @kind is :sounder and cause.has_effect(:evacuate, @zone)
 }

@@ -3,7 +3,7 @@ import ./detector { Level }
 import ./device { Device }
 import ./name { Name }
 import ./refusal { Refusal }
-import ./site { Site }
+import ./site { Site, every_alarm_sounds }
 import ./wiring { Condition, Wiring }
 import ./zone { Action, Alarm, Fire, Zone, ZoneId }
 
@@ -17,6 +17,8 @@ pub type Panel {
 }
   claim @wiring.segments.size == @devices.size + 1
   claim every device in @devices { device.zone < @zones.size }
+  // Every call point and detector has a sounder to evacuate.
+  claim every_alarm_sounds(@zones, @devices)
   // Only a reset ends a fire, or takes back a stage that it has reached.
   claim every method except [reset] { keeps_fires(old @zones, @zones) }
   // An alarm goes unheard only while its device is cut off.
@@ -41,6 +43,12 @@ pub type Panel {
   claim every method { @has_same_site(old self) }
 
 pub fn Panel.new(site: Site) -> Panel {
+  claim succeeds == every_alarm_sounds(site.zones, site.devices)
+  claim if succeeds {
+    identical(result.zones, site.zones) and result.devices == site.devices
+  }
+
+  site.check_alarms_sound()
   Panel { zones: site.zones, devices: site.devices, wiring: Wiring(site.devices.size) }
 }
 

@@ -4,7 +4,7 @@ import tasks
 import ./history { History }
 import ./panel { Panel }
 import ./refusal { Refusal }
-import ./site { Site }
+import ./site { Site, every_alarm_sounds }
 import ./status { Status }
 
 pub const hour = 3600
@@ -55,11 +55,13 @@ pub fn Simulator.install(edit self, site: Site) {
     identical(@panel, old @panel)
   }
 
-  site.check_alarms_sound()
+  claim succeeds == (every_alarm_sounds(site.zones, site.devices) and (old @panel).is_at_rest())
+
+  panel = Panel(site)
 
   // Otherwise loading a site would be a way around a refused reset.
   if not @panel.is_at_rest() { fail Refusal.in_alarm }
-  @panel = Panel(site)
+  @panel = panel
   @history.add(@now, "loaded")
   for line in status.lines(@panel) { @history.add(@now, line) }
 }

@@ -64,11 +64,24 @@ pub fn Site.allow_wait(edit self, zones: Zones, wait: Delay) {
 
 // Refuses a table under which some call point or detector could raise an alarm that nobody hears.
 pub fn Site.check_alarms_sound(self) {
+  claim succeeds == every_alarm_sounds(@zones, @devices)
+
   sounders = @devices.filter(device => device.kind is :sounder)
   for device in @devices {
     zone = @zones[device.zone]
     if device.is_input() and not sounders.any(sounder => zone.has_effect(:evacuate, sounder.zone)) {
       fail Refusal.never_sounds(zone.name)
+    }
+  }
+}
+
+// ## Terms for claims
+
+pub spec fn every_alarm_sounds(zones: [Zone], devices: [Device]) -> Bool {
+  every device in devices {
+    if device.is_input() {
+      zones.get(device.zone) is some(zone)
+        and any sounder in devices { sounder.is_evacuated_by(zone) }
     }
   }
 }

@@ -30,6 +30,10 @@ test "a site can have 64 zones and 500 devices" {
 }
 
 test "a site can't start if one of its alarms would evacuate nobody" {
+  expect Bench(
+    "SITE hall\nDETECTOR stage hall\nDOOR main hall\nEFFECT * evacuate *"
+  ) fails :never_sounds("hall")
+
   site = "SITE hall foyer\nCALLPOINT exit hall\nSOUNDER bell foyer"
   expect Bench(site) fails :never_sounds("hall")
   expect Bench("{site}\nEFFECT hall evacuate hall") fails :never_sounds("hall")

@@ -7,7 +7,7 @@ import ./zone { Alarm }
 
 type ZoneStatus = normal | waiting(by: Size) | fire(by: Size) | silenced(by: Size)
 
-type DeviceState =
+pub type DeviceState =
   | unknown  // An input that's cut off.
   // A detector.
   | clear
@@ -23,9 +23,13 @@ type DeviceState =
   | open
   | closed
 
-data DeviceStatus { state: DeviceState, is_dirty: Bool = false, is_cut_off: Bool = false }
+pub data DeviceStatus { state: DeviceState, is_dirty: Bool = false, is_cut_off: Bool = false }
 
-pub type Status { wiring: Diagnosis, zones: List<ZoneStatus>, devices: List<DeviceStatus> }
+pub type Status {
+  wiring: Diagnosis,
+  zones: List<ZoneStatus>,
+  pub readonly devices: List<DeviceStatus>,
+}
 
 pub fn Status.new(panel: Panel) -> Status {
   Status {
@@ -44,6 +48,16 @@ fn zone_status(alarm: Alarm) -> ZoneStatus {
 }
 
 fn device_status(panel: Panel, at: Size) -> DeviceStatus {
+  require at < panel.devices.size
+  claim result.is_cut_off == not panel.wiring.reaches(at)
+
+  // A connected sounder does what it's ordered to, and `evacuate` overrides `alert`.
+  spec zone = panel.devices[at].zone
+  spec can_sound = panel.devices[at].kind is :sounder and panel.wiring.reaches(at)
+  claim (result.state is :evacuate) == (can_sound and panel.orders(:evacuate, zone))
+  claim (result.state is :alert)
+    == (can_sound and panel.orders(:alert, zone) and not panel.orders(:evacuate, zone))
+
   device = panel.devices[at]
   if not panel.wiring.reaches(at) {
     return DeviceStatus { state: state_when_cut_off(device.kind), is_cut_off: true }

@@ -88,6 +88,10 @@ spec fn are_outermost(first: Fault, last: Fault, segments: [Condition]) -> Bool 
     and is_sound(segments, last.segment + 1, segments.size)
 }
 
+pub spec fn Wiring.has_one_fault_at_most(self) -> Bool {
+  every later in 0..@segments.size { @segments[later] is :sound or is_sound(@segments, 0, later) }
+}
+
 pub proof fn one_break_loses_nothing(wiring: Wiring, segment: Size, device: Size) {
   require segment < wiring.segments.size and wiring.segments[segment] is :broken
   require every at, other in wiring.segments { at == segment or other is :sound }
