@@ -114,3 +114,22 @@ pub fn trips_in_ten_seconds(start: Detector) -> Bool {
 
   detector.is_tripped
 }
+
+// ## Terms for claims
+
+pub fn Detector.sampled(self) -> Detector {
+  var next = self
+  _ = next.sample()
+  next
+}
+
+pub fn Detector.an_hour_on(self) -> Detector {
+  var next = self
+  next.pass_hour()
+  next
+}
+
+// Whether that many more samples at the threshold would be enough evidence.
+pub spec fn Detector.trips_within(self, seconds: Int) -> Bool {
+  seconds >= 1 and @evidence + seconds * @threshold >= @threshold * seconds_at_threshold
+}

@@ -5,7 +5,7 @@ import ./name { Name }
 import ./refusal { Refusal }
 import ./site { Site, every_alarm_sounds }
 import ./wiring { Condition, Wiring }
-import ./zone { Action, Alarm, Fire, Zone, ZoneId }
+import ./zone { Action, Alarm, Fire, Zone, ZoneId, max_delay }
 
 // A place where a segment of cable ends: a device, or one of the panel's two terminals.
 pub type Joint = out | device(Name) | back
@@ -39,6 +39,10 @@ pub type Panel {
   }
   // A zone's alarm is put down to one of its own inputs, and only a detector's can wait.
   claim every id, zone in @zones { is_raised_in(id, zone.alarm, @devices) }
+  // No wait is longer than the table allows.
+  claim every zone in @zones {
+    if zone.alarm is :waiting(wait) { 0 < wait.seconds_left <= zone.wait }
+  }
   // Nothing changes what was installed.
   claim every method { @has_same_site(old self) }
 
@@ -159,12 +163,45 @@ fn poll(wiring: Wiring, at: Size, edit device: Device, edit zone: Zone) {
 // ## Time
 
 pub fn Panel.pass_hour(edit self) {
+  claim every at, device in old @devices {
+    @devices[at].kind
+      == if device.kind is :detector(detector) {
+        :detector(detector.an_hour_on())
+      } else {
+        device.kind
+      }
+  }
+
   for edit device in @devices {
     if edit device.kind is :detector(detector) { detector.pass_hour() }
   }
 }
 
 pub fn Panel.pass_second(edit self) {
+  // Every detector takes one sample, even if it's cut off.
+  claim every at, device in old @devices {
+    @devices[at].kind
+      == if device.kind is :detector(detector) {
+        :detector(detector.sampled())
+      } else {
+        device.kind
+      }
+  }
+
+  // Every fire comes a second nearer to its later stages.
+  claim every id, zone in old @zones {
+    if zone.alarm is :fire(before) {
+      @zones[id].alarm is :fire(after) and after.stage == min(before.stage + 1, max_delay)
+    }
+  }
+
+  // A stage of sound comes even if the fire was silenced before it.
+  claim every id, zone in old @zones {
+    every action: Action, target: ZoneId {
+      if action.is_sound and zone.is_next_stage(action, target) { not @zones[id].is_silenced() }
+    }
+  }
+
   // A detector's trip reaches its zone in the same second, or is kept if it's cut off.
   claim every at, device in old @devices {
     if @devices[at].kind.is_active() and not device.kind.is_active() { @has_taken_alarm(at) }

@@ -2,6 +2,7 @@
 // functions. Each is like a test, but its claim proves it for every site and every state.
 import ./panel { Panel }
 import ./status { Status }
+import ./zone { Delay, Zone }
 
 fn is_evacuating(panel: Panel, sounder: Size) -> Bool {
   Status(panel).devices[sounder].state is :evacuate
@@ -37,4 +38,80 @@ pub fn a_press_is_always_heard(start: Panel, call_point: Size) -> Bool {
   var panel = start
   panel.press(call_point)
   Status(panel).devices.any(device => device.state is :evacuate)
+}
+
+// ## Silencing never suppresses a later alarm from another zone
+
+// What else happens in one second.
+pub data Second { has_silence: Bool, is_new_hour: Bool }
+
+// Smoke in a zone that isn't silenced shows as `evacuate` within ten seconds, plus the wait and the
+// delay that the table gives. Other zones may be silenced already, and the button may be pressed
+// again in any second until that sounder is due.
+pub fn smoke_sounds_despite_silence(
+  start: Panel,
+  at: Size,
+  sounder: Size,
+  seconds: [Second],
+) -> Bool {
+  proved require can_sound(start, at, sounder) and is_in_smoke(start, at)
+  proved require not zone_of(start, at).is_silenced()
+  proved require seconds.size >= 10 + zone_of(start, at).wait + delay(start, at, sounder)
+  claim result
+
+  stage = delay(start, at, sounder)
+  var panel = start
+  for elapsed, second in seconds {
+    invariant panel.has_same_site(start) and identical(panel.wiring, start.wiring)
+    invariant is_in_smoke(panel, at)
+    invariant is_due_within(panel, at, stage, seconds.size - elapsed)
+
+    is_due = zone_of(panel, at).alarm is :fire(fire) and fire.stage >= stage
+    if second.has_silence and not is_due {
+      panel.silence() catch _ {}
+    }
+
+    count_down(edit panel, at, sounder, seconds.size - elapsed)
+    if second.is_new_hour { panel.pass_hour() }
+  }
+
+  is_evacuating(panel, sounder)
+}
+
+// Passes a second, and shows that it brings the evacuation a second nearer.
+fn count_down(edit panel: Panel, at: Size, sounder: Size, seconds: Size) {
+  proved require can_sound(panel, at, sounder) and is_in_smoke(panel, at)
+  proved require is_due_within(panel, at, delay(panel, at, sounder), seconds)
+  claim panel.has_same_site(old panel) and identical(panel.wiring, old panel.wiring)
+  claim is_in_smoke(panel, at)
+  claim is_due_within(panel, at, delay(old panel, at, sounder), seconds - 1)
+
+  spec is_next = zone_of(panel, at).is_next_stage(:evacuate, panel.devices[sounder].zone)
+  panel.pass_second()
+  prove if is_next { not zone_of(panel, at).is_silenced() }
+}
+
+fn zone_of(panel: Panel, at: Size) -> read Zone { panel.zones[panel.devices[at].zone] }
+
+spec fn is_in_smoke(panel: Panel, at: Size) -> Bool {
+  panel.devices[at].kind is :detector(detector) and detector.sees_smoke()
+}
+
+fn delay(panel: Panel, input: Size, sounder: Size) -> Delay {
+  zone_of(panel, input).delay(:evacuate, panel.devices[sounder].zone) else 0
+}
+
+// Whether the detector's zone is on course to reach that stage of a fire in that many seconds.
+spec fn is_due_within(panel: Panel, at: Size, stage: Delay, seconds: Int) -> Bool {
+  :detector(detector) = panel.devices[at].kind else return false
+  zone = zone_of(panel, at)
+  match zone.alarm {
+    :fire(fire) => if fire.stage < stage {
+      fire.stage + seconds >= stage
+    } else {
+      not fire.is_silenced
+    }
+    :waiting(wait) if wait.by == at => wait.seconds_left + stage <= seconds
+    :normal | :waiting(_) => detector.trips_within(seconds - zone.wait - stage)
+  }
 }

@@ -105,6 +105,11 @@ pub fn Zone.pass_second(edit self, is_all_clear: Bool) {
   // A fire doesn't go out by itself.
   claim if old @alarm is :fire(before) { @alarm is :fire(after) and after.stage >= before.stage }
 
+  // Silence doesn't cancel a stage of sound that was still to come.
+  claim every action: Action, target: ZoneId {
+    if action.is_sound and (old self).is_next_stage(action, target) { @calls_for(action, target) }
+  }
+
   @alarm = match @alarm {
     :normal => :normal
     :waiting(wait) if wait.seconds_left > 1 =>
@@ -138,6 +143,11 @@ pub fn Zone.reset(edit self) { @alarm = :normal }
 // ## Terms for claims
 
 pub spec fn Zone.is_silenced(self) -> Bool { @alarm is :fire(fire) and fire.is_silenced }
+
+// The zone is in fire, and that effect is due in one second.
+pub spec fn Zone.is_next_stage(self, action: Action, target: ZoneId) -> Bool {
+  @alarm is :fire(fire) and @delay(action, target) is some(delay) and delay == fire.stage + 1
+}
 
 // The zone is in fire, with nothing silenced and no stage still to come.
 pub spec fn Zone.is_in_full_alarm(self) -> Bool {

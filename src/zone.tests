@@ -91,3 +91,11 @@ test "silencing another zone doesn't touch a wait" {
   _ = bench.after("{smoke("lobby")}\nPRESS exit\nSILENCE")
   expect bench.after("ADVANCE 1m") == ["zone foyer fire lobby", "sounder horn foyer evacuate"]
 }
+
+test "nor does it cancel the evacuation of a zone that's in fire, and hasn't sounded yet" {
+  var bench = Bench("{staged}\nDETECTOR lobby foyer")
+  _ = bench.after("PRESS exit\n{smoke("lobby")}\nSILENCE")
+  expect bench.after("ADVANCE 119s").is_empty()
+  expect bench.after("ADVANCE 1s")
+    == ["zone foyer fire lobby", "sounder bell hall evacuate", "sounder horn foyer evacuate"]
+}
