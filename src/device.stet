@@ -65,3 +65,9 @@ pub spec fn Device.is_installed_as(self, other: Device) -> Bool {
 pub spec fn Device.is_evacuated_by(self, cause: Zone) -> Bool {
   @kind is :sounder and cause.has_effect(:evacuate, @zone)
 }
+
+pub spec fn have_distinct_names(devices: [Device]) -> Bool {
+  every later in 0..devices.size {
+    every earlier in 0..later { devices[earlier].name != devices[later].name }
+  }
+}

@@ -1,6 +1,6 @@
 // The panel and its building. Nothing here waits or reads a clock.
 import ./detector { Level }
-import ./device { Device }
+import ./device { Device, have_distinct_names }
 import ./name { Name }
 import ./refusal { Refusal }
 import ./site { Site, every_alarm_sounds }
@@ -17,6 +17,7 @@ pub type Panel {
 }
   claim @wiring.segments.size == @devices.size + 1
   claim every device in @devices { device.zone < @zones.size }
+  claim have_distinct_names(@devices)
   // Every call point and detector has a sounder to evacuate.
   claim every_alarm_sounds(@zones, @devices)
   // Only a reset ends a fire, or takes back a stage that it has reached.
@@ -60,11 +61,20 @@ pub fn Panel.empty() -> Panel { Panel { zones: [], devices: [], wiring: Wiring(0
 
 // Returns the device's position on the loop.
 pub fn Panel.find(self, name: Name) -> Size {
+  claim every at, device in @devices { (device.name == name) == (succeeds and result == at) }
+  claim if succeeds { result < @devices.size }
+
   @devices.find_where(device => device.name == name) else fail Refusal.no_such_device(name)
 }
 
 // Returns the segment between two joints, given in either order.
 pub fn Panel.segment_between(self, one: Joint, other: Joint) -> Size {
+  claim every segment in 0..=@devices.size {
+    @joins(segment, one, other) == (succeeds and result == segment)
+  }
+
+  claim if succeeds { result <= @devices.size }
+
   a = @segments_before(one)
   b = @segments_before(other)
   if (a - b).abs() != 1 { fail Refusal.not_neighbors }
@@ -139,6 +149,9 @@ pub fn Panel.set_dust(edit self, at: Size, level: Level, per_hour: Level) {
 }
 
 pub fn Panel.set_cable(edit self, segment: Size, condition: Condition) {
+  // It changes that segment, and no other.
+  claim @wiring.segments == (old @wiring.segments).with_item_at(segment, condition)
+
   // A call point that was pressed while it was cut off alarms as soon as it's connected.
   claim every at, device in old @devices {
     if device.is_call_point() and device.has_unheard_alarm and @wiring.reaches(at) {
@@ -323,6 +336,28 @@ pub fn Panel.is_at_rest(self) -> Bool {
 }
 
 // ## Terms for claims
+
+// How a caller writes it.
+pub fn Joint.word(self) -> Text {
+  match self {
+    :out => "OUT"
+    :device(name) => name
+    :back => "RETURN"
+  }
+}
+
+// The joint that comes after that many segments of the loop.
+pub fn Panel.joint(self, segments: Size) -> Joint {
+  if segments == 0 { return :out }
+  if @devices.get(segments - 1) is some(device) { :device(device.name) } else { :back }
+}
+
+// Whether those are the segment's two ends, in either order.
+pub spec fn Panel.joins(self, segment: Size, one: Joint, other: Joint) -> Bool {
+  segment <= @devices.size
+    and ((one == @joint(segment) and other == @joint(segment + 1))
+      or (other == @joint(segment) and one == @joint(segment + 1)))
+}
 
 // NOTES.md's rule for a reset. It's spelled out, so that it shares no slip with `has_cause`.
 spec fn Panel.is_in_the_way(self, at: Size) -> Bool {

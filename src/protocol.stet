@@ -100,6 +100,8 @@ fn parse_effect(causes: Str, action: Str, targets: Str, delay: Delay) -> Request
 }
 
 fn parse_joint(word: Str) -> Joint {
+  claim if succeeds { result.word() == word }
+
   match word {
     "OUT" => :out
     "RETURN" => :back

@@ -1,6 +1,6 @@
 // The spec's rules, from what a caller does to what the status shows. The server doesn't call these
 // functions. Each is like a test, but its claim proves it for every site and every state.
-import ./panel { Panel }
+import ./panel { Joint, Panel }
 import ./status { Status }
 import ./zone { Delay, Zone }
 
@@ -114,4 +114,17 @@ spec fn is_due_within(panel: Panel, at: Size, stage: Delay, seconds: Int) -> Boo
     :waiting(wait) if wait.by == at => wait.seconds_left + stage <= seconds
     :normal | :waiting(_) => detector.trips_within(seconds - zone.wait - stage)
   }
+}
+
+// ## One break loses no device, and is reported between the right two
+
+// Any two neighbors are accepted in either order, and the status names them in the loop's order.
+pub fn a_break_is_reported_by_name(start: Panel, segment: Size, one: Joint, other: Joint) -> Bool {
+  proved require start.wiring.diagnosis is :intact and start.joins(segment, one, other)
+  claim succeeds and result
+
+  var panel = start
+  panel.set_cable(panel.segment_between(one, other), :broken)
+  expected = "loop break {start.joint(segment).word()} {start.joint(segment + 1).word()}"
+  status.lines(panel)[0] == expected and not Status(panel).devices.any(device => device.is_cut_off)
 }

@@ -1,6 +1,6 @@
 // A site that an installer is loading. It belongs to one connection until it's started, so nobody
 // else ever sees half of one.
-import ./device { Device, Kind }
+import ./device { Device, Kind, have_distinct_names }
 import ./name { Name }
 import ./refusal { Refusal }
 import ./zone { Action, Delay, Zone, ZoneId, max_zones }
@@ -15,6 +15,7 @@ pub type Site {
 }
   claim every device in @devices { device.zone < @zones.size }
   claim every device in @devices { not device.kind.is_active() and not device.has_unheard_alarm }
+  claim have_distinct_names(@devices)
   claim every zone in @zones { zone.alarm is :normal }
 
 pub fn Site.new(zone_names: [Name]) -> Site {

@@ -145,6 +145,11 @@ fn loop_line(panel: Panel, diagnosis: Diagnosis) -> Text {
 }
 
 fn fault_words(panel: Panel, fault: Fault) -> Text {
+  require fault.segment <= panel.devices.size
+  spec first = panel.joint(fault.segment).word()
+  spec second = panel.joint(fault.segment + 1).word()
+  claim result == if fault.is_short { "short {first} {second}" } else { "break {first} {second}" }
+
   at = fault.segment
   from: Str = if at == 0 { "OUT" } else { panel.devices[at - 1].name }
   to: Str = if at == panel.devices.size { "RETURN" } else { panel.devices[at].name }
