@@ -18,6 +18,10 @@ pub type Simulator {
   pub readonly history: History = History(),
   is_buzzing: Bool = false,
 }
+  // The history is in order of time, and is only ever added to.
+  claim @now >= 0 and every event in @history.told { event.time <= @now }
+  claim every at in 1..@history.told.size { @history.told[at - 1].time <= @history.told[at].time }
+  claim every method { (old @history.told).is_prefix_of(@history.told) }
 
 pub fn Simulator.new() -> Simulator {
   var simulator = Simulator {}
@@ -63,7 +67,7 @@ pub fn Simulator.install(edit self, site: Site) {
   if not @panel.is_at_rest() { fail Refusal.in_alarm }
   @panel = panel
   @history.add(@now, "loaded")
-  for line in status.lines(@panel) { @history.add(@now, line) }
+  @history.add_all(@now, status.lines(@panel))
 }
 
 // Changes the panel, and records what that does to its status.
@@ -71,7 +75,7 @@ pub fn Simulator.operate(edit self, change: fn(edit Panel) fails Refusal) {
   before = Status(@panel)
   change(edit @panel)
   after = Status(@panel)
-  for line in status.changes(@panel, before, after) { @history.add(@now, line) }
+  @history.add_all(@now, status.changes(@panel, before, after))
   if not @is_buzzing and status.needs_attention(before, after) {
     @is_buzzing = true
     @history.add(@now, "buzzer on")

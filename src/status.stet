@@ -119,15 +119,48 @@ pub fn lines(panel: Panel) -> List<Text> {
 // Returns the lines that differ, with causes before their effects: the loop, inputs, zones and then
 // outputs.
 pub fn changes(panel: Panel, before: Status, after: Status) -> List<Text> {
+  require before.zones.size == after.zones.size
+  require before.devices.size == after.devices.size == panel.devices.size
+  claim if after.wiring != before.wiring { result.has(loop_line(panel, after.wiring)) }
+  claim every at, zone in after.zones {
+    if zone != before.zones[at] { result.has(zone_line(panel, at, zone)) }
+  }
+
+  claim every at, device in after.devices {
+    if device != before.devices[at] { result.has(device_line(panel, at, device)) }
+  }
+
+  // It has no more lines than that.
+  claim result.size
+    == (if after.wiring != before.wiring { 1 } else { 0 })
+      + range_list(0, after.zones.size).count(at => after.zones[at] != before.zones[at])
+      + range_list(0, after.devices.size).count(at => after.devices[at] != before.devices[at])
+
   var cable = List<Text>()
   if after.wiring != before.wiring { cable.push(loop_line(panel, after.wiring)) }
 
   var inputs = List<Text>(), zones = List<Text>(), outputs = List<Text>()
   for at, zone in after.zones {
+    invariant every done in 0..at {
+      after.zones[done] == before.zones[done]
+        or zones.has(zone_line(panel, done, after.zones[done]))
+    }
+
+    invariant zones.size == range_list(0, at).count(done => after.zones[done] != before.zones[done])
+
     if zone != before.zones[at] { zones.push(zone_line(panel, at, zone)) }
   }
 
   for at, device in after.devices {
+    invariant every done in 0..at {
+      after.devices[done] == before.devices[done]
+        or inputs.has(device_line(panel, done, after.devices[done]))
+        or outputs.has(device_line(panel, done, after.devices[done]))
+    }
+
+    invariant inputs.size + outputs.size
+      == range_list(0, at).count(done => after.devices[done] != before.devices[done])
+
     if device == before.devices[at] { continue }
     edit group = if panel.devices[at].is_input() { inputs } else { outputs }
     group.push(device_line(panel, at, device))
@@ -168,6 +201,10 @@ fn zone_line(panel: Panel, at: Size, status: ZoneStatus) -> Text {
 }
 
 fn device_line(panel: Panel, at: Size, status: DeviceStatus) -> Text {
+  require at < panel.devices.size
+  claim result.starts_with("{kind_word(panel.devices[at].kind)} {panel.devices[at].name} ")
+  claim if status.is_cut_off { result.ends_with(" cut-off") }
+
   device = panel.devices[at]
   var line =
     "{kind_word(device.kind)} {device.name} {panel.zones[device.zone].name} {status.state.name}"
