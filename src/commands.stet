@@ -17,6 +17,15 @@ pub fn load(edit draft: Site?, step: LoadStep) {
 
 // If this fails, discard the simulator, since it may have been changed.
 pub fn run(edit simulator: Simulator, command: Command) {
+  // Whatever the command, the history gets each status line that it changes.
+  spec start = old simulator
+  claim simulator.panel.has_same_site(start.panel)
+  claim if succeeds and status.news(start.panel, simulator.panel) returns news {
+    every line in news {
+      simulator.history.tells(start.history.latest, start.now, line)
+    }
+  }
+
   match command {
     :smoke(device, level) => simulator.operate(panel => panel.set_smoke(panel.find(device), level))
     :dust(device, level, per_hour) =>

@@ -60,7 +60,9 @@ pub fn History.page_after(self, number: Int) -> List<Event> {
 
 // ## Terms for claims
 
-// Whether an event after that number has that text.
-pub spec fn History.tells(self, number: Int, text: [u8]) -> Bool {
-  any event in @told { event.number > number and event.text == text }
+// Whether an event after that number has that time and text.
+pub spec fn History.tells(self, number: Int, time: Int, text: [u8]) -> Bool {
+  any event in @told {
+    event.number > number and event.time == time and event.text == text
+  }
 }

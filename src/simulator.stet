@@ -61,6 +61,11 @@ pub fn Simulator.install(edit self, site: Site) {
 
   claim succeeds == (every_alarm_sounds(site.zones, site.devices) and (old @panel).is_at_rest())
 
+  // The history gets all of the new site's lines.
+  claim if succeeds {
+    every line in status.lines(@panel) { @history.tells(old @history.latest, @now, line) }
+  }
+
   panel = Panel(site)
 
   // Otherwise loading a site would be a way around a refused reset.
@@ -72,6 +77,10 @@ pub fn Simulator.install(edit self, site: Site) {
 
 // Changes the panel, and records what that does to its status.
 pub fn Simulator.operate(edit self, change: fn(edit Panel) fails Refusal) {
+  claim if succeeds and status.news(old @panel, @panel) returns news {
+    every line in news { @history.tells(old @history.latest, @now, line) }
+  }
+
   before = Status(@panel)
   change(edit @panel)
   after = Status(@panel)

@@ -109,6 +109,16 @@ pub fn needs_attention(before: Status, after: Status) -> Bool {
 // ## As text
 
 pub fn lines(panel: Panel) -> List<Text> {
+  claim result.size == 1 + panel.zones.size + panel.devices.size
+  claim result[0] == loop_line(panel, panel.wiring.diagnosis)
+  claim every at, zone in panel.zones {
+    result[1 + at] == zone_line(panel, at, zone_status(zone.alarm))
+  }
+
+  claim every at in 0..panel.devices.size {
+    result[1 + panel.zones.size + at] == device_line(panel, at, device_status(panel, at))
+  }
+
   status = Status(panel)
   var shown: List<Text> = [loop_line(panel, status.wiring)]
   for at, zone in status.zones { shown.push(zone_line(panel, at, zone)) }
@@ -219,4 +229,48 @@ table kind_word(kind: Kind) -> Str {
   :sounder       => "sounder"
   :door          => "door"
   :damper        => "damper"
+}
+
+// ## What's proved
+
+// What the history has to tell of a change. The functions below are here for their claims, which
+// say that it leaves nothing out.
+pub fn news(before: Panel, after: Panel) -> List<Text> {
+  changes(after, Status(before), Status(after))
+}
+
+pub fn a_changed_loop_is_news(before: Panel, after: Panel) -> Bool {
+  proved require after.has_same_site(before)
+  claim result
+
+  line = lines(after)[0]
+  line == lines(before)[0] or news(before, after).has(line)
+}
+
+pub fn a_changed_zone_is_news(before: Panel, after: Panel, at: Size) -> Bool {
+  proved require after.has_same_site(before) and at < after.zones.size
+  claim result
+
+  line = lines(after)[1 + at]
+  line == lines(before)[1 + at] or news(before, after).has(line)
+}
+
+pub fn a_changed_device_is_news(before: Panel, after: Panel, at: Size) -> Bool {
+  proved require after.has_same_site(before) and at < after.devices.size
+  claim result
+
+  line = lines(after)[1 + after.zones.size + at]
+  line == lines(before)[1 + after.zones.size + at] or news(before, after).has(line)
+}
+
+pub fn a_cut_off_device_is_named(before: Panel, after: Panel, at: Size) -> Bool {
+  proved require after.has_same_site(before) and at < after.devices.size
+  proved require before.wiring.reaches(at) and not after.wiring.reaches(at)
+  claim result
+
+  device = after.devices[at]
+  line = lines(after)[1 + after.zones.size + at]
+  news(before, after).has(line)
+    and line.starts_with("{kind_word(device.kind)} {device.name} ")
+    and line.ends_with(" cut-off")
 }
