@@ -191,6 +191,8 @@ pub fn Panel.pass_hour(edit self) {
 }
 
 pub fn Panel.pass_second(edit self) {
+  claim if (old self).is_settled() { identical(self, old self) }
+
   // Every detector takes one sample, even if it's cut off.
   claim every at, device in old @devices {
     @devices[at].kind

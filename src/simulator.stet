@@ -113,15 +113,85 @@ pub fn Simulator.reset(edit self) {
 // ## Time
 
 pub fn Simulator.advance(edit self, seconds: Size) {
+  // Skipping ahead ends just as living through every second would.
+  spec start = old self
+  claim @now == start.now + seconds and identical(@panel, start.panel_at(@now))
+
+  // Each change on the way is in the history, with the second in which it came.
+  claim @has_told_all_since(start)
+
   end = @now + seconds
   while @now < end {
+    invariant start.now <= @now <= end and identical(@panel, start.panel_at(@now))
+    invariant @has_told_all_since(start)
+
     // Nothing happens to a settled panel until the top of the hour.
     next_hour = (@now / hour + 1) * hour
+    prove every time in @now..next_hour {
+      if @panel.is_settled() { identical(start.panel_at(time), @panel) }
+    } by {
+      stays_settled(start, @now, time)
+    }
+
+    spec earlier = self
     @now = if @panel.is_settled() { min(next_hour, end) } else { @now + 1 }
     is_new_hour = @now == next_hour
     @operate(panel => {
       panel.pass_second()
       if is_new_hour { panel.pass_hour() }
     })
+
+    proof has_told_one_more(start, earlier, self)
   }
+}
+
+// ## Terms for claims
+
+// What the panel would be at that time, if it were left alone and no second were skipped.
+spec fn Simulator.panel_at(self, time: Int) -> Panel {
+  decreases time - @now
+
+  if time <= @now { @panel } else { a_second_on(@panel_at(time - 1), time % 3600 == 0) }
+}
+
+fn a_second_on(start: Panel, is_new_hour: Bool) -> Panel {
+  claim never panics
+  claim if start.is_settled() and not is_new_hour { identical(result, start) }
+
+  var panel = start
+  panel.pass_second()
+  if is_new_hour { panel.pass_hour() }
+  panel
+}
+
+spec fn Simulator.has_told_all_since(self, start: Simulator) -> Bool {
+  every time in start.now..@now {
+    before = start.panel_at(time)
+    after = start.panel_at(time + 1)
+    if not identical(before, after) and status.news(before, after) returns news {
+      every line in news { @history.tells(start.history.latest, time + 1, line) }
+    }
+  }
+}
+
+proof fn stays_settled(start: Simulator, from: Int, to: Int) {
+  require start.now <= from <= to < (from / 3600 + 1) * 3600
+  claim if start.panel_at(from).is_settled() { identical(start.panel_at(to), start.panel_at(from)) }
+  decreases to - from
+
+  if to > from { stays_settled(start, from, to - 1) }
+}
+
+// A run of skipped seconds, and then one whose news is told, leaves nothing untold.
+proof fn has_told_one_more(start: Simulator, earlier: Simulator, later: Simulator) {
+  require start.now <= earlier.now < later.now and earlier.has_told_all_since(start)
+  require start.history.latest <= earlier.history.latest
+  require earlier.history.told.is_prefix_of(later.history.told)
+  require every time in earlier.now..later.now { identical(start.panel_at(time), earlier.panel) }
+  require identical(start.panel_at(later.now), later.panel)
+  require if status.news(earlier.panel, later.panel) returns news {
+    every line in news { later.history.tells(earlier.history.latest, later.now, line) }
+  }
+
+  claim later.has_told_all_since(start)
 }
