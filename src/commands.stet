@@ -1,4 +1,5 @@
 // Carries out requests. Nothing here waits, so its tests need no network.
+import ./panel { keeps_fires }
 import ./protocol { Command, LoadStep, Query }
 import ./refusal { Refusal }
 import ./simulator { Simulator }
@@ -24,6 +25,25 @@ pub fn run(edit simulator: Simulator, command: Command) {
     every line in news {
       simulator.history.tells(start.history.latest, start.now, line)
     }
+  }
+
+  // The panel's rules hold for the devices that a caller names.
+  claim command is :reset or keeps_fires(start.panel.zones, simulator.panel.zones)
+  claim match command {
+    :press(name) => every at, device in start.panel.devices {
+      if device.name == name and device.is_call_point() {
+        succeeds and simulator.panel.has_taken_alarm(at)
+      }
+    }
+    :cable(from, to, condition) => every segment in 0..=start.panel.devices.size {
+      if start.panel.joins(segment, from, to) {
+        succeeds
+          and simulator.panel.wiring.segments
+            == start.panel.wiring.segments.with_item_at(segment, condition)
+      }
+    }
+    :reset => fails == any at in 0..start.panel.devices.size { start.panel.is_in_the_way(at) }
+    else => true
   }
 
   match command {

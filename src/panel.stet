@@ -362,7 +362,7 @@ pub spec fn Panel.joins(self, segment: Size, one: Joint, other: Joint) -> Bool {
 }
 
 // NOTES.md's rule for a reset. It's spelled out, so that it shares no slip with `has_cause`.
-spec fn Panel.is_in_the_way(self, at: Size) -> Bool {
+pub spec fn Panel.is_in_the_way(self, at: Size) -> Bool {
   device = @devices[at]
   match device.kind {
     :sounder | :door | :damper => false
@@ -373,7 +373,7 @@ spec fn Panel.is_in_the_way(self, at: Size) -> Bool {
 }
 
 // The device's alarm has just reached its zone, or is kept because the device is cut off.
-spec fn Panel.has_taken_alarm(self, at: Size) -> Bool {
+pub spec fn Panel.has_taken_alarm(self, at: Size) -> Bool {
   device = @devices[at]
   if not @wiring.reaches(at) { return device.has_unheard_alarm }
   zone = @zones[device.zone]
@@ -396,7 +396,7 @@ pub spec fn Panel.has_same_site(self, other: Panel) -> Bool {
     and every at, device in @devices { device.is_installed_as(other.devices[at]) }
 }
 
-spec fn keeps_fires(before: [Zone], after: [Zone]) -> Bool {
+pub spec fn keeps_fires(before: [Zone], after: [Zone]) -> Bool {
   before.size == after.size and every id in 0..after.size {
     if before[id].alarm is :fire(earlier) {
       after[id].alarm is :fire(later) and later.stage >= earlier.stage
