@@ -108,6 +108,27 @@ test "without --manual-clock, time passes by itself, and ADVANCE adds to it" wit
   })
 }
 
+test "a long ADVANCE tells each event with its own second, and names what's cut off"
+    with scenarios {
+  with_server(() => {
+    load_venue()
+    lines = "ADVANCE 17s\nDUST stage 0 110\nADVANCE 200m\nBREAK exit front\nSHORT bell stage\n"
+    expect send("a", lines) == "OK\n".repeat(5)
+    expect send("a", "HISTORY 10\n").lines() == [
+      "OK 9",
+      "11 10810 detector stage hall smoke",
+      "12 10810 zone hall fire stage",
+      "13 10810 sounder bell hall evacuate",
+      "14 10810 sounder horn foyer evacuate",
+      "15 10810 buzzer on",
+      "16 12017 loop break exit front",
+      "17 12017 loop break exit front short stage bell",
+      "18 12017 callpoint front foyer unknown cut-off",
+      "19 12017 detector stage hall unknown cut-off",
+    ]
+  })
+}
+
 test "callers that skip ahead at once each add their time" with scenarios {
   with_server(() => {
     replies =

@@ -86,6 +86,13 @@ test "smoke that clears and comes back is its own second opinion" {
   expect bench.after(smoke("stage")).has("zone hall fire stage")
 }
 
+test "a trip in the very second that a cleared wait ends begins a new wait" {
+  (gap, zone) = each(("58s", "zone hall fire floor"), ("59s", "zone hall waiting floor"))
+  var bench = waiting_hall()
+  bench.run("SMOKE stage 0\nADVANCE {gap}")
+  expect bench.after(smoke("floor")).has(zone)
+}
+
 test "silencing another zone doesn't touch a wait" {
   var bench = Bench("{staged}\nDETECTOR lobby foyer\nEFFECT foyer evacuate foyer\nCONFIRM foyer 1m")
   _ = bench.after("{smoke("lobby")}\nPRESS exit\nSILENCE")
