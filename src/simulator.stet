@@ -123,10 +123,14 @@ pub fn Simulator.advance(edit self, seconds: Size) {
   end = @now + seconds
   while @now < end {
     invariant start.now <= @now <= end and identical(@panel, start.panel_at(@now))
+
+    // Nothing so far has gone untold.
     invariant @has_told_all_since(start)
 
     // Nothing happens to a settled panel until the top of the hour.
     next_hour = (@now / hour + 1) * hour
+
+    // So each second that's skipped would have left it as it is.
     prove every time in @now..next_hour {
       if @panel.is_settled() { identical(start.panel_at(time), @panel) }
     } by {
