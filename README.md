@@ -78,13 +78,46 @@ Each second that its reading is at or over the threshold adds that reading to it
 While it's quiet, it allows for dust by up to 5 more each hour. At 500 it's reported `dirty` and allows for no more, so dust that keeps settling ends in a false alarm.
 
 ## What's proved
-These are about the panel's own functions, for every site and state.
-- Pressing a connected call point at once orders every effect that the table gives its zone. A press that's cut off is noted, and a noted press puts its zone in full alarm when a repair connects it.
-- Silencing leaves alone each zone that isn't in fire, and no press, cable change or passing second silences one. A fire that isn't silenced orders each effect that's due, whatever other zones were silenced.
-- Reset is refused while a zone with an alarm has a pressed call point or a detector that sees smoke, even one that's cut off. It works once there are no causes and every device is connected.
-- One break loses no device, and is traced to its own stretch of cable. With any faults, a device is cut off exactly when it has no sound cable to either terminal.
-- However dirty a detector is, it sees smoke that jumps by its threshold, or that reaches 500 over it. Ten samples of smoke that it sees leave it tripped.
-- A zone's wait for a second opinion gets shorter each second, and ends in a fire unless the zone is told that its detector has cleared.
+These hold for every site and state. The proofs begin after a request has been parsed, and end at the status and at the events that are added to the history. `stet prove --list-claims` lists them.
+
+**A call point alarms without delay.**
+- Pressing a connected call point at once orders every effect that the table gives its zone. Each connected sounder that it evacuates then shows `evacuate`, whatever was waiting or silenced.
+- Every call point and detector of a running site has a sounder to evacuate. So with one wiring fault at most, a press always sounds one. Two faults can cut off the call point, or all of its sounders.
+- A press or a trip that's cut off is kept by every change to the panel, including RESTORE, RESET and passing time, and START is refused meanwhile. It reaches its zone with the repair that connects it.
+
+**Silencing never suppresses a later alarm from another zone.**
+- Silencing only marks the zones that are in fire, and no press, cable change or passing second silences one. A fire that isn't silenced orders each effect that's due, and a silenced one sounds again at its next stage of sound.
+- A connected detector's trip reaches its zone in the same second. While a connected device is tripped or pressed, its zone is in fire, or is waiting on that very detector.
+- If a connected detector sees smoke, in a zone that isn't silenced, each connected sounder that it evacuates shows `evacuate` within ten seconds plus the table's wait and delay. Other zones may be silenced already, and SILENCE may come in any second until that sounder is due. This proof has no other command arrive meanwhile.
+
+**Reset is refused while the cause remains.**
+- It's refused exactly when a connected call point is pressed, a connected detector is tripped or sees smoke, or either kind is cut off in a zone with an alarm. The refusal names each such device, and leaves the panel as it was.
+- Only a reset ends a fire. No other command does, and nor does passing time or starting a site.
+
+**One break loses no device, and is reported between the right two.**
+- Any two neighbors are accepted, in either order, and no other pair is. Only the cable between them changes.
+- After one break in an intact loop, no device is cut off, and the status line is `loop break a b`, with those two names in the loop's order.
+- With any faults, a device is cut off exactly when it has no sound cable to either terminal.
+
+**Dust doesn't hide a fire, and a wait ends.**
+- However dirty a detector is, it sees smoke that jumps by its threshold, or that reaches 500 over it. Ten samples of smoke that it sees leave it tripped. Thinner smoke that creeps up can pass for dust.
+- A wait is no longer than the table allows, and gets shorter each second. Unless it's reset, it ends in a fire if its detector hasn't cleared or is cut off.
+
+**The history has every change, in order.**
+- Events are only added, with consecutive numbers and times that never go back.
+- Each status line that a command or a second changes is added, with that time, and so is each line of a new site. A device that becomes cut off gets a line with its name and `cut-off`.
+- Skipping ahead leaves the panel just as living through every second would, and adds each change with the second in which it would have come. This covers each hour-long piece of an ADVANCE.
 
 ## What's only tested
-Everything else, which includes parsing, loading the table, carrying a detector's trip or its all-clear to its zone, keeping a noted press until the repair, skipping ahead in time, turning orders and faults into named status lines, the history and the connections. Random runs are compared with a slow model that lives through every second, and test/largest.py runs the largest site on real sockets.
+Everything else, which includes:
+- parsing a line, and turning EFFECT and CONFIRM lines into the table
+- what doors, dampers, inputs and zones show, the rest of the status lines' wording, and the buzzer
+- the order of the events within one change, and that the history has no extra ones
+- storing the latest 100,000 events, and reading them back by HISTORY and WATCH
+- cutting an ADVANCE into hours, and following the real clock
+- that a refused command leaves no event, and all that's to do with connections and several callers at once
+
+Random runs are compared with a slow model that lives through every second, and test/largest.py runs the largest site on real sockets.
+
+## What's checked at run time
+The server isn't proved never to panic. Its indexes, sums and `require` lines are checked as it runs, such as that a device isn't pressed or tripped when it's loaded. A request that failed one would lose its connection, and the change that it was making would be dropped.
