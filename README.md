@@ -95,7 +95,7 @@ These hold for every site and state. The proofs begin after a request has been p
 - Only a reset ends a fire. No other command does, and nor does passing time or starting a site.
 
 **One break loses no device, and is reported between the right two.**
-- Any two neighbors are accepted, in either order, and no other pair is. Only the cable between them changes.
+- Any two neighbors are accepted, in either order, and only the cable between them changes.
 - After one break in an intact loop, no device is cut off, and the status line is `loop break a b`, with those two names in the loop's order.
 - With any faults, a device is cut off exactly when it has no sound cable to either terminal.
 
@@ -111,6 +111,8 @@ These hold for every site and state. The proofs begin after a request has been p
 ## What's only tested
 Everything else, which includes:
 - parsing a line, and turning EFFECT and CONFIRM lines into the table
+- carrying SMOKE, DUST, RESTORE and SILENCE to the panel, and the refusals for a wrong name or pair
+- exactly how little smoke a detector sees, and when it clears
 - what doors, dampers, inputs and zones show, the rest of the status lines' wording, and the buzzer
 - the order of the events within one change, and that the history has no extra ones
 - storing the latest 100,000 events, and reading them back by HISTORY and WATCH

@@ -44,6 +44,14 @@ pub type Panel {
   claim every zone in @zones {
     if zone.alarm is :waiting(wait) { 0 < wait.seconds_left <= zone.wait }
   }
+  // Apart from time and a reset, nothing ends or restarts a wait but a fire.
+  claim every method except [pass_second, reset] {
+    every id, zone in old @zones {
+      if zone.alarm is :waiting(_) {
+        @zones.get(id) is some(now) and (now.alarm == zone.alarm or now.alarm is :fire(_))
+      }
+    }
+  }
   // Nothing changes what was installed.
   claim every method { @has_same_site(old self) }
 
