@@ -86,11 +86,15 @@ test "smoke that clears and comes back is its own second opinion" {
   expect bench.after(smoke("stage")).has("zone hall fire stage")
 }
 
-test "a trip in the very second that a cleared wait ends begins a new wait" {
-  (gap, zone) = each(("58s", "zone hall fire floor"), ("59s", "zone hall waiting floor"))
+test "a trip is a second opinion up to the wait's last second, and after that begins a new wait" {
+  (gap, zones) = each(
+    ("58s", "zone hall fire floor"),
+    ("59s", "zone hall fire floor"),
+    ("60s", "zone hall normal, zone hall waiting floor"),
+  )
   var bench = waiting_hall()
-  bench.run("SMOKE stage 0\nADVANCE {gap}")
-  expect bench.after(smoke("floor")).has(zone)
+  news = bench.after("SMOKE stage 0\nADVANCE {gap}\n{smoke("floor")}")
+  expect news.filter(event => event.starts_with("zone")).join(", ") == zones
 }
 
 test "silencing another zone doesn't touch a wait" {
