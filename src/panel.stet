@@ -230,6 +230,20 @@ pub fn Panel.pass_second(edit self) {
     if @devices[at].kind.is_active() and not device.kind.is_active() { @has_taken_alarm(at) }
   }
 
+  // In a zone that's waiting, a connected detector's trip is a second opinion.
+  claim every at, device in old @devices {
+    if @devices[at].kind.is_active() and not device.kind.is_active() and @wiring.reaches(at) {
+      (old @zones)[device.zone].alarm is :normal or @zones[device.zone].alarm is :fire(_)
+    }
+  }
+
+  // A zone can't be kept waiting, whatever its detectors do.
+  claim every id, zone in old @zones {
+    if zone.alarm is :waiting(before) and @zones[id].alarm is :waiting(after) {
+      after.seconds_left < before.seconds_left
+    }
+  }
+
   // A wait runs down, and ends in a fire unless its detector is connected and has cleared.
   claim every id, zone in old @zones {
     if zone.alarm is :waiting(before) {
