@@ -16,7 +16,7 @@
 6. The history tells me every change, in order, and names each device that's cut off.
 
 ## Other rules
-- A second opinion is any other trip in the same zone during the wait, including the first detector clearing and tripping again. No output operates during a wait. A trip in the very second that a wait ends with its detector clear begins a new wait.
+- A second opinion is any other trip in the same zone during the wait, including the first detector clearing and tripping again. No output operates during a wait. The wait's last second counts too.
 - A zone's delays count from when it went to fire. Later detectors don't restart them.
 - A new trip or press in a silenced zone sounds it again. Silencing doesn't move doors or dampers, and is refused if no zone is in fire.
 - Reset is also refused for a detector that's over its threshold but hasn't tripped yet, and for any detector or call point that's cut off in a zone with an alarm.

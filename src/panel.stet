@@ -253,28 +253,92 @@ pub fn Panel.pass_second(edit self) {
             and after.by == before.by
             and after.seconds_left == before.seconds_left - 1
         } else {
-          @wiring.reaches(before.by) and not (old @devices)[before.by].has_cause()
+          @wiring.reaches(before.by) and not @devices[before.by].has_cause()
         }
     }
   }
 
   claim silences_nothing(old @zones, @zones)
 
-  for edit zone in @zones {
+  // The samples come first, so that a wait's last second counts like any other.
+  for edit device in @devices {
+    if edit device.kind is :detector(detector) {
+      if detector.sample() { device.has_unheard_alarm = true }
+    }
+  }
+
+  prove every at, device in @devices {
+    before = (old @devices)[at]
+    device.zone == before.zone
+      and device.has_unheard_alarm
+        == (before.has_unheard_alarm or (device.kind.is_active() and not before.kind.is_active()))
+  }
+
+  prove every at, device in @devices {
+    if device.has_unheard_alarm {
+      device.is_input() and (not @wiring.reaches(at) or not device.is_call_point())
+    }
+  }
+
+  for id, edit zone in @zones {
     zone.pass_second(
       zone.alarm is :waiting(wait)
         and @wiring.reaches(wait.by)
         and not @devices[wait.by].has_cause()
+        and not shows_alarm(@wiring, @devices, id)
     )
   }
 
+  spec sampled = @devices
+  spec ticked = @zones
   for at, edit device in @devices {
-    if edit device.kind is :detector(detector) {
-      if detector.sample() { device.has_unheard_alarm = true }
+    invariant every id, zone in ticked {
+      if zone.alarm is :fire(before) {
+        @zones[id].alarm is :fire(after)
+          and after.stage == before.stage
+          and (before.is_silenced or not after.is_silenced)
+      }
+    }
+
+    // A new trip finds its zone's wait still open, and turns it into a fire.
+    invariant every other, tripped in sampled {
+      if tripped.has_unheard_alarm
+          and @wiring.reaches(other)
+          and (old @zones)[tripped.zone].alarm is not :normal {
+        @zones[tripped.zone].alarm is :fire(_)
+          or (other >= at and @zones[tripped.zone].alarm is :waiting(_))
+      }
+    }
+
+    invariant every other, now in @devices {
+      now == Device {
+        ..sampled[other],
+        has_unheard_alarm: sampled[other].has_unheard_alarm
+          and (other >= at or not @wiring.reaches(other)),
+      }
+    }
+
+    invariant every id, zone in old @zones {
+      if zone.alarm is :waiting(before) and @zones[id].alarm is :waiting(after) {
+        after.seconds_left < before.seconds_left
+      }
     }
 
     poll(@wiring, at, edit device, edit @zones[device.zone])
   }
+}
+
+// Whether a connected device in that zone is tripped or pressed.
+fn shows_alarm(wiring: Wiring, devices: [Device], zone: Int) -> Bool {
+  claim result == any at, device in devices {
+    device.zone == zone and device.kind.is_active() and wiring.reaches(at)
+  }
+
+  for at, device in devices {
+    if device.zone == zone and device.kind.is_active() and wiring.reaches(at) { return true }
+  }
+
+  false
 }
 
 // Whether `pass_second` would change nothing, so that the clock can skip ahead.

@@ -82,11 +82,8 @@ fn Model.listen(edit self) {
 fn Model.tick(edit self) {
   @now += 1
   for zone in 0..2 {
-    Area { state, by, since, is_manual } = @areas[zone]
-    if state == "waiting" and @now == since + waits[zone] {
-      is_fire = @has_cause(by) or not @is_connected(by)
-      @areas[zone] = if is_fire { Area { state: "fire", by, since: @now } } else { Area {} }
-    } else if state == "silenced" and not is_manual {
+    Area { state, since, is_manual, .. } = @areas[zone]
+    if state == "silenced" and not is_manual {
       for (cause, action, _, delay) in rows {
         if cause == zone and action is "alert" | "evacuate" and @now == since + delay {
           @areas[zone].state = "fire"
@@ -109,6 +106,13 @@ fn Model.tick(edit self) {
   }
 
   @listen()
+  for zone in 0..2 {
+    Area { state, by, since, .. } = @areas[zone]
+    if state == "waiting" and @now == since + waits[zone] {
+      is_fire = @has_cause(by) or not @is_connected(by)
+      @areas[zone] = if is_fire { Area { state: "fire", by, since: @now } } else { Area {} }
+    }
+  }
 }
 
 fn Model.is_due(self, action: Str, target: Int) -> Bool {

@@ -80,6 +80,13 @@ test "smoke that clears during the wait sounds nothing" {
   expect bench.after("ADVANCE 1s") == ["zone hall normal"]
 }
 
+test "a wait ends on what its detector shows in its last second" {
+  (smoky, rest, zone) =
+    each(("50s", "10s", "zone hall normal"), ("51s", "9s", "zone hall fire stage"))
+  var bench = waiting_hall()
+  expect bench.after("ADVANCE {smoky}\nSMOKE stage 0\nADVANCE {rest}").has(zone)
+}
+
 test "smoke that clears and comes back is its own second opinion" {
   var bench = waiting_hall()
   bench.run("SMOKE stage 0\nADVANCE 20s")
