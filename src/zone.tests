@@ -87,6 +87,13 @@ test "a wait ends on what its detector shows in its last second" {
   expect bench.after("ADVANCE {smoky}\nSMOKE stage 0\nADVANCE {rest}").has(zone)
 }
 
+test "a puff that's too short to trip the detector doesn't turn its wait into a fire" {
+  var bench = waiting_hall()
+  bench.run("SMOKE stage 0\nADVANCE 59s")
+  expect bench.after("SMOKE stage 300\nADVANCE 1s\nSMOKE stage 0\nADVANCE 1h")
+    == ["detector stage hall clear", "zone hall normal"]
+}
+
 test "smoke that clears and comes back is its own second opinion" {
   var bench = waiting_hall()
   bench.run("SMOKE stage 0\nADVANCE 20s")
