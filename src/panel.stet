@@ -244,6 +244,16 @@ pub fn Panel.pass_second(edit self) {
     }
   }
 
+  // No fire begins without a detector that shows smoke, unless a wait's own detector is cut off.
+  claim every id, zone in old @zones {
+    if zone.alarm is not :fire(_) and @zones[id].alarm is :fire(_) {
+      (zone.alarm is :waiting(wait) and not @wiring.reaches(wait.by))
+        or any at, device in @devices {
+          device.zone == id and device.kind.is_active() and @wiring.reaches(at)
+        }
+    }
+  }
+
   // A wait runs down, and ends in a fire unless its detector is connected and has cleared.
   claim every id, zone in old @zones {
     if zone.alarm is :waiting(before) {
