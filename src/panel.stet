@@ -263,7 +263,7 @@ pub fn Panel.pass_second(edit self) {
             and after.by == before.by
             and after.seconds_left == before.seconds_left - 1
         } else {
-          @wiring.reaches(before.by) and not @devices[before.by].has_cause()
+          @wiring.reaches(before.by) and not @devices[before.by].kind.is_active()
         }
     }
   }
@@ -294,7 +294,6 @@ pub fn Panel.pass_second(edit self) {
     zone.pass_second(
       zone.alarm is :waiting(wait)
         and @wiring.reaches(wait.by)
-        and not @devices[wait.by].has_cause()
         and not shows_alarm(@wiring, @devices, id)
     )
   }

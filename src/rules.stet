@@ -107,7 +107,7 @@ spec fn is_due_within(panel: Panel, at: Size, stage: Delay, seconds: Int) -> Boo
     } else {
       not fire.is_silenced
     }
-    :waiting(wait) if wait.by == at => wait.seconds_left + stage <= seconds
+    :waiting(wait) if wait.by == at and detector.is_tripped => wait.seconds_left + stage <= seconds
     :normal | :waiting(_) => detector.trips_within(seconds - zone.wait - stage)
   }
 }

@@ -109,7 +109,7 @@ fn Model.tick(edit self) {
   for zone in 0..2 {
     Area { state, by, since, .. } = @areas[zone]
     if state == "waiting" and @now == since + waits[zone] {
-      is_fire = @has_cause(by) or not @is_connected(by)
+      is_fire = @inputs[by].is_on or not @is_connected(by)
       @areas[zone] = if is_fire { Area { state: "fire", by, since: @now } } else { Area {} }
     }
   }

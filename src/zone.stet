@@ -91,8 +91,8 @@ pub fn Zone.hear_detector(edit self, by: Size) {
   }
 }
 
-// `is_all_clear` says whether the detector that began a wait is known to have cleared, with no
-// other tripping in this second.
+// `is_all_clear` says whether the detector that began a wait is connected, and no detector in the
+// zone shows smoke.
 pub fn Zone.pass_second(edit self, is_all_clear: Bool) {
   // A wait always runs down, and ends in a fire unless its detector has cleared.
   claim if old @alarm is :waiting(before) {

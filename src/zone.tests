@@ -100,6 +100,13 @@ test "smoke that clears and comes back is its own second opinion" {
   expect bench.after(smoke("stage")).has("zone hall fire stage")
 }
 
+test "smoke that comes back too late to trip in the wait begins another, and then sounds" {
+  var bench = waiting_hall()
+  expect bench.after("SMOKE stage 0\nADVANCE 55s\nSMOKE stage 300\nADVANCE 69s")[1..]
+    == ["zone hall normal", "detector stage hall smoke", "zone hall waiting stage"]
+  expect bench.after("ADVANCE 1s") == ["zone hall fire stage", "sounder bell hall evacuate"]
+}
+
 test "a trip is a second opinion up to the wait's last second, and after that begins a new wait" {
   (gap, zones) = each(
     ("58s", "zone hall fire floor"),
