@@ -90,12 +90,33 @@ def a_full_history(client):
         assert number > previous
 
 
+def piped(*lines):
+    """Ends its input after those lines, as `nc -N` does, and returns all that comes back."""
+    client = Client()
+    for line in lines:
+        client.send(line)
+    client.socket.shutdown(socket.SHUT_WR)
+    return client.replies.read().splitlines()
+
+
+def a_watcher_that_has_no_more_to_say(client):
+    events = piped("WATCH 0")[1:]
+    assert len(events) == 100_000, len(events)
+
+
 command = [os.environ["PROGRAM"], "--listen", f"127.0.0.1:{PORT}"]
 server = subprocess.Popen(command, stdout=subprocess.PIPE)
 try:
     assert server.stdout.readline().startswith(b"listening")
     installer = Client()
-    for step in [load, real_time_passes, a_month_of_fires, many_watchers, a_full_history]:
+    for step in [
+        load,
+        real_time_passes,
+        a_month_of_fires,
+        many_watchers,
+        a_full_history,
+        a_watcher_that_has_no_more_to_say,
+    ]:
         start = time.monotonic()
         step(installer)
         print(f"{step.__name__}: {time.monotonic() - start:.2f} s")
