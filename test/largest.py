@@ -100,8 +100,15 @@ def piped(*lines):
 
 
 def a_watcher_that_has_no_more_to_say(client):
-    events = piped("WATCH 0")[1:]
-    assert len(events) == 100_000, len(events)
+    """However far behind it is, it gets every reply, and every event up to its last command's."""
+    for behind in [0, 1, 999, 1000, 1001, 2000, 2001, 4567, 100_000]:
+        for commands in [[], ["ACK"], [f"REPAIR OUT {NAMES[0]}", f"BREAK OUT {NAMES[0]}"]]:
+            after = client.latest_event() - behind
+            lines = piped(f"WATCH {after}", *commands)
+            numbers = [int(line.split()[1]) for line in lines if line != "OK"]
+            expected = list(range(after + 1, client.latest_event() + 1))
+            assert lines.count("OK") == 1 + len(commands)
+            assert numbers == expected, (behind, commands, len(numbers))
 
 
 command = [os.environ["PROGRAM"], "--listen", f"127.0.0.1:{PORT}"]
