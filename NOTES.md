@@ -27,4 +27,5 @@
 - Setting a detector's dust or smoke lower takes back the allowance for what's gone, at once.
 - A long ADVANCE goes an hour at a time, and other callers' commands can land between those hours.
 - Loading a site keeps the history, the time and the buzzer, and clears the smoke, dust and wiring faults.
-- A line can have 4,096 bytes. A connection that isn't watching is closed after 15 idle minutes.
+- A line can have 4,096 bytes, and doesn't count until its newline. A connection that isn't watching is closed after 15 idle minutes, and any is after a minute stuck in a line or not reading what it's sent.
+- A watcher that ends its input is sent the events so far, and then its connection is closed.

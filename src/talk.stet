@@ -62,7 +62,11 @@ fn Session.next_line(edit self, edit connection: listener.Connection) -> List<u8
   }
 
   connection.mark_idle()  // A shutdown doesn't wait for a connection that is between requests.
-  connection.read_line_or(max_line_size, event_added, () => @has_news())
+  connection.read_line_or(max_line_size, event_added, () => @has_news()) catch :closed {
+    // A watcher that has ended its input may still be reading, so it's brought up to date first.
+    if not @has_news() { fail listener.EndReason.closed }
+    none
+  }
 }
 
 fn Session.has_news(self) -> Bool {
