@@ -86,7 +86,7 @@ These hold for every site and state. The proofs begin after a request has been p
 - A press or a trip that's cut off is kept by every change to the panel, including RESTORE, RESET and passing time, and START is refused meanwhile. It reaches its zone with the repair that connects it.
 
 **Silencing never suppresses a later alarm from another zone.**
-- Silencing only marks the zones that are in fire, and no press, cable change or passing second silences one. A fire that isn't silenced orders each effect that's due, and a silenced one sounds again at its next stage of sound.
+- Silencing only marks the zones that are in fire, and no other command or passing second silences one. A fire that isn't silenced orders each effect that's due, and a silenced one sounds again at its next stage of sound.
 - A connected detector's trip reaches its zone in the same second. While a connected device is tripped or pressed, its zone is in fire, or is waiting on that very detector.
 - If a connected detector sees smoke, in a zone that isn't silenced, each connected sounder that it evacuates shows `evacuate` within ten seconds plus the table's wait and delay. Other zones may be silenced already, and SILENCE may come in any second until that sounder is due. This proof has no other command arrive meanwhile.
 

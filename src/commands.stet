@@ -1,5 +1,5 @@
 // Carries out requests. Nothing here waits, so its tests need no network.
-import ./panel { keeps_fires }
+import ./panel { keeps_fires, silences_nothing }
 import ./protocol { Command, LoadStep, Query }
 import ./refusal { Refusal }
 import ./simulator { Simulator }
@@ -29,6 +29,7 @@ pub fn run(edit simulator: Simulator, command: Command) {
 
   // The panel's rules hold for the devices that a caller names.
   claim command is :reset or keeps_fires(start.panel.zones, simulator.panel.zones)
+  claim command is :silence or silences_nothing(start.panel.zones, simulator.panel.zones)
   claim match command {
     :press(name) => every at, device in start.panel.devices {
       if device.name == name and device.is_call_point() {

@@ -22,6 +22,8 @@ pub type Panel {
   claim every_alarm_sounds(@zones, @devices)
   // Only a reset ends a fire, or takes back a stage that it has reached.
   claim every method except [reset] { keeps_fires(old @zones, @zones) }
+  // Only the button silences a zone.
+  claim every method except [silence] { silences_nothing(old @zones, @zones) }
   // An alarm goes unheard only while its device is cut off.
   claim every at, device in @devices {
     if device.has_unheard_alarm { device.is_input() and not @wiring.reaches(at) }
@@ -130,7 +132,6 @@ pub fn Panel.press(edit self, at: Size) {
 
   // If it's cut off, the press is kept for `set_cable`.
   claim if succeeds and not @wiring.reaches(at) { @devices[at].has_unheard_alarm }
-  claim silences_nothing(old @zones, @zones)
 
   edit device = @devices[at]
   if not device.is_call_point() { fail Refusal.not_a_call_point }
@@ -166,8 +167,6 @@ pub fn Panel.set_cable(edit self, segment: Size, condition: Condition) {
       device.zone < @zones.size and @zones[device.zone].is_in_full_alarm()
     }
   }
-
-  claim silences_nothing(old @zones, @zones)
 
   @wiring.set(segment, condition)
   for at, edit device in @devices { poll(@wiring, at, edit device, edit @zones[device.zone]) }
@@ -267,8 +266,6 @@ pub fn Panel.pass_second(edit self) {
         }
     }
   }
-
-  claim silences_nothing(old @zones, @zones)
 
   // The samples come first, so that a wait's last second counts like any other.
   for edit device in @devices {
@@ -499,7 +496,7 @@ pub spec fn keeps_fires(before: [Zone], after: [Zone]) -> Bool {
   }
 }
 
-spec fn silences_nothing(before: [Zone], after: [Zone]) -> Bool {
+pub spec fn silences_nothing(before: [Zone], after: [Zone]) -> Bool {
   before.size == after.size and every id in 0..after.size {
     if after[id].is_silenced() { before[id].is_silenced() }
   }
