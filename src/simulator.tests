@@ -258,7 +258,9 @@ test "the panel agrees with the model, and so does a monitor that only reads the
     }
 
     for event in bench.news() {
-      if event is not "silence" | "reset" { monitor[subject(event)] = event }
+      if event is "silence" | "reset" { continue }
+      expect monitor.get(subject(event)) is some(known) and known != event  // Each one is news.
+      monitor[subject(event)] = event
     }
 
     expect bench.status()[1..] == model.status()

@@ -41,3 +41,35 @@ test "a site can't start if one of its alarms would evacuate nobody" {
   expect Bench("{site}\nEFFECT foyer evacuate foyer") fails :never_sounds("hall")
   expect Bench("{site}\nEFFECT * evacuate *").status().has("callpoint exit hall ready")
 }
+
+// A zone's number in a row of the table, where 3 stands for `*`.
+type Pick = Int where 0 <= it <= 3
+
+fn word(pick: Pick) -> Text {
+  if pick == 3 { "*" } else { "z{pick}" }
+}
+
+test "each delay and wait comes from the last row that covers it" (
+  effects: List<(Pick, Action, Pick, Delay)>,
+  confirms: List<(Pick, Delay)>,
+) {
+  var lines: Text = "SITE z0 z1 z2"
+  for (cause, action, target, delay) in effects {
+    lines.add("\nEFFECT {word(cause)} {action.name} {word(target)} {delay}s")
+  }
+
+  for (zone, wait) in confirms { lines.add("\nCONFIRM {word(zone)} {wait}s") }
+  bench = Bench(lines)
+  for id, zone in bench.simulator.panel.zones {
+    expect zone.wait
+      == (confirms.last_where(row => row.0 == id or row.0 == 3).map(row => row.1) else 0)
+    for action in Action.all {
+      for target in 0..3 {
+        rows = effects.filter(
+          row => (row.0 == id or row.0 == 3) and row.1 == action and (row.2 == target or row.2 == 3)
+        )
+        expect zone.delay(action, target) == rows.last().map(row => row.3)
+      }
+    }
+  }
+}
