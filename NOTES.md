@@ -2,8 +2,11 @@
 
 ## Open questions
 - **Can a call point "always" alarm when two wiring faults have cut it off?** No panel could hear it. Here it's reported as cut off, and it keeps the press and alarms the moment that it's connected again, even if it was restored meanwhile. A detector does the same.
+- **Should a press sound other sounders when two faults have cut off all of its own?** Taken as no: the zone goes to fire and the buzzer sounds, but only the table's outputs operate. The alternative is to evacuate every sounder that's still connected.
+- **Should the history name every alarm that a repair brings in?** It has only status lines, so for each zone it names the last of them on the loop. A call point that was pressed and restored while cut off sounds, but may never be named. The alternative is a new kind of event for each alarm that's heard.
+- **How much slow smoke may pass for dust?** Up to 500, so smoke that creeps up by 5 an hour isn't seen until 800 at the default threshold, and doesn't hold off a reset below that. The alternative is a limit in proportion to the threshold.
 - **Does "without delay" cover the table's staged outputs too?** Taken as yes: a call point skips the second opinion and every delay of its zone. So a phased evacuation only happens for detectors.
-- **What if the second opinion never comes?** The wait has an end. The zone then goes to fire if the first detector still shows smoke or is cut off, and otherwise back to normal.
+- **What if the second opinion never comes?** The wait has an end. The zone then goes to fire if the first detector still shows smoke or is cut off, and otherwise back to normal. Smoke that hasn't tripped it again doesn't count, and begins a new wait if it does so later.
 - **Does silencing cancel the stages that are still to come?** Taken as no, which is the safer reading: a later alert or evacuate stage sounds the zone's alarm again.
 - **Should anything survive a restart, or need a sign-in?** The spec asks for neither, so the site and the history are in memory, and anyone who can connect may do everything.
 
@@ -12,7 +15,7 @@
 2. Silencing one alarm never keeps a later alarm from another zone quiet.
 3. I can't reset the panel while the cause is still there.
 4. One break in the loop loses no device, and is reported between the right two.
-5. Allowing for dust never hides a fire, and a wait for a second opinion always ends.
+5. Allowing for dust never hides smoke that jumps by the threshold or reaches 500 over it, and a wait for a second opinion always ends.
 6. The history tells me every change, in order, and names each device that's cut off.
 
 ## Other rules
@@ -20,11 +23,12 @@
 - A zone's delays count from when it went to fire. Later detectors don't restart them.
 - A new trip or press in a silenced zone sounds it again. Silencing doesn't move doors or dampers, and is refused if no zone is in fire.
 - Reset is also refused for a detector that's over its threshold but hasn't tripped yet, and for any detector or call point that's cut off in a zone with an alarm.
-- Only ACK stops the buzzer. Neither silence nor reset needs an ACK first.
+- Only ACK stops the buzzer. Neither silence nor reset needs an ACK first. A repair sounds it too, if the loop then shows another fault.
 - Every device has an isolator, so a short loses no more than a break. With several faults, only the nearest to each terminal is reported.
 - A sounder that's cut off is quiet, a door is released and a damper is closed, until it's connected again.
 - Dust settles and is allowed for at the top of each simulated hour. Smoke that lingers under the threshold is allowed for as if it were dust, and a sudden cloud of dust counts as smoke.
-- Setting a detector's dust or smoke lower takes back the allowance for what's gone, at once.
+- SMOKE cuts a detector's allowance at once to no more than its smoke and dust together, and DUST to no more than its dust. So DUST can reveal smoke that had passed for dust.
+- Dust that settles faster than it's allowed for can raise a false alarm before the detector is reported dirty.
 - A long ADVANCE goes an hour at a time, and other callers' commands can land between those hours.
 - Loading a site keeps the history, the time and the buzzer, and clears the smoke, dust and wiring faults.
 - A line can have 4,096 bytes, and doesn't count until its newline. A connection that isn't watching is closed after 15 idle minutes, and any is after a minute stuck in a line or not reading what it's sent.

@@ -63,7 +63,7 @@ The status lines are:
 
     loop intact | loop FAULT | loop FAULT FAULT      A FAULT is `break a b` or `short a b`.
     zone NAME normal
-    zone NAME waiting|fire|silenced DEVICE           DEVICE raised the alarm most recently.
+    zone NAME waiting|fire|silenced DEVICE           DEVICE's alarm was heard most recently.
     detector NAME ZONE clear|smoke|unknown [dirty] [cut-off]
     callpoint NAME ZONE ready|pressed|unknown [cut-off]
     sounder NAME ZONE quiet|alert|evacuate [cut-off]
@@ -99,9 +99,11 @@ These hold for every site and state. The proofs begin after a request has been p
 - After one break in an intact loop, no device is cut off, and the status line is `loop break a b`, with those two names in the loop's order.
 - With any faults, a device is cut off exactly when it has no sound cable to either terminal.
 
-**Dust doesn't hide a fire, and a wait ends.**
+**Dust doesn't hide sudden or thick smoke, and a wait ends.**
 - However dirty a detector is, it sees smoke that jumps by its threshold, or that reaches 500 over it. Ten samples of smoke that it sees leave it tripped. Thinner smoke that creeps up can pass for dust.
-- A wait is no longer than the table allows, and gets shorter each second. Unless it's reset, it ends in a fire if its detector hasn't cleared or is cut off.
+- A wait is no longer than the table allows. A zone that goes on waiting has less time left each second, whatever its detectors do.
+- Unless it's reset, a wait ends in a fire if its detector hasn't cleared or is cut off, or as soon as a connected detector in its zone trips.
+- No passing second begins a fire unless a connected detector in that zone is tripped, or a wait's own detector is cut off.
 
 **The history has every change, in order.**
 - Events are only added, with consecutive numbers and times that never go back.
@@ -113,6 +115,7 @@ Everything else, which includes:
 - parsing a line, and turning EFFECT and CONFIRM lines into the table
 - carrying SMOKE, DUST, RESTORE and SILENCE to the panel, and the refusals for a wrong name or pair
 - exactly how little smoke a detector sees, and when it clears
+- that an output doesn't operate before its delay or outside its row of the table, and that SILENCE quiets the sounders
 - what doors, dampers, inputs and zones show, the rest of the status lines' wording, and the buzzer
 - the order of the events within one change, and that the history has no extra ones
 - storing the latest 100,000 events, and reading them back by HISTORY and WATCH

@@ -62,6 +62,15 @@ test "a detector that's cleaned with smoke in it sees that smoke" {
   expect detector.seconds_to_trip(300) == 10 and not detector.is_dirty()
 }
 
+test "setting the dust reveals smoke that had passed for it" {
+  var detector = Detector(300)
+  detector.set_smoke(250)
+  for _ in 0..50 { detector.pass_hour() }
+  expect detector.seconds_to_trip(400) is none
+  detector.set_dust(0, 1)
+  expect detector.seconds_to_trip(400) == 8
+}
+
 test "a sudden cloud of dust looks like smoke" {
   var detector = Detector(300)
   detector.set_dust(300, 0)

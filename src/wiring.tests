@@ -75,6 +75,21 @@ test "an alarm from a device that's cut off is heard as soon as it's connected" 
   expect bench.after("REPAIR OUT exit").has("zone hall fire {by}")
 }
 
+test "of the alarms that a repair brings in, a zone names the last on the loop" {
+  var bench = Bench("{ring}\nCONFIRM hall 1m")
+  bench.run("BREAK OUT exit\nBREAK stage servery\nSMOKE stage 300\nADVANCE 1m\nPRESS exit")
+  news = bench.after("RESTORE exit\nREPAIR OUT exit")
+  expect news.has("zone hall fire stage") and news.has("sounder bell hall evacuate")
+}
+
+test "a repair sounds the buzzer if it leaves another fault" {
+  var bench = Bench(ring)
+  bench.run("BREAK OUT exit\nBREAK stage servery\nACK\nREPAIR OUT exit")
+  expect bench.is_buzzing()
+  bench.run("ACK\nREPAIR stage servery")
+  expect not bench.is_buzzing()
+}
+
 test "cutting off the cause doesn't allow a reset" {
   var bench = Bench(ring)
   bench.run("PRESS exit\nBREAK OUT exit\nBREAK exit stage\nRESTORE exit")
