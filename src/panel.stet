@@ -298,6 +298,7 @@ pub fn Panel.pass_second(edit self) {
   spec sampled = @devices
   spec ticked = @zones
   for at, edit device in @devices {
+    // Hearing a trip neither moves a fire's stage nor silences it.
     invariant every id, zone in ticked {
       if zone.alarm is :fire(before) {
         @zones[id].alarm is :fire(after)
@@ -324,9 +325,10 @@ pub fn Panel.pass_second(edit self) {
       }
     }
 
+    // So no wait begins afresh.
     invariant every id, zone in old @zones {
-      if zone.alarm is :waiting(before) and @zones[id].alarm is :waiting(after) {
-        after.seconds_left < before.seconds_left
+      if zone.alarm is :waiting(_) and @zones[id].alarm is :waiting(_) {
+        @zones[id].alarm == ticked[id].alarm
       }
     }
 

@@ -122,6 +122,7 @@ pub fn Simulator.advance(edit self, seconds: Size) {
 
   end = @now + seconds
   while @now < end {
+    // The panel is where living through every second would have brought it.
     invariant start.now <= @now <= end and identical(@panel, start.panel_at(@now))
 
     // Nothing so far has gone untold.
@@ -134,7 +135,7 @@ pub fn Simulator.advance(edit self, seconds: Size) {
     prove every time in @now..next_hour {
       if @panel.is_settled() { identical(start.panel_at(time), @panel) }
     } by {
-      stays_settled(start, @now, time)
+      stays_settled(start, @now, time)  // By induction on the seconds.
     }
 
     spec earlier = self
