@@ -14,6 +14,15 @@ pub fn Bench.new(site: Str) -> Bench {
   bench
 }
 
+const sample_site: Str = embed "../banquet-hall.txt"
+
+// Returns a bench that's running the sample site, and has then run these lines.
+pub fn sample_after(lines: Str) -> Bench {
+  var bench = Bench {}
+  _ = bench.after("{sample_site}\n{lines}")
+  bench
+}
+
 // Fails at the first line that's refused.
 pub fn Bench.run(edit self, lines: Str) {
   for line in lines.lines() {
@@ -48,4 +57,11 @@ pub fn Bench.is_buzzing(self) -> Bool { @status()[0].ends_with("buzzer on") }
 pub fn Bench.after(edit self, lines: Str) -> List<Text> {
   @run(lines)
   @news()
+}
+
+// Runs the lines, and returns just the events that they add, the buzzer's too, as `time text`.
+pub fn Bench.added_by(edit self, lines: Str) -> List<Text> {
+  latest = @simulator.history.latest
+  _ = @after(lines)
+  @simulator.history.page_after(latest).map(event => "{event.time} {event.text}")
 }
