@@ -58,6 +58,7 @@ type Model {
   inputs: List<Input> = List.filled(9, Input {}),
   areas: List<Area> = List.filled(2, Area {}),
   cable: List<Text> = List.filled(10, ""),  // Each is "", "break" or "short".
+  kept: List<Text> = [],  // The events for the alarms that the last step brought in.
 }
 
 fn Model.is_connected(self, at: Int) -> Bool {
@@ -175,6 +176,7 @@ fn Model.step(edit self, edit rng: random.Rng) -> (Text, Bool) {
   call_point = [2, 8][rng.below(2)]
   segment = [0, 1, 3, 5, 9][rng.below(5)]
   level = [0, 0, 0, 0, 0, 295, 300, 3000][rng.below(8)]
+  @kept = []
   line: Text = match rng.below(40) {
     0..=9 => {
       edit input = @inputs[detector]
@@ -204,6 +206,12 @@ fn Model.step(edit self, edit rng: random.Rng) -> (Text, Bool) {
     }
     16..=20 => {
       @cable[segment] = ["", "", "", "", "break", "short"][rng.below(6)]
+      for at, (kind, name, zone) in wired {
+        if @inputs[at].is_unheard and @is_connected(at) {
+          @kept.push("kept {kind.lower_ascii()} {name} {zone_names[zone]}")
+        }
+      }
+
       verb: Text = if @cable[segment] == "" { "REPAIR" } else { @cable[segment].upper_ascii() }
       "{verb} {joint(segment - 1)} {joint(segment)}"
     }
@@ -245,6 +253,17 @@ fn subject(line: Str) -> Text {
   if line.starts_with("loop") { "loop" } else { line.words().list().first_items(2).join(" ") }
 }
 
+// Where an event belongs among those of one command.
+fn place(event: Str) -> Int {
+  match event.cut(' ').0 {
+    "silence" | "reset" | "loop" => 0
+    "detector" | "callpoint" => 1
+    "kept" => 2
+    "zone" => 3
+    else => 4
+  }
+}
+
 // A walk is too short for a detector to use up its allowance, so panel.tests covers that.
 test "the panel agrees with the model, and so does a monitor that only reads the history" {
   var rng = random.new(each(0..60)), model = Model {}, bench = Bench(site())
@@ -257,8 +276,11 @@ test "the panel agrees with the model, and so does a monitor that only reads the
       expect bench.run(line) fails :no_fire | :cause_remains(_)
     }
 
-    for event in bench.news() {
-      if event is "silence" | "reset" { continue }
+    events = bench.news()
+    expect events.filter(event => event.starts_with("kept")) == model.kept
+    expect line.starts_with("ADVANCE") or events.map(event => place(event)).is_sorted()
+    for event in events {
+      if event is "silence" | "reset" or event.starts_with("kept") { continue }
       expect monitor.get(subject(event)) is some(known) and known != event  // Each one is news.
       monitor[subject(event)] = event
     }

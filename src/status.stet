@@ -274,3 +274,14 @@ pub fn a_cut_off_device_is_named(before: Panel, after: Panel, at: Size) -> Bool 
     and line.starts_with("{kind_word(device.kind)} {device.name} ")
     and line.ends_with(" cut-off")
 }
+
+// Whatever change brings it in, and whatever its device and its zone show then.
+pub fn a_kept_alarm_is_named(before: Panel, after: Panel, at: Size) -> Bool {
+  proved require after.has_same_site(before) and at < after.devices.size
+  proved require before.devices[at].has_unheard_alarm and after.wiring.reaches(at)
+  claim result
+
+  device = after.devices[at]
+  kind = if device.is_call_point() { "callpoint" } else { "detector" }
+  news(before, after).has("kept {kind} {device.name} {after.zones[device.zone].name}")
+}
