@@ -3,7 +3,6 @@
 ## Open questions
 - **Can a call point "always" alarm when two wiring faults have cut it off?** No panel could hear it. Here it's reported as cut off, and it keeps the press and alarms the moment that it's connected again, even if it was restored meanwhile. A detector does the same.
 - **Should a press sound other sounders when two faults have cut off all of its own?** Taken as no: the zone goes to fire and the buzzer sounds, but only the table's outputs operate. The alternative is to evacuate every sounder that's still connected.
-- **Should the history name every alarm that a repair brings in?** It has only status lines, so for each zone it names the last of them on the loop. A call point that was pressed and restored while cut off sounds, but may never be named. The alternative is a new kind of event for each alarm that's heard.
 - **How much slow smoke may pass for dust?** Up to 500, so smoke that creeps up by 5 an hour isn't seen until 800 at the default threshold, and doesn't hold off a reset below that. The alternative is a limit in proportion to the threshold.
 - **Does "without delay" cover the table's staged outputs too?** Taken as yes: a call point skips the second opinion and every delay of its zone. So a phased evacuation only happens for detectors.
 - **What if the second opinion never comes?** The wait has an end. The zone then goes to fire if the first detector still shows smoke or is cut off, and otherwise back to normal. Smoke that hasn't tripped it again doesn't count, and begins a new wait if it does so later.
@@ -17,6 +16,7 @@
 4. One break in the loop loses no device, and is reported between the right two.
 5. Allowing for dust never hides smoke that jumps by the threshold or reaches 500 over it, and a wait for a second opinion always ends.
 6. The history tells me every change, in order, and names each device that's cut off.
+7. When a repair brings in an alarm, the history names the device that raised it.
 
 ## Other rules
 - A second opinion is any other trip in the same zone during the wait, including the first detector clearing and tripping again. No output operates during a wait. The wait's last second counts too.

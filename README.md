@@ -70,7 +70,9 @@ The status lines are:
     door NAME ZONE held|released [cut-off]
     damper NAME ZONE open|closed [cut-off]
 
-An event is a status line that has changed, or one of `started`, `loaded` (followed by all of the new site's lines), `silence`, `reset`, `buzzer on` and `buzzer off`. Its time is in simulated seconds since the server started. To miss nothing, a monitor sends `STATUS`, and then `WATCH` with the event number from it. The latest 100,000 events are kept, so a jump in the numbers means that it fell further behind than that.
+An event is a status line that has changed, or one of `started`, `loaded` (followed by all of the new site's lines), `silence`, `reset`, `buzzer on`, `buzzer off`, `kept callpoint NAME ZONE` and `kept detector NAME ZONE`. Its time is in simulated seconds since the server started. To miss nothing, a monitor sends `STATUS`, and then `WATCH` with the event number from it. The latest 100,000 events are kept, so a jump in the numbers means that it fell further behind than that.
+
+A device that's pressed or tripped while it's cut off keeps the alarm, even if it's restored or clears. The repair that connects it raises that alarm and adds one `kept` event for the device, however often it was pressed or tripped. These come in the loop's order, after the repair's detector and call point lines and before its zone lines. An alarm that was heard before the device was cut off gets none.
 
 ## How a detector decides
 Each second that its reading is at or over the threshold adds that reading to its evidence, and it trips at ten times the threshold. That takes ten seconds in thin smoke, and one in thick. Each second under the threshold drains a tenth of that, and it clears when none is left.
@@ -108,6 +110,7 @@ These hold for every site and state. The proofs begin after a request has been p
 **The history has every change, in order.**
 - Events are only added, with consecutive numbers and times that never go back.
 - Each status line that a command or a second changes is added, with that time, and so is each line of a new site. A device that becomes cut off gets a line with its name and `cut-off`.
+- A repair adds a `kept` event, with the device's kind, name and zone, for each kept alarm that it brings in.
 - Skipping ahead leaves the panel just as living through every second would, and adds each change with the second in which it would have come. This covers each hour-long piece of an ADVANCE.
 
 ## What's only tested

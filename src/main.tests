@@ -70,6 +70,20 @@ test "a watcher is sent each event in order, however long it has been quiet" wit
   })
 }
 
+test "a kept alarm is sent to a watcher and stays in the history, but isn't a status line"
+    with scenarios {
+  with_server(() => {
+    load_venue()
+    lines = "BREAK OUT exit\nBREAK exit front\nPRESS exit\nRESTORE exit\n"
+    expect send("a", lines) == "OK\n".repeat(4)
+    expect send("monitor", "WATCH\n") == "OK\n"
+    expect send("a", "REPAIR OUT exit\n") == "OK\n"
+    expect send("monitor", "").lines()[2] == "EVENT 17 0 kept callpoint exit hall"
+    expect send("a", "HISTORY 16\n").lines()[1] == "17 0 kept callpoint exit hall"
+    expect not send("a", "STATUS\n").contains("kept")
+  })
+}
+
 test "a refused command leaves nothing in the history" with scenarios {
   with_server(() => {
     load_venue()

@@ -29,13 +29,16 @@ pub type Status {
   wiring: Diagnosis,
   zones: List<ZoneStatus>,
   pub readonly devices: List<DeviceStatus>,
+  has_kept_alarm: List<Bool>,  // For each device. No line shows it, since the panel can't know yet.
 }
+  claim @has_kept_alarm.size == @devices.size
 
 pub fn Status.new(panel: Panel) -> Status {
   Status {
     wiring: panel.wiring.diagnosis,
     zones: panel.zones.map(zone => zone_status(zone.alarm)),
     devices: List.filled_by(panel.devices.size, at => device_status(panel, at)),
+    has_kept_alarm: panel.devices.map(device => device.has_unheard_alarm),
   }
 }
 
@@ -90,6 +93,13 @@ fn device_state(panel: Panel, device: Device) -> DeviceState {
   }
 }
 
+// Whether that device was keeping an alarm, and has now been connected.
+fn is_brought_in(before: Status, after: Status, at: Size) -> Bool {
+  require at < before.devices.size and at < after.devices.size
+
+  before.has_kept_alarm[at] and not after.devices[at].is_cut_off
+}
+
 // Whether something has happened that a person has to acknowledge.
 pub fn needs_attention(before: Status, after: Status) -> Bool {
   if after.wiring != before.wiring and after.wiring is not :intact { return true }
@@ -126,8 +136,8 @@ pub fn lines(panel: Panel) -> List<Text> {
   shown
 }
 
-// Returns the lines that differ, with causes before their effects: the loop, inputs, zones and then
-// outputs.
+// Returns the lines that differ, and one for each kept alarm that was brought in. Causes come
+// before their effects: the loop, inputs, kept alarms, zones and then outputs.
 pub fn changes(panel: Panel, before: Status, after: Status) -> List<Text> {
   require before.zones.size == after.zones.size
   require before.devices.size == after.devices.size == panel.devices.size
@@ -140,11 +150,16 @@ pub fn changes(panel: Panel, before: Status, after: Status) -> List<Text> {
     if device != before.devices[at] { result.has(device_line(panel, at, device)) }
   }
 
+  claim every at in 0..after.devices.size {
+    if is_brought_in(before, after, at) { result.has(kept_line(panel, at)) }
+  }
+
   // It has no more lines than that.
   claim result.size
     == (if after.wiring != before.wiring { 1 } else { 0 })
       + range_list(0, after.zones.size).count(at => after.zones[at] != before.zones[at])
       + range_list(0, after.devices.size).count(at => after.devices[at] != before.devices[at])
+      + range_list(0, after.devices.size).count(at => is_brought_in(before, after, at))
 
   var cable = List<Text>()
   if after.wiring != before.wiring { cable.push(loop_line(panel, after.wiring)) }
@@ -176,7 +191,18 @@ pub fn changes(panel: Panel, before: Status, after: Status) -> List<Text> {
     group.push(device_line(panel, at, device))
   }
 
-  cable + inputs + zones + outputs
+  var kept = List<Text>()
+  for at in 0..after.devices.size {
+    invariant every done in 0..at {
+      if is_brought_in(before, after, done) { kept.has(kept_line(panel, done)) }
+    }
+
+    invariant kept.size == range_list(0, at).count(done => is_brought_in(before, after, done))
+
+    if is_brought_in(before, after, at) { kept.push(kept_line(panel, at)) }
+  }
+
+  cable + inputs + kept + zones + outputs
 }
 
 fn loop_line(panel: Panel, diagnosis: Diagnosis) -> Text {
@@ -221,6 +247,13 @@ fn device_line(panel: Panel, at: Size, status: DeviceStatus) -> Text {
   if status.is_dirty { line.add(" dirty") }
   if status.is_cut_off { line.add(" cut-off") }
   line
+}
+
+fn kept_line(panel: Panel, at: Size) -> Text {
+  require at < panel.devices.size
+
+  device = panel.devices[at]
+  "kept {kind_word(device.kind)} {device.name} {panel.zones[device.zone].name}"
 }
 
 table kind_word(kind: Kind) -> Str {
