@@ -1,5 +1,8 @@
 import ./helpers { Bench, sample_after }
 
+const two_breaks = "BREAK OUT front-door\nBREAK range extract"
+const around_garden_exit = "BREAK ballroom-horn garden-exit\nBREAK garden-exit servery"
+
 // ## Kept alarms
 
 test "a repair names a press that was restored, though its zone names a later device" {
@@ -26,8 +29,7 @@ test "a repair names a press that was restored, though its zone names a later de
 }
 
 test "presses while cut off are named once, even if they change nothing in their zone" {
-  var bench = sample_after("PRESS garden-exit\nRESTORE garden-exit")
-  bench.run("BREAK ballroom-horn garden-exit\nBREAK garden-exit servery\nACK")
+  var bench = sample_after("PRESS garden-exit\nRESTORE garden-exit\n{around_garden_exit}\nACK")
   expect bench.added_by("PRESS garden-exit\nRESTORE garden-exit\n".repeat(2)).is_empty()
   expect bench.added_by("REPAIR garden-exit servery") == [
     "0 loop break ballroom-horn garden-exit",
@@ -35,6 +37,10 @@ test "presses while cut off are named once, even if they change nothing in their
     "0 kept callpoint garden-exit ballroom",
     "0 buzzer on",
   ]
+
+  bench.run("BREAK garden-exit servery\nACK")
+  expect bench.added_by("REPAIR garden-exit servery")
+    == ["0 loop break ballroom-horn garden-exit", "0 callpoint garden-exit ballroom ready"]
 }
 
 test "a kept alarm is named by the repair that connects its own device" {
@@ -44,4 +50,54 @@ test "a kept alarm is named by the repair that connects its own device" {
     == ["kept callpoint front-door foyer"]
   expect bench.after("REPAIR stage ballroom-horn").filter(event => event.starts_with("kept"))
     == ["kept detector range kitchen"]
+}
+
+// ## The buzzer, at a repair
+
+test "mending one of two faults leaves the buzzer off" {
+  var bench = sample_after("{two_breaks}\nACK")
+  expect bench.added_by("REPAIR range extract") == [
+    "0 loop break OUT front-door",
+    "0 callpoint front-door foyer ready",
+    "0 detector dance-floor ballroom clear",
+    "0 detector stage ballroom clear",
+    "0 callpoint garden-exit ballroom ready",
+    "0 detector range kitchen clear",
+    "0 sounder foyer-bell foyer quiet",
+    "0 door ballroom-doors ballroom held",
+    "0 sounder ballroom-horn ballroom quiet",
+    "0 door servery kitchen held",
+  ]
+  expect bench.status()[0].ends_with("buzzer off")
+}
+
+test "a repair never stops the buzzer" {
+  expect sample_after("{two_breaks}\nREPAIR range extract\nREPAIR OUT front-door").is_buzzing()
+}
+
+test "a repair sounds it for a fault that wasn't shown before" {
+  var bench = sample_after("{two_breaks}\nSHORT stage ballroom-horn\nACK")
+  events = bench.added_by("REPAIR range extract")
+  expect events.first() == "0 loop break OUT front-door short stage ballroom-horn"
+  expect events.last() == "0 buzzer on"
+}
+
+test "a repair sounds it for a call point that comes back pressed, whose zone stays silenced" {
+  var bench = sample_after("PRESS garden-exit\nSILENCE\n{around_garden_exit}\nACK")
+  expect bench.added_by("REPAIR garden-exit servery") == [
+    "0 loop break ballroom-horn garden-exit",
+    "0 callpoint garden-exit ballroom pressed",
+    "0 buzzer on",
+  ]
+  expect bench.status().has("zone ballroom silenced garden-exit")
+}
+
+test "a repair sounds it for a detector that comes back in smoke or dirty" {
+  (cause, shown) = each(
+    ("SMOKE range 6000\nADVANCE 1s", "detector range kitchen smoke"),
+    ("DUST range 0 5\nADVANCE 100h", "detector range kitchen clear dirty"),
+  )
+  var bench = sample_after("{cause}\nBREAK servery range\nBREAK range extract\nACK")
+  expect bench.after("REPAIR range extract") == ["loop break servery range", shown]
+  expect bench.is_buzzing()
 }

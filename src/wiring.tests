@@ -82,10 +82,10 @@ test "of the alarms that a repair brings in, a zone names the last on the loop" 
   expect news.has("zone hall fire stage") and news.has("sounder bell hall evacuate")
 }
 
-test "a repair sounds the buzzer if it leaves another fault" {
+test "a repair doesn't sound the buzzer for a fault that was already shown" {
   var bench = Bench(ring)
   bench.run("BREAK OUT exit\nBREAK stage servery\nACK\nREPAIR OUT exit")
-  expect bench.is_buzzing()
+  expect not bench.is_buzzing()
   bench.run("ACK\nREPAIR stage servery")
   expect not bench.is_buzzing()
 }
