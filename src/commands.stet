@@ -1,5 +1,5 @@
 // Carries out requests. Nothing here waits, so its tests need no network.
-import ./panel { keeps_fires, silences_nothing }
+import ./panel { brings_back_trouble, keeps_fires, silences_nothing }
 import ./protocol { Command, LoadStep, Query }
 import ./refusal { Refusal }
 import ./simulator { Simulator }
@@ -45,6 +45,14 @@ pub fn run(edit simulator: Simulator, command: Command) {
     }
     :reset => fails == any at in 0..start.panel.devices.size { start.panel.is_in_the_way(at) }
     else => true
+  }
+
+  // A repair sounds the buzzer just when it has news, and never stops it.
+  claim if succeeds and command is :cable(_, _, :sound) {
+    simulator.is_buzzing
+      == (start.is_buzzing
+        or simulator.panel.wiring.shows_new_fault(start.panel.wiring)
+        or brings_back_trouble(start.panel, simulator.panel))
   }
 
   match command {

@@ -62,6 +62,8 @@ pub spec fn Device.is_installed_as(self, other: Device) -> Bool {
   }
 }
 
+pub spec fn Device.is_dirty(self) -> Bool { @kind is :detector(detector) and detector.is_dirty() }
+
 pub spec fn Device.is_evacuated_by(self, cause: Zone) -> Bool {
   @kind is :sounder and cause.has_effect(:evacuate, @zone)
 }

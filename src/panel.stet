@@ -503,3 +503,12 @@ pub spec fn silences_nothing(before: [Zone], after: [Zone]) -> Bool {
     if after[id].is_silenced() { before[id].is_silenced() }
   }
 }
+
+// A device is connected again that has kept an alarm, or is pressed, tripped or dirty.
+pub spec fn brings_back_trouble(before: Panel, after: Panel) -> Bool {
+  any at, device in before.devices {
+    not before.wiring.reaches(at)
+      and after.wiring.reaches(at)
+      and (device.has_unheard_alarm or device.kind.is_active() or device.is_dirty())
+  }
+}

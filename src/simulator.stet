@@ -16,7 +16,7 @@ pub type Simulator {
   pub readonly now: Int = 0,  // Simulated seconds since the server started.
   pub readonly panel: Panel = Panel.empty(),
   pub readonly history: History = History(),
-  is_buzzing: Bool = false,
+  pub readonly is_buzzing: Bool = false,
 }
   // The history is in order of time, and is only ever added to.
   claim @now >= 0 and every event in @history.told { event.time <= @now }

@@ -55,6 +55,7 @@ type Area { state: Text = "normal", by: Int = 0, since: Int = 0, is_manual: Bool
 
 type Model {
   now: Int = 0,
+  is_buzzing: Bool = false,
   inputs: List<Input> = List.filled(9, Input {}),
   areas: List<Area> = List.filled(2, Area {}),
   cable: List<Text> = List.filled(10, ""),  // Each is "", "break" or "short".
@@ -71,6 +72,7 @@ fn Model.listen(edit self) {
   for at, (kind, _, zone) in wired {
     if not @inputs[at].is_unheard or not @is_connected(at) { continue }
     @inputs[at].is_unheard = false
+    @is_buzzing = true
     edit area = @areas[zone]
     if area.state is "normal" | "waiting" { area.since = @now }
     may_wait = kind == "DETECTOR" and area.state == "normal" and waits[zone] > 0
@@ -88,6 +90,7 @@ fn Model.tick(edit self) {
       for (cause, action, _, delay) in rows {
         if cause == zone and action is "alert" | "evacuate" and @now == since + delay {
           @areas[zone].state = "fire"
+          @is_buzzing = true
         }
       }
     }
@@ -112,6 +115,7 @@ fn Model.tick(edit self) {
     if state == "waiting" and @now == since + waits[zone] {
       is_fire = @inputs[by].is_on or not @is_connected(by)
       @areas[zone] = if is_fire { Area { state: "fire", by, since: @now } } else { Area {} }
+      if is_fire { @is_buzzing = true }
     }
   }
 }
@@ -131,13 +135,19 @@ fn joint(at: Int) -> Text {
   if at < 0 { "OUT" } else if at == 9 { "RETURN" } else { wired[at].1 }
 }
 
-fn Model.status(self) -> List<Text> {
+// The faults that the loop's line shows.
+fn Model.faults(self) -> List<Text> {
   var faults = List<Text>()
   for at, fault in @cable {
     if fault != "" { faults.push("{fault} {joint(at - 1)} {joint(at)}") }
   }
 
   if faults.size > 2 { faults.remove_range(1, faults.size - 1) }
+  faults
+}
+
+fn Model.status(self) -> List<Text> {
+  faults = @faults()
   var lines: List<Text> = [
     if faults.is_empty() { "loop intact" } else { "loop {faults.join(" ")}" },
   ]
@@ -197,7 +207,10 @@ fn Model.step(edit self, edit rng: random.Rng) -> (Text, Bool) {
       "DUST {wired[detector].1} {level / 10} {growth}"
     }
     11 => {
-      @inputs[call_point] = Input { is_on: true, is_unheard: true }
+      area = @areas[wired[call_point].2]
+      is_repeat =
+        @device_state(call_point) == "pressed" and area.state == "fire" and area.by == call_point
+      @inputs[call_point] = Input { is_on: true, is_unheard: not is_repeat }
       "PRESS {wired[call_point].1}"
     }
     12..=15 => {
@@ -205,13 +218,7 @@ fn Model.step(edit self, edit rng: random.Rng) -> (Text, Bool) {
       "RESTORE {wired[call_point].1}"
     }
     16..=20 => {
-      @cable[segment] = ["", "", "", "", "break", "short"][rng.below(6)]
-      for at, (kind, name, zone) in wired {
-        if @inputs[at].is_unheard and @is_connected(at) {
-          @kept.push("kept {kind.lower_ascii()} {name} {zone_names[zone]}")
-        }
-      }
-
+      @set_cable(segment, ["", "", "", "", "break", "short"][rng.below(6)])
       verb: Text = if @cable[segment] == "" { "REPAIR" } else { @cable[segment].upper_ascii() }
       "{verb} {joint(segment - 1)} {joint(segment)}"
     }
@@ -226,6 +233,19 @@ fn Model.step(edit self, edit rng: random.Rng) -> (Text, Bool) {
 
   @listen()
   (line, true)
+}
+
+fn Model.set_cable(edit self, segment: Int, fault: Str) {
+  before = self
+  @cable[segment] = fault
+  if @faults().any(shown => not before.faults().has(shown)) { @is_buzzing = true }
+  for at, (kind, name, zone) in wired {
+    if before.is_connected(at) or not @is_connected(at) { continue }
+    if @inputs[at].is_on { @is_buzzing = true }
+    if @inputs[at].is_unheard {
+      @kept.push("kept {kind.lower_ascii()} {name} {zone_names[zone]}")
+    }
+  }
 }
 
 fn Model.silence(edit self) -> Bool {
@@ -268,7 +288,7 @@ fn place(event: Str) -> Int {
 test "the panel agrees with the model, and so does a monitor that only reads the history" {
   var rng = random.new(each(0..60)), model = Model {}, bench = Bench(site())
   var monitor = Map.of(model.status(), line => (subject(line), line))
-  for _ in 0..400 {
+  for step in 0..400 {
     (line, is_allowed) = model.step(edit rng)
     if is_allowed {
       bench.run(line)
@@ -287,5 +307,12 @@ test "the panel agrees with the model, and so does a monitor that only reads the
 
     expect bench.status()[1..] == model.status()
     expect monitor.values() == model.status()
+
+    // A buzzer that's on hides what would sound it, so most steps are acknowledged.
+    expect bench.is_buzzing() == model.is_buzzing
+    if step % 4 > 0 {
+      bench.run("ACK")
+      model.is_buzzing = false
+    }
   }
 }

@@ -92,6 +92,17 @@ pub spec fn Wiring.has_one_fault_at_most(self) -> Bool {
   every later in 0..@segments.size { @segments[later] is :sound or is_sound(@segments, 0, later) }
 }
 
+// The panel shows a fault that has sound cable from it to either end.
+spec fn Wiring.shows(self, segment: Int, fault: Condition) -> Bool {
+  fault is not :sound
+    and @segments.get(segment) == fault
+    and (is_sound(@segments, 0, segment) or is_sound(@segments, segment + 1, @segments.size))
+}
+
+pub spec fn Wiring.shows_new_fault(self, before: Wiring) -> Bool {
+  any segment, fault in @segments { @shows(segment, fault) and not before.shows(segment, fault) }
+}
+
 pub proof fn one_break_loses_nothing(wiring: Wiring, segment: Size, device: Size) {
   require segment < wiring.segments.size and wiring.segments[segment] is :broken
   require every at, other in wiring.segments { at == segment or other is :sound }
