@@ -23,7 +23,7 @@
 - A zone's delays count from when it went to fire. Later detectors don't restart them.
 - A new trip or press in a silenced zone sounds it again. Silencing doesn't move doors or dampers, and is refused if no zone is in fire.
 - Reset is also refused for a detector that's over its threshold but hasn't tripped yet, and for any detector or call point that's cut off in a zone with an alarm.
-- Only ACK stops the buzzer. Neither silence nor reset needs an ACK first. A repair sounds it too, if the loop then shows another fault.
+- Only ACK stops the buzzer. Neither silence nor reset needs an ACK first.
 - Every device has an isolator, so a short loses no more than a break. With several faults, only the nearest to each terminal is reported.
 - A sounder that's cut off is quiet, a door is released and a damper is closed, until it's connected again.
 - Dust settles and is allowed for at the top of each simulated hour. Smoke that lingers under the threshold is allowed for as if it were dust, and a sudden cloud of dust counts as smoke.

@@ -74,6 +74,8 @@ An event is a status line that has changed, or one of `started`, `loaded` (follo
 
 A device that's pressed or tripped while it's cut off keeps the alarm, even if it's restored or clears. The repair that connects it raises that alarm and adds one `kept` event for the device, however often it was pressed or tripped. These come in the loop's order, after the repair's detector and call point lines and before its zone lines. An alarm that was heard before the device was cut off gets none.
 
+A repair sounds the buzzer only if the loop's line then has a fault that it didn't have just before, or it brings in a kept alarm, or a device comes back showing `smoke`, `pressed` or `dirty`. It never stops the buzzer.
+
 ## How a detector decides
 Each second that its reading is at or over the threshold adds that reading to its evidence, and it trips at ten times the threshold. That takes ten seconds in thin smoke, and one in thick. Each second under the threshold drains a tenth of that, and it clears when none is left.
 

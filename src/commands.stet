@@ -53,6 +53,8 @@ pub fn run(edit simulator: Simulator, command: Command) {
       == (start.is_buzzing
         or simulator.panel.wiring.shows_new_fault(start.panel.wiring)
         or brings_back_trouble(start.panel, simulator.panel))
+  } by {
+    status.a_cable_sounds_only_for_news(start.panel, simulator.panel)
   }
 
   match command {

@@ -168,6 +168,11 @@ pub fn Panel.set_cable(edit self, segment: Size, condition: Condition) {
     }
   }
 
+  // Apart from the alarms that it brings in, it changes no zone and no device's own state.
+  claim every at, device in old @devices { @devices[at].kind == device.kind }
+  claim identical(@zones, old @zones)
+    or any at, device in old @devices { device.has_unheard_alarm and @wiring.reaches(at) }
+
   @wiring.set(segment, condition)
   for at, edit device in @devices { poll(@wiring, at, edit device, edit @zones[device.zone]) }
 }

@@ -81,6 +81,10 @@ pub fn Simulator.operate(edit self, change: fn(edit Panel) fails Refusal) {
     every line in news { @history.tells(old @history.latest, @now, line) }
   }
 
+  claim if succeeds and status.sounds_buzzer(old @panel, @panel) returns sounds {
+    @is_buzzing == (old @is_buzzing or sounds)
+  }
+
   before = Status(@panel)
   change(edit @panel)
   after = Status(@panel)

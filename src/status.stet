@@ -1,7 +1,7 @@
 // What the panel shows: one line for the loop, and one for each zone and device. The history is
 // made by comparing two statuses, so no rule has to remember to report what it changed.
 import ./device { Device, Kind }
-import ./panel { Panel }
+import ./panel { Panel, brings_back_trouble }
 import ./wiring { Diagnosis, Fault }
 import ./zone { Alarm }
 
@@ -102,7 +102,7 @@ fn is_brought_in(before: Status, after: Status, at: Size) -> Bool {
 
 // Whether something has happened that a person has to acknowledge.
 pub fn needs_attention(before: Status, after: Status) -> Bool {
-  if after.wiring != before.wiring and after.wiring is not :intact { return true }
+  if after.wiring.has_new_fault(before.wiring) { return true }
   for at, zone in after.zones {
     if zone != before.zones[at] and zone is :waiting(_) | :fire(_) { return true }
   }
@@ -111,6 +111,7 @@ pub fn needs_attention(before: Status, after: Status) -> Bool {
     earlier = before.devices[at]
     if device.state != earlier.state and device.state is :smoke | :pressed { return true }
     if device.is_dirty and not earlier.is_dirty { return true }
+    if is_brought_in(before, after, at) { return true }
   }
 
   false
@@ -270,6 +271,22 @@ table kind_word(kind: Kind) -> Str {
 // say that it leaves nothing out.
 pub fn news(before: Panel, after: Panel) -> List<Text> {
   changes(after, Status(before), Status(after))
+}
+
+// Whether a change has to sound the buzzer.
+pub fn sounds_buzzer(before: Panel, after: Panel) -> Bool {
+  needs_attention(Status(before), Status(after))
+}
+
+pub proof fn a_cable_sounds_only_for_news(before: Panel, after: Panel) {
+  require after.has_same_site(before)
+  require every at, device in before.devices { after.devices[at].kind == device.kind }
+  require identical(after.zones, before.zones)
+    or any at, device in before.devices { device.has_unheard_alarm and after.wiring.reaches(at) }
+  claim sounds_buzzer(before, after)
+    == (after.wiring.shows_new_fault(before.wiring) or brings_back_trouble(before, after))
+
+  wiring.new_faults_are_found(before.wiring, after.wiring)
 }
 
 pub fn a_changed_loop_is_news(before: Panel, after: Panel) -> Bool {

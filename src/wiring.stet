@@ -9,6 +9,23 @@ pub data Fault { segment: Size, is_short: Bool }
 // With more than one fault, the panel can only see the nearest to each end.
 pub type Diagnosis = intact | single(Fault) | split(first: Fault, last: Fault)
 
+// Whether it has a fault, of that kind and in that place, that the earlier one didn't.
+pub fn Diagnosis.has_new_fault(self, before: Diagnosis) -> Bool {
+  match self {
+    :intact => false
+    :single(fault) => not before.has(fault)
+    :split(first, last) => not before.has(first) or not before.has(last)
+  }
+}
+
+fn Diagnosis.has(self, fault: Fault) -> Bool {
+  match self {
+    :intact => false
+    :single(only) => fault == only
+    :split(first, last) => fault == first or fault == last
+  }
+}
+
 // All that the panel learns by driving the loop from one end: how many devices answer, counting its
 // own other terminal as one more, and whether it was a short that stopped it there.
 data Probe { answers: Size, is_short: Bool }
@@ -101,6 +118,10 @@ spec fn Wiring.shows(self, segment: Int, fault: Condition) -> Bool {
 
 pub spec fn Wiring.shows_new_fault(self, before: Wiring) -> Bool {
   any segment, fault in @segments { @shows(segment, fault) and not before.shows(segment, fault) }
+}
+
+pub proof fn new_faults_are_found(before: Wiring, after: Wiring) {
+  claim after.diagnosis.has_new_fault(before.diagnosis) == after.shows_new_fault(before)
 }
 
 pub proof fn one_break_loses_nothing(wiring: Wiring, segment: Size, device: Size) {
