@@ -101,3 +101,34 @@ test "a repair sounds it for a detector that comes back in smoke or dirty" {
   expect bench.after("REPAIR range extract") == ["loop break servery range", shown]
   expect bench.is_buzzing()
 }
+
+// ## The buzzer, after an ACK
+
+test "a wait that runs out sounds the buzzer again" {
+  var bench = sample_after("SMOKE stage 600\nADVANCE 5s\nACK")
+  expect bench.added_by("ADVANCE 2m").last() == "125 buzzer on"
+}
+
+test "so does a second press of a restored call point" {
+  var bench = sample_after("PRESS front-door\nRESTORE front-door\nACK")
+  expect bench.added_by("PRESS front-door")
+    == ["0 callpoint front-door foyer pressed", "0 buzzer on"]
+}
+
+test "so does a detector that trips again" {
+  var bench = sample_after("SMOKE range 6000\nADVANCE 1s\nSMOKE range 0\nADVANCE 10s\nACK")
+  expect bench.added_by("SMOKE range 6000\nADVANCE 1s")
+    == ["12 detector range kitchen smoke", "12 buzzer on"]
+}
+
+test "so does a fault that changes its kind" {
+  var bench = sample_after("{two_breaks}\nACK")
+  expect bench.added_by("SHORT range extract")
+    == ["0 loop break OUT front-door short range extract", "0 buzzer on"]
+}
+
+test "a call point that's still pressed is only news if pressing it again changes its zone" {
+  var bench = sample_after("PRESS front-door\nACK")
+  expect bench.added_by("PRESS front-door").is_empty()
+  expect bench.added_by("SILENCE\nPRESS front-door").last() == "0 buzzer on"
+}
