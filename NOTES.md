@@ -17,6 +17,7 @@
 5. Allowing for dust never hides smoke that jumps by the threshold or reaches 500 over it, and a wait for a second opinion always ends.
 6. The history tells me every change, in order, and names each device that's cut off.
 7. When a repair brings in an alarm, the history names the device that raised it.
+8. Every new alarm, and every fault that's newly shown, sounds the buzzer, whatever I acknowledged before.
 
 ## Other rules
 - A second opinion is any other trip in the same zone during the wait, including the first detector clearing and tripping again. No output operates during a wait. The wait's last second counts too.
@@ -24,6 +25,7 @@
 - A new trip or press in a silenced zone sounds it again. Silencing doesn't move doors or dampers, and is refused if no zone is in fire.
 - Reset is also refused for a detector that's over its threshold but hasn't tripped yet, and for any detector or call point that's cut off in a zone with an alarm.
 - Only ACK stops the buzzer. Neither silence nor reset needs an ACK first.
+- Pressing a call point that's connected and still pressed sounds the buzzer only if that changes its zone's line, as it does when the zone was silenced.
 - Every device has an isolator, so a short loses no more than a break. With several faults, only the nearest to each terminal is reported.
 - A sounder that's cut off is quiet, a door is released and a damper is closed, until it's connected again.
 - Dust settles and is allowed for at the top of each simulated hour. Smoke that lingers under the threshold is allowed for as if it were dust, and a sudden cloud of dust counts as smoke.

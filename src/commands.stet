@@ -1,5 +1,5 @@
 // Carries out requests. Nothing here waits, so its tests need no network.
-import ./panel { brings_back_trouble, keeps_fires, silences_nothing }
+import ./panel { brings_back_trouble, has_new_trouble, keeps_fires, silences_nothing }
 import ./protocol { Command, LoadStep, Query }
 import ./refusal { Refusal }
 import ./simulator { Simulator }
@@ -46,6 +46,11 @@ pub fn run(edit simulator: Simulator, command: Command) {
     :reset => fails == any at in 0..start.panel.devices.size { start.panel.is_in_the_way(at) }
     else => true
   }
+
+  // Whatever was acknowledged before, a new alarm or fault sounds the buzzer, and only ACK stops
+  // it.
+  claim if succeeds and has_new_trouble(start.panel, simulator.panel) { simulator.is_buzzing }
+  claim if start.is_buzzing and command is not :acknowledge { simulator.is_buzzing }
 
   // A repair sounds the buzzer just when it has news, and never stops it.
   claim if succeeds and command is :cable(_, _, :sound) {

@@ -64,6 +64,11 @@ pub spec fn Device.is_installed_as(self, other: Device) -> Bool {
 
 pub spec fn Device.is_dirty(self) -> Bool { @kind is :detector(detector) and detector.is_dirty() }
 
+// It has been pressed, or has tripped or become dirty.
+pub spec fn Device.is_newly_troubled(self, before: Device) -> Bool {
+  (@kind.is_active() and not before.kind.is_active()) or (@is_dirty() and not before.is_dirty())
+}
+
 pub spec fn Device.is_evacuated_by(self, cause: Zone) -> Bool {
   @kind is :sounder and cause.has_effect(:evacuate, @zone)
 }

@@ -511,9 +511,21 @@ pub spec fn silences_nothing(before: [Zone], after: [Zone]) -> Bool {
 
 // A device is connected again that has kept an alarm, or is pressed, tripped or dirty.
 pub spec fn brings_back_trouble(before: Panel, after: Panel) -> Bool {
-  any at, device in before.devices {
+  before.devices.size == after.devices.size and any at, device in after.devices {
     not before.wiring.reaches(at)
       and after.wiring.reaches(at)
-      and (device.has_unheard_alarm or device.kind.is_active() or device.is_dirty())
+      and (before.devices[at].has_unheard_alarm or device.kind.is_active() or device.is_dirty())
   }
+}
+
+// Something that nobody can have acknowledged yet. It's spelled out on the panel itself, so that it
+// shares no slip with what the status shows.
+pub spec fn has_new_trouble(before: Panel, after: Panel) -> Bool {
+  after.has_same_site(before)
+    and (after.wiring.shows_new_fault(before.wiring)
+      or brings_back_trouble(before, after)
+      or (any id, zone in after.zones { zone.is_newly_raised(before.zones[id]) })
+      or any at, device in after.devices {
+        after.wiring.reaches(at) and device.is_newly_troubled(before.devices[at])
+      })
 }

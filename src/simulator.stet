@@ -2,7 +2,7 @@
 import shared_state { SharedState, Visitor }
 import tasks
 import ./history { History }
-import ./panel { Panel }
+import ./panel { Panel, has_new_trouble }
 import ./refusal { Refusal }
 import ./site { Site, every_alarm_sounds }
 import ./status { Status }
@@ -22,6 +22,8 @@ pub type Simulator {
   claim @now >= 0 and every event in @history.told { event.time <= @now }
   claim every at in 1..@history.told.size { @history.told[at - 1].time <= @history.told[at].time }
   claim every method { (old @history.told).is_prefix_of(@history.told) }
+  // Only ACK stops the buzzer.
+  claim every method except [acknowledge] { @is_buzzing or not old @is_buzzing }
 
 pub fn Simulator.new() -> Simulator {
   var simulator = Simulator {}
@@ -81,8 +83,8 @@ pub fn Simulator.operate(edit self, change: fn(edit Panel) fails Refusal) {
     every line in news { @history.tells(old @history.latest, @now, line) }
   }
 
-  claim if succeeds and status.sounds_buzzer(old @panel, @panel) returns sounds {
-    @is_buzzing == (old @is_buzzing or sounds)
+  claim if succeeds {
+    @is_buzzing == (old @is_buzzing or status.sounds_buzzer(old @panel, @panel))
   }
 
   before = Status(@panel)
@@ -124,13 +126,16 @@ pub fn Simulator.advance(edit self, seconds: Size) {
   // Each change on the way is in the history, with the second in which it came.
   claim @has_told_all_since(start)
 
+  // An alarm or a dirty detector in any of those seconds leaves the buzzer on.
+  claim @has_buzzed_since(start)
+
   end = @now + seconds
   while @now < end {
     // The panel is where living through every second would have brought it.
     invariant start.now <= @now <= end and identical(@panel, start.panel_at(@now))
 
     // Nothing so far has gone untold.
-    invariant @has_told_all_since(start)
+    invariant @has_told_all_since(start) and @has_buzzed_since(start)
 
     // Nothing happens to a settled panel until the top of the hour.
     next_hour = (@now / hour + 1) * hour
@@ -180,6 +185,12 @@ spec fn Simulator.has_told_all_since(self, start: Simulator) -> Bool {
     if not identical(before, after) and status.news(before, after) returns news {
       every line in news { @history.tells(start.history.latest, time + 1, line) }
     }
+  }
+}
+
+spec fn Simulator.has_buzzed_since(self, start: Simulator) -> Bool {
+  every time in start.now..@now {
+    if has_new_trouble(start.panel_at(time), start.panel_at(time + 1)) { @is_buzzing }
   }
 }
 

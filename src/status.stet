@@ -1,7 +1,7 @@
 // What the panel shows: one line for the loop, and one for each zone and device. The history is
 // made by comparing two statuses, so no rule has to remember to report what it changed.
 import ./device { Device, Kind }
-import ./panel { Panel, brings_back_trouble }
+import ./panel { Panel, brings_back_trouble, has_new_trouble }
 import ./wiring { Diagnosis, Fault }
 import ./zone { Alarm }
 
@@ -275,6 +275,11 @@ pub fn news(before: Panel, after: Panel) -> List<Text> {
 
 // Whether a change has to sound the buzzer.
 pub fn sounds_buzzer(before: Panel, after: Panel) -> Bool {
+  proved require after.has_same_site(before)
+  claim never panics
+  claim if has_new_trouble(before, after) { result }
+
+  proof wiring.new_faults_are_found(before.wiring, after.wiring)
   needs_attention(Status(before), Status(after))
 }
 

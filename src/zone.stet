@@ -169,6 +169,15 @@ pub spec fn Zone.is_acting_on(self, device: Int) -> Bool {
   @alarm is :fire(_) or (@alarm is :waiting(wait) and wait.by == device)
 }
 
+// The zone has begun a wait or a fire, or its fire is no longer silenced.
+pub spec fn Zone.is_newly_raised(self, before: Zone) -> Bool {
+  match @alarm {
+    :normal => false
+    :waiting(_) => before.alarm is not :waiting(_)
+    :fire(fire) => not fire.is_silenced and (before.alarm is not :fire(_) or before.is_silenced())
+  }
+}
+
 pub spec fn Zone.is_installed_as(self, other: Zone) -> Bool {
   @name == other.name and @wait == other.wait and identical(@delays, other.delays)
 }
