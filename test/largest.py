@@ -37,6 +37,25 @@ class Client:
         return int(self.ask("STATUS")[0].split()[4])
 
 
+def every_input_keeps_an_alarm(client):
+    """One repair brings in as many alarms as a site can have, and names each in the loop's order."""
+    inputs = [(["callpoint", "detector"][n % 2], NAMES[n], ZONES[n % 64]) for n in range(499)]
+    call_points, detectors = NAMES[:499:2], NAMES[1:499:2]
+    client.do("SITE " + " ".join(ZONES))
+    client.do(*(f"{kind.upper()} {name} {zone}" for kind, name, zone in inputs))
+    client.do(f"SOUNDER {NAMES[-1]} {ZONES[0]}", "EFFECT * evacuate *", "START")
+    client.do(f"BREAK OUT {NAMES[0]}", f"BREAK {NAMES[-1]} RETURN", "ACK")
+    client.do(*(f"{verb} {name}" for name in call_points for verb in ["PRESS", "RESTORE"]))
+    for level in [3000, 0]:
+        client.do(*(f"SMOKE {name} {level}" for name in detectors), "ADVANCE 10s")
+    before = client.latest_event()
+    client.do(f"REPAIR OUT {NAMES[0]}")
+    events = [line.split(" ", 2)[2] for line in client.ask(f"HISTORY {before}")]
+    assert events[500:999] == ["kept " + " ".join(device) for device in inputs]
+    assert client.ask("STATUS")[0].endswith("buzzer on")
+    client.do("RESET", "ACK")
+
+
 def load(client):
     client.do("SITE " + " ".join(ZONES), *(" ".join(device) for device in DEVICES))
     for action in ["alert", "evacuate", "release", "close"]:
@@ -117,6 +136,7 @@ try:
     assert server.stdout.readline().startswith(b"listening")
     installer = Client()
     for step in [
+        every_input_keeps_an_alarm,
         load,
         real_time_passes,
         a_month_of_fires,
