@@ -29,17 +29,35 @@ pub type Status {
   wiring: Diagnosis,
   zones: List<ZoneStatus>,
   pub readonly devices: List<DeviceStatus>,
-  has_kept_alarm: List<Bool>,  // For each device. No line shows it, since the panel can't know yet.
+  kept: List<Size>,  // The devices that are keeping an alarm. No line shows that.
 }
-  claim @has_kept_alarm.size == @devices.size
+  claim every at in @kept { at < @devices.size }
 
 pub fn Status.new(panel: Panel) -> Status {
   Status {
     wiring: panel.wiring.diagnosis,
     zones: panel.zones.map(zone => zone_status(zone.alarm)),
     devices: List.filled_by(panel.devices.size, at => device_status(panel, at)),
-    has_kept_alarm: panel.devices.map(device => device.has_unheard_alarm),
+    kept: kept_alarms(panel),
   }
+}
+
+fn kept_alarms(panel: Panel) -> List<Size> {
+  claim every at in result {
+    at < panel.devices.size and panel.devices[at].has_unheard_alarm
+  }
+
+  claim every at, device in panel.devices {
+    if device.has_unheard_alarm { result.has(at) }
+  }
+
+  var kept = List<Size>()
+  if panel.wiring.diagnosis is not :split(_, _) { return kept }  // Nothing is cut off.
+  for at, device in panel.devices {
+    if device.has_unheard_alarm { kept.push(at) }
+  }
+
+  kept
 }
 
 fn zone_status(alarm: Alarm) -> ZoneStatus {
@@ -93,11 +111,11 @@ fn device_state(panel: Panel, device: Device) -> DeviceState {
   }
 }
 
-// Whether that device was keeping an alarm, and has now been connected.
-fn is_brought_in(before: Status, after: Status, at: Size) -> Bool {
-  require at < before.devices.size and at < after.devices.size
+// The devices that were keeping an alarm, and have now been connected.
+fn brought_in(before: Status, after: Status) -> List<Size> {
+  require before.devices.size == after.devices.size
 
-  before.has_kept_alarm[at] and not after.devices[at].is_cut_off
+  before.kept.filter(at => not after.devices[at].is_cut_off)
 }
 
 // Whether something has happened that a person has to acknowledge.
@@ -111,10 +129,9 @@ pub fn needs_attention(before: Status, after: Status) -> Bool {
     earlier = before.devices[at]
     if device.state != earlier.state and device.state is :smoke | :pressed { return true }
     if device.is_dirty and not earlier.is_dirty { return true }
-    if is_brought_in(before, after, at) { return true }
   }
 
-  false
+  not brought_in(before, after).is_empty()
 }
 
 // ## As text
@@ -151,16 +168,14 @@ pub fn changes(panel: Panel, before: Status, after: Status) -> List<Text> {
     if device != before.devices[at] { result.has(device_line(panel, at, device)) }
   }
 
-  claim every at in 0..after.devices.size {
-    if is_brought_in(before, after, at) { result.has(kept_line(panel, at)) }
-  }
+  claim every at in brought_in(before, after) { result.has(kept_line(panel, at)) }
 
   // It has no more lines than that.
   claim result.size
     == (if after.wiring != before.wiring { 1 } else { 0 })
       + range_list(0, after.zones.size).count(at => after.zones[at] != before.zones[at])
       + range_list(0, after.devices.size).count(at => after.devices[at] != before.devices[at])
-      + range_list(0, after.devices.size).count(at => is_brought_in(before, after, at))
+      + brought_in(before, after).size
 
   var cable = List<Text>()
   if after.wiring != before.wiring { cable.push(loop_line(panel, after.wiring)) }
@@ -192,17 +207,7 @@ pub fn changes(panel: Panel, before: Status, after: Status) -> List<Text> {
     group.push(device_line(panel, at, device))
   }
 
-  var kept = List<Text>()
-  for at in 0..after.devices.size {
-    invariant every done in 0..at {
-      if is_brought_in(before, after, done) { kept.has(kept_line(panel, done)) }
-    }
-
-    invariant kept.size == range_list(0, at).count(done => is_brought_in(before, after, done))
-
-    if is_brought_in(before, after, at) { kept.push(kept_line(panel, at)) }
-  }
-
+  kept = brought_in(before, after).map(at => kept_line(panel, at))
   cable + inputs + kept + zones + outputs
 }
 
@@ -338,5 +343,7 @@ pub fn a_kept_alarm_is_named(before: Panel, after: Panel, at: Size) -> Bool {
 
   device = after.devices[at]
   kind = if device.is_call_point() { "callpoint" } else { "detector" }
+  prove brought_in(Status(before), Status(after)).has(at)
+  prove kept_line(after, at) == "kept {kind} {device.name} {after.zones[device.zone].name}"
   news(before, after).has("kept {kind} {device.name} {after.zones[device.zone].name}")
 }
