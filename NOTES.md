@@ -1,13 +1,7 @@
 # Notes
 
 ## Open questions
-- **Can a call point "always" alarm when two wiring faults have cut it off?** No panel could hear it. Here it's reported as cut off, and it keeps the press and alarms the moment that it's connected again, even if it was restored meanwhile. A detector does the same.
-- **Should a press sound other sounders when two faults have cut off all of its own?** Taken as no: the zone goes to fire and the buzzer sounds, but only the table's outputs operate. The alternative is to evacuate every sounder that's still connected.
-- **How much slow smoke may pass for dust?** Up to 500, so smoke that creeps up by 5 an hour isn't seen until 800 at the default threshold, and doesn't hold off a reset below that. The alternative is a limit in proportion to the threshold.
-- **Does "without delay" cover the table's staged outputs too?** Taken as yes: a call point skips the second opinion and every delay of its zone. So a phased evacuation only happens for detectors.
-- **What if the second opinion never comes?** The wait has an end. The zone then goes to fire if the first detector still shows smoke or is cut off, and otherwise back to normal. Smoke that hasn't tripped it again doesn't count, and begins a new wait if it does so later.
-- **Does silencing cancel the stages that are still to come?** Taken as no, which is the safer reading: a later alert or evacuate stage sounds the zone's alarm again.
-- **Should anything survive a restart, or need a sign-in?** The spec asks for neither, so the site and the history are in memory, and anyone who can connect may do everything.
+- **Is it a new alarm to press a connected call point that's still pressed?** Taken as no, unless it changes its zone's line, as it does when the zone was silenced. Otherwise it adds no event and doesn't sound the buzzer. The alternative is to sound it for every PRESS.
 
 ## Rules that must always hold
 1. When I press a call point, the alarm sounds at once, whatever the panel was waiting for or had silenced.
@@ -20,18 +14,24 @@
 8. Every new alarm, and every fault that's newly shown, sounds the buzzer, whatever I acknowledged before.
 
 ## Other rules
+- A call point that two faults have cut off is reported so. It keeps a press, and alarms the moment that it's connected again, even if it was restored meanwhile. A detector does the same.
+- If two faults have cut off all of a call point's sounders, a press sounds no others. Its zone goes to fire and the buzzer sounds, but only the table's outputs operate.
+- A call point skips the second opinion and every delay of its zone, so a phased evacuation only happens for detectors.
 - A second opinion is any other trip in the same zone during the wait, including the first detector clearing and tripping again. No output operates during a wait. The wait's last second counts too.
+- If no second opinion comes, the zone goes to fire if the first detector still shows smoke or is cut off, and otherwise back to normal. Smoke that hasn't tripped it again doesn't count, and begins a new wait if it does so later.
 - A zone's delays count from when it went to fire. Later detectors don't restart them.
 - A new trip or press in a silenced zone sounds it again. Silencing doesn't move doors or dampers, and is refused if no zone is in fire.
+- Silencing doesn't cancel the stages that are still to come. A later alert or evacuate stage sounds the zone's alarm again.
 - Reset is also refused for a detector that's over its threshold but hasn't tripped yet, and for any detector or call point that's cut off in a zone with an alarm.
 - Only ACK stops the buzzer. Neither silence nor reset needs an ACK first.
-- Pressing a call point that's connected and still pressed sounds the buzzer only if that changes its zone's line, as it does when the zone was silenced.
 - Every device has an isolator, so a short loses no more than a break. With several faults, only the nearest to each terminal is reported.
 - A sounder that's cut off is quiet, a door is released and a damper is closed, until it's connected again.
 - Dust settles and is allowed for at the top of each simulated hour. Smoke that lingers under the threshold is allowed for as if it were dust, and a sudden cloud of dust counts as smoke.
+- Up to 500 of slow smoke may pass for dust, whatever the threshold. So smoke that creeps up by 5 an hour isn't seen until 800 at the default threshold, and doesn't hold off a reset below that.
 - SMOKE cuts a detector's allowance at once to no more than its smoke and dust together, and DUST to no more than its dust. So DUST can reveal smoke that had passed for dust.
 - Dust that settles faster than it's allowed for can raise a false alarm before the detector is reported dirty.
 - A long ADVANCE goes an hour at a time, and other callers' commands can land between those hours.
 - Loading a site keeps the history, the time and the buzzer, and clears the smoke, dust and wiring faults.
+- Nothing survives a restart, and anyone who can connect may do everything.
 - A line can have 4,096 bytes, and doesn't count until its newline. A connection that isn't watching is closed after 15 idle minutes, and any is after a minute stuck in a line or not reading what it's sent.
 - A watcher that ends its input is sent the events so far, and then its connection is closed.

@@ -72,6 +72,9 @@ The status lines are:
 
 An event is a status line that has changed, or one of `started`, `loaded` (followed by all of the new site's lines), `silence`, `reset`, `buzzer on`, `buzzer off`, `kept callpoint NAME ZONE` and `kept detector NAME ZONE`. Its time is in simulated seconds since the server started. To miss nothing, a monitor sends `STATUS`, and then `WATCH` with the event number from it. The latest 100,000 events are kept, so a jump in the numbers means that it fell further behind than that.
 
+## Wiring faults
+One fault loses no device, but two cut off every device between them. **So two faults can leave a press with no sounder.** If they cut off all the sounders that the table gives for its zone, the zone goes to fire and the buzzer sounds, but no other sounder stands in.
+
 A device that's pressed or tripped while it's cut off keeps the alarm, even if it's restored or clears. The repair that connects it raises that alarm and adds one `kept` event for the device, however often it was pressed or tripped. These come in the loop's order, after the repair's detector and call point lines and before its zone lines. An alarm that was heard before the device was cut off gets none.
 
 A repair sounds the buzzer only if the loop's line then has a fault that it didn't have just before, or it brings in a kept alarm, or a device comes back showing `smoke`, `pressed` or `dirty`. It never stops the buzzer.
@@ -79,7 +82,9 @@ A repair sounds the buzzer only if the loop's line then has a fault that it didn
 ## How a detector decides
 Each second that its reading is at or over the threshold adds that reading to its evidence, and it trips at ten times the threshold. That takes ten seconds in thin smoke, and one in thick. Each second under the threshold drains a tenth of that, and it clears when none is left.
 
-While it's quiet, it allows for dust by up to 5 more each hour. At 500 it's reported `dirty` and allows for no more, so dust that keeps settling ends in a false alarm.
+While it's quiet, it allows for dust by up to 5 more each hour. At 500 it's reported `dirty` and allows for no more, so dust that keeps settling ends in a false alarm. Faster dust can raise one before the detector is `dirty`.
+
+**Slow smoke passes for dust too, up to that limit of 500.** Smoke that creeps up by 5 an hour or less can go unseen until it's 500 over the threshold, which is 800 by default.
 
 ## What's proved
 These hold for every site and state. The proofs begin after a request has been parsed, and end at the status and at the events that are added to the history. `stet prove --list-claims` lists them.

@@ -60,6 +60,13 @@ test "two faults name each device between them, and doors and dampers fail safe"
   expect bench.after("REPAIR exit stage").has("sounder bell hall evacuate")
 }
 
+test "two faults can leave a press with no sounder, and no other stands in" {
+  var bench = Bench(ring.replace("* evacuate *", "hall evacuate hall\nEFFECT foyer evacuate foyer"))
+  bench.run("BREAK servery bell\nBREAK bell duct\nACK")
+  expect bench.added_by("PRESS exit")
+    == ["0 callpoint exit hall pressed", "0 zone hall fire exit", "0 buzzer on"]
+}
+
 test "an alarm from a device that's cut off is heard as soon as it's connected" {
   (alarm, by) = each(
     ("PRESS exit", "exit"),
