@@ -62,6 +62,7 @@ pub fn smoke_sounds_despite_silence(
   stage = delay(start, at, sounder)
   var panel = start
   for elapsed, second in seconds {
+    // The seconds that are left are always enough.
     invariant is_due_within(panel, at, stage, seconds.size - elapsed)
 
     is_due = zone_of(panel, at).alarm is :fire(fire) and fire.stage >= stage

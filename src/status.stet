@@ -284,7 +284,6 @@ pub fn sounds_buzzer(before: Panel, after: Panel) -> Bool {
   claim never panics
   claim if has_new_trouble(before, after) { result }
 
-  proof wiring.new_faults_are_found(before.wiring, after.wiring)
   needs_attention(Status(before), Status(after))
 }
 
