@@ -121,7 +121,7 @@ These hold for every site and state. The proofs begin after a request has been p
 - Skipping ahead leaves the panel just as living through every second would, and adds each change with the second in which it would have come. This covers each hour-long piece of an ADVANCE.
 
 **The buzzer sounds for new alarms and faults, whatever was acknowledged.**
-- A command or a second leaves it on if a zone begins a wait or a fire or stops being silenced, a connected device becomes pressed, tripped or dirty, or the loop shows a fault that it didn't just before.
+- A command or a second leaves it on if a zone begins a wait or a fire, a silenced fire sounds again, a connected device becomes pressed, tripped or dirty, or the loop shows a fault that it didn't just before.
 - A repair sounds it exactly when the loop shows such a fault, or a device comes back that has kept an alarm or is pressed, tripped or dirty.
 - Only ACK stops it.
 
@@ -129,7 +129,7 @@ These hold for every site and state. The proofs begin after a request has been p
 Everything else, which includes:
 - parsing a line, and turning EFFECT and CONFIRM lines into the table
 - carrying SMOKE, DUST, RESTORE and SILENCE to the panel, and the refusals for a wrong name or pair
-- exactly how little smoke a detector sees, and when it clears
+- exactly how little smoke a detector sees, when it clears, and when it becomes dirty
 - that an output doesn't operate before its delay or outside its row of the table, and that SILENCE quiets the sounders
 - what doors, dampers, inputs and zones show, and the rest of the status lines' wording
 - showing the buzzer in STATUS and the history, that ACK does stop it, and that anything but a repair sounds it only for a reason
