@@ -73,6 +73,11 @@ pub fn run(edit simulator: Simulator, command: Command) {
     :acknowledge => simulator.acknowledge()
     :silence => simulator.silence()
     :reset => simulator.reset()
+    :disable(device, seconds) => {
+      end = simulator.now + seconds
+      simulator.operate(panel => panel.disable(panel.find(device), end))
+    }
+    :enable(device) => simulator.operate(panel => panel.enable(panel.find(device)))
   }
 }
 

@@ -19,7 +19,17 @@ pub data Device {
   zone: ZoneId,
   kind: Kind,
   has_unheard_alarm: Bool = false,  // It was pressed or tripped, and the panel can't reach it yet.
+  disabled_until: Int? = none,      // The second in which its disablement ends.
 }
+
+pub fn Device.can_be_disabled(self) -> Bool { @kind is :door | :damper }
+
+pub fn Device.is_disabled(self) -> Bool { @disabled_until is not none }
+
+// Whether its disablement has run out by that second.
+pub fn Device.is_due_back(self, now: Int) -> Bool { @disabled_until is some(end) and end <= now }
+
+pub fn Device.enable(edit self) { @disabled_until = none }
 
 pub fn Device.is_input(self) -> Bool {
   claim result == (@kind is not :sounder | :door | :damper)

@@ -116,6 +116,16 @@ pub fn Panel.orders(self, action: Action, target: ZoneId) -> Bool {
   @zones.any(zone => zone.calls_for(action, target))
 }
 
+// Whether it's a door that the table has released, or a damper that it has closed.
+pub fn Panel.shuts(self, device: Device) -> Bool {
+  if device.is_disabled() { return false }
+  match device.kind {
+    :door => @orders(:release, device.zone)
+    :damper => @orders(:close, device.zone)
+    :detector(_) | :call_point(_) | :sounder => false
+  }
+}
+
 // ## What happens in the building
 
 pub fn Panel.press(edit self, at: Size) {
@@ -202,8 +212,9 @@ pub fn Panel.pass_hour(edit self) {
   }
 }
 
-pub fn Panel.pass_second(edit self) {
-  claim if (old self).is_settled() { identical(self, old self) }
+// Lives through the second that brings the time to `now`.
+pub fn Panel.pass_second(edit self, now: Int) {
+  claim if (old self).stays_settled_at(now) { identical(self, old self) }
 
   // Every detector takes one sample, even if it's cut off.
   claim every at, device in old @devices {
@@ -277,6 +288,8 @@ pub fn Panel.pass_second(edit self) {
     if edit device.kind is :detector(detector) {
       if detector.sample() { device.has_unheard_alarm = true }
     }
+
+    if device.is_due_back(now) { device.enable() }
   }
 
   prove every at, device in @devices {
@@ -322,8 +335,8 @@ pub fn Panel.pass_second(edit self) {
       }
     }
 
-    invariant every other, now in @devices {
-      now == Device {
+    invariant every other, polled in @devices {
+      polled == Device {
         ..sampled[other],
         has_unheard_alarm: sampled[other].has_unheard_alarm
           and (other >= at or not @wiring.reaches(other)),
@@ -354,10 +367,35 @@ fn shows_alarm(wiring: Wiring, devices: [Device], zone: Int) -> Bool {
   false
 }
 
-// Whether `pass_second` would change nothing, so that the clock can skip ahead.
+// Whether `pass_second` would change nothing until a disablement ends, so that the clock can skip
+// ahead.
 pub fn Panel.is_settled(self) -> Bool {
   @zones.all(zone => zone.is_settled()) and @devices.all(device => device.is_settled())
 }
+
+// The first second in which a disablement ends, or `limit` if that's sooner.
+pub fn Panel.next_ending(self, limit: Int) -> Int {
+  var first = limit
+  for device in @devices {
+    if device.disabled_until is some(end) { first = min(first, end) }
+  }
+
+  first
+}
+
+// ## Disablements
+
+pub fn Panel.disable(edit self, at: Size, end: Int) {
+  device = @devices[at]
+  if not device.can_be_disabled() { fail Refusal.cannot_disable(device.name) }
+  if not @wiring.reaches(at) { fail Refusal.cut_off([device.name]) }
+
+  // Otherwise disabling would be a way to open a door on a fire.
+  if @shuts(device) { fail Refusal.in_alarm }
+  @devices[at].disabled_until = end
+}
+
+pub fn Panel.enable(edit self, at: Size) { @devices[at].enable() }
 
 // ## The panel's buttons
 
@@ -458,6 +496,13 @@ pub spec fn Panel.joins(self, segment: Size, one: Joint, other: Joint) -> Bool {
   segment <= @devices.size
     and ((one == @joint(segment) and other == @joint(segment + 1))
       or (other == @joint(segment) and one == @joint(segment + 1)))
+}
+
+// The panel is settled, and no disablement has run out by that second.
+pub spec fn Panel.stays_settled_at(self, time: Int) -> Bool {
+  @is_settled() and every device in @devices {
+    if device.disabled_until is some(end) { time < end }
+  }
 }
 
 // NOTES.md's rule for a reset. It's spelled out, so that it shares no slip with `has_cause`.

@@ -9,6 +9,7 @@ import ./wiring { Condition }
 import ./zone { Action, Delay, max_delay }
 
 const max_advance = 30 * 24 * 3600
+const max_disablement = 24 * 3600
 
 pub type Request =
   | comment  // A blank line, or one that begins with #. It gets no reply.
@@ -34,13 +35,18 @@ pub type Command =
   | acknowledge
   | silence
   | reset
+  | disable(device: Name, seconds: Span)
+  | enable(device: Name)
+
+// How long a disablement lasts, in seconds.
+pub type Span = Int where 1 <= it <= max_disablement
 
 pub type Query = status | history(after: Int)
 
 const verbs: List<Text> = [
   "SITE", "DETECTOR", "CALLPOINT", "SOUNDER", "DOOR", "DAMPER", "EFFECT", "CONFIRM", "START",
   "SMOKE", "DUST", "PRESS", "RESTORE", "BREAK", "SHORT", "REPAIR",
-  "ACK", "SILENCE", "RESET", "ADVANCE", "STATUS", "HISTORY", "WATCH",
+  "ACK", "SILENCE", "RESET", "DISABLE", "ENABLE", "ADVANCE", "STATUS", "HISTORY", "WATCH",
 ]
 
 pub fn parse(line: [u8]) -> Request {
@@ -78,6 +84,8 @@ pub fn parse(line: [u8]) -> Request {
     ["ACK"] => :command(:acknowledge)
     ["SILENCE"] => :command(:silence)
     ["RESET"] => :command(:reset)
+    ["DISABLE", device, time] => :command(:disable(parse_name(device), parse_span(time)))
+    ["ENABLE", device] => :command(:enable(parse_name(device)))
     ["ADVANCE", time] => :advance(parse_seconds(time, max_advance))
 
     ["STATUS"] => :query(:status)
@@ -125,6 +133,10 @@ fn parse_level(word: Str) -> Level {
 
 fn parse_threshold(word: Str) -> Threshold {
   Threshold.of(parse_number(word)) else fail Refusal.bad_value(word)
+}
+
+fn parse_span(word: Str) -> Span {
+  Span.of(parse_seconds(word, max_disablement)) else fail Refusal.bad_value(word)
 }
 
 // Reads a time such as 90s, 5m, 12h or 30d.

@@ -12,6 +12,9 @@ test "a value that's out of range is named" {
     ("ADVANCE", "9223372036854775807d"),
     ("EFFECT a alert b", "601s"),
     ("CONFIRM a", "11m"),
+    ("DISABLE a", "0s"),
+    ("DISABLE a", "0d"),
+    ("DISABLE a", "86401s"),
     ("SMOKE a", "10001"),
     ("DETECTOR a b", "99"),
     ("DETECTOR a b", "1001"),

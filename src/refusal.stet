@@ -18,6 +18,8 @@ pub type Refusal =
   | not_neighbors
   | no_fire  // There is nothing to silence.
   | cause_remains(devices: List<Text>)
+  | cannot_disable(name: Text)
+  | cut_off(devices: List<Text>)
   | stopping  // The server is shutting down, and only part of the time has passed.
 
 // What the client is told, after "ERR".
@@ -40,6 +42,8 @@ pub fn Refusal.message(self) -> Text {
     :not_neighbors => "not-neighbors"
     :no_fire => "no-fire"
     :cause_remains(devices) => "cause-remains {devices.join(" ")}"
+    :cannot_disable(name) => "cannot-disable {name}"
+    :cut_off(devices) => "cut-off {devices.join(" ")}"
     :stopping => "stopping"
   }
 }

@@ -43,7 +43,7 @@ pub fn a_press_is_always_heard(start: Panel, call_point: Size) -> Bool {
 // ## Silencing never suppresses a later alarm from another zone
 
 // What else happens in one second.
-pub data Second { has_silence: Bool, is_new_hour: Bool }
+pub data Second { time: Int, has_silence: Bool, is_new_hour: Bool }
 
 // Smoke in a zone that isn't silenced shows as `evacuate` within ten seconds, plus the wait and the
 // delay that the table gives. Other zones may be silenced already, and the button may be pressed
@@ -70,7 +70,7 @@ pub fn smoke_sounds_despite_silence(
       panel.silence() catch _ {}
     }
 
-    count_down(edit panel, at, sounder, seconds.size - elapsed)
+    count_down(edit panel, at, sounder, seconds.size - elapsed, second.time)
     if second.is_new_hour { panel.pass_hour() }
   }
 
@@ -78,14 +78,14 @@ pub fn smoke_sounds_despite_silence(
 }
 
 // Passes a second, and shows that it brings the evacuation a second nearer.
-fn count_down(edit panel: Panel, at: Size, sounder: Size, seconds: Size) {
+fn count_down(edit panel: Panel, at: Size, sounder: Size, seconds: Size, time: Int) {
   proved require can_sound(panel, at, sounder) and is_in_smoke(panel, at)
   proved require is_due_within(panel, at, delay(panel, at, sounder), seconds)
   claim panel.has_same_site(old panel) and identical(panel.wiring, old panel.wiring)
   claim is_in_smoke(panel, at)
   claim is_due_within(panel, at, delay(old panel, at, sounder), seconds - 1)
 
-  panel.pass_second()
+  panel.pass_second(time)
 }
 
 fn zone_of(panel: Panel, at: Size) -> read Zone { panel.zones[panel.devices[at].zone] }

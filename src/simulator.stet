@@ -137,22 +137,20 @@ pub fn Simulator.advance(edit self, seconds: Size) {
     // Nothing so far has gone untold.
     invariant @has_told_all_since(start) and @has_buzzed_since(start)
 
-    // Nothing happens to a settled panel until the top of the hour.
+    // Nothing happens to a settled panel until the top of the hour, or a disablement's end.
     next_hour = (@now / hour + 1) * hour
+    next = if @panel.is_settled() { @panel.next_ending(min(next_hour, end)) } else { @now + 1 }
 
     // So each second that's skipped would have left it as it is.
-    prove every time in @now..next_hour {
-      if @panel.is_settled() { identical(start.panel_at(time), @panel) }
-    } by {
+    prove every time in @now..next { identical(start.panel_at(time), @panel) } by {
       stays_settled(start, @now, time)  // By induction on the seconds.
     }
 
     spec earlier = self
-    @now = if @panel.is_settled() { min(next_hour, end) } else { @now + 1 }
-    is_new_hour = @now == next_hour
+    @now = next
     @operate(panel => {
-      panel.pass_second()
-      if is_new_hour { panel.pass_hour() }
+      panel.pass_second(next)
+      if next == next_hour { panel.pass_hour() }
     })
 
     proof has_told_one_more(start, earlier, self)
@@ -165,16 +163,16 @@ pub fn Simulator.advance(edit self, seconds: Size) {
 spec fn Simulator.panel_at(self, time: Int) -> Panel {
   decreases time - @now
 
-  if time <= @now { @panel } else { a_second_on(@panel_at(time - 1), time % 3600 == 0) }
+  if time <= @now { @panel } else { a_second_on(@panel_at(time - 1), time) }
 }
 
-fn a_second_on(start: Panel, is_new_hour: Bool) -> Panel {
+fn a_second_on(start: Panel, time: Int) -> Panel {
   claim never panics
-  claim if start.is_settled() and not is_new_hour { identical(result, start) }
+  claim if start.stays_settled_at(time) and time % 3600 != 0 { identical(result, start) }
 
   var panel = start
-  panel.pass_second()
-  if is_new_hour { panel.pass_hour() }
+  panel.pass_second(time)
+  if time % 3600 == 0 { panel.pass_hour() }
   panel
 }
 
@@ -196,7 +194,10 @@ spec fn Simulator.has_buzzed_since(self, start: Simulator) -> Bool {
 
 proof fn stays_settled(start: Simulator, from: Int, to: Int) {
   require start.now <= from <= to < (from / 3600 + 1) * 3600
-  claim if start.panel_at(from).is_settled() { identical(start.panel_at(to), start.panel_at(from)) }
+  claim if start.panel_at(from).stays_settled_at(to) {
+    identical(start.panel_at(to), start.panel_at(from))
+  }
+
   decreases to - from
 
   if to > from { stays_settled(start, from, to - 1) }

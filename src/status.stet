@@ -23,7 +23,12 @@ pub type DeviceState =
   | open
   | closed
 
-pub data DeviceStatus { state: DeviceState, is_dirty: Bool = false, is_cut_off: Bool = false }
+pub data DeviceStatus {
+  state: DeviceState,
+  is_dirty: Bool = false,
+  disabled_until: Int?,
+  is_cut_off: Bool = false,
+}
 
 pub type Status {
   wiring: Diagnosis,
@@ -80,13 +85,15 @@ fn device_status(panel: Panel, at: Size) -> DeviceStatus {
     == (can_sound and panel.orders(:alert, zone) and not panel.orders(:evacuate, zone))
 
   device = panel.devices[at]
+  disabled_until = device.disabled_until
   if not panel.wiring.reaches(at) {
-    return DeviceStatus { state: state_when_cut_off(device.kind), is_cut_off: true }
+    return DeviceStatus { state: state_when_cut_off(device.kind), disabled_until, is_cut_off: true }
   }
 
   DeviceStatus {
     state: device_state(panel, device),
     is_dirty: device.kind is :detector(detector) and detector.is_dirty(),
+    disabled_until,
   }
 }
 
@@ -106,8 +113,8 @@ fn device_state(panel: Panel, device: Device) -> DeviceState {
     :sounder if panel.orders(:evacuate, device.zone) => :evacuate
     :sounder if panel.orders(:alert, device.zone) => :alert
     :sounder => :quiet
-    :door => if panel.orders(:release, device.zone) { :released } else { :held }
-    :damper => if panel.orders(:close, device.zone) { :closed } else { :open }
+    :door => if panel.shuts(device) { :released } else { :held }
+    :damper => if panel.shuts(device) { :closed } else { :open }
   }
 }
 
@@ -251,6 +258,7 @@ fn device_line(panel: Panel, at: Size, status: DeviceStatus) -> Text {
   var line =
     "{kind_word(device.kind)} {device.name} {panel.zones[device.zone].name} {status.state.name}"
   if status.is_dirty { line.add(" dirty") }
+  if status.disabled_until is some(end) { line.add(" disabled-until {end}") }
   if status.is_cut_off { line.add(" cut-off") }
   line
 }
