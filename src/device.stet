@@ -22,14 +22,22 @@ pub data Device {
   disabled_until: Int? = none,      // The second in which its disablement ends.
 }
 
-pub fn Device.can_be_disabled(self) -> Bool { @kind is :door | :damper }
+pub fn Device.can_be_disabled(self) -> Bool { @kind is :detector(_) | :door | :damper }
 
 pub fn Device.is_disabled(self) -> Bool { @disabled_until is not none }
 
 // Whether its disablement has run out by that second.
 pub fn Device.is_due_back(self, now: Int) -> Bool { @disabled_until is some(end) and end <= now }
 
-pub fn Device.enable(edit self) { @disabled_until = none }
+// A detector that's tripped counts as tripping anew.
+pub fn Device.enable(edit self) {
+  if not @is_disabled() { return }
+  @disabled_until = none
+  @has_unheard_alarm = @kind.is_active()
+}
+
+// Whether it's pressed or tripped, and the panel has to act on that.
+pub fn Device.is_alarming(self) -> Bool { @kind.is_active() and @disabled_until is none }
 
 pub fn Device.is_input(self) -> Bool {
   claim result == (@kind is not :sounder | :door | :damper)
@@ -74,9 +82,9 @@ pub spec fn Device.is_installed_as(self, other: Device) -> Bool {
 
 pub spec fn Device.is_dirty(self) -> Bool { @kind is :detector(detector) and detector.is_dirty() }
 
-// It has been pressed, or has tripped or become dirty.
+// It has been pressed, or has tripped while enabled, been enabled while tripped, or become dirty.
 pub spec fn Device.is_newly_troubled(self, before: Device) -> Bool {
-  (@kind.is_active() and not before.kind.is_active()) or (@is_dirty() and not before.is_dirty())
+  (@is_alarming() and not before.is_alarming()) or (@is_dirty() and not before.is_dirty())
 }
 
 pub spec fn Device.is_evacuated_by(self, cause: Zone) -> Bool {

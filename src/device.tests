@@ -1,7 +1,8 @@
 // Disablements, on the sample site.
-import ./helpers { sample_after }
+import ./helpers { sample_after, sample_site }
 
 const kitchen_fire = "SMOKE range 6000\nADVANCE 1s"
+const around_stage = "BREAK dance-floor stage\nBREAK stage ballroom-horn"
 
 // ## Doors and dampers
 
@@ -47,4 +48,121 @@ test "a call point or a sounder can't be disabled, whether or not it's cut off" 
   device = each("front-door", "foyer-bell")
   expect bench.run("DISABLE {device} 1m") fails :cannot_disable(named) and named == device
   expect bench.added_by("ENABLE {device}").is_empty()
+}
+
+// ## Detectors
+
+test "disabling a wait's detector ends the wait, and enabling it in smoke begins another" {
+  var bench = sample_after("SMOKE stage 600\nADVANCE 30s\nACK")
+  expect bench.added_by("DISABLE stage 1h")
+    == ["30 detector stage ballroom smoke disabled-until 3630", "30 zone ballroom normal"]
+  expect bench.added_by("ADVANCE 5m").is_empty()
+  expect bench.added_by("DISABLE stage 10m")
+    == ["330 detector stage ballroom smoke disabled-until 930"]
+  expect bench.added_by("ENABLE stage")
+    == ["330 detector stage ballroom smoke", "330 zone ballroom waiting stage", "330 buzzer on"]
+  expect bench.added_by("ENABLE stage").is_empty()
+  expect bench.added_by("ADVANCE 2m").first() == "450 zone ballroom fire stage"
+}
+
+test "a disabled detector confirms no other's wait, even when that runs out" {
+  var bench = sample_after("SMOKE stage 600\nADVANCE 5s\nSMOKE stage 0\nACK")
+  expect bench.added_by("DISABLE dance-floor 1h\nSMOKE dance-floor 3000\nADVANCE 10m") == [
+    "5 detector dance-floor ballroom clear disabled-until 3605",
+    "6 detector dance-floor ballroom smoke disabled-until 3605",
+    "15 detector stage ballroom clear",
+    "125 zone ballroom normal",
+  ]
+}
+
+test "an ending in smoke is a second opinion up to the wait's last second" {
+  (time, zones) = each(
+    ("120s", "125 zone ballroom fire dance-floor"),
+    ("121s", "125 zone ballroom normal, 126 zone ballroom waiting dance-floor"),
+  )
+  var bench = sample_after("SMOKE stage 600\nADVANCE 5s\nSMOKE stage 0")
+  events = bench.added_by("DISABLE dance-floor {time}\nSMOKE dance-floor 600\nADVANCE 130s")
+  expect events.filter(event => event.contains(" zone ")).join(", ") == zones
+}
+
+test "a disablement ends just after its last second's sample" {
+  var trips = sample_after("DISABLE stage 5s\nSMOKE stage 600")
+  expect trips.added_by("ADVANCE 1m")
+    == ["5 detector stage ballroom smoke", "5 zone ballroom waiting stage", "5 buzzer on"]
+
+  var clears = sample_after("DISABLE stage 15s\nSMOKE stage 600\nADVANCE 5s\nSMOKE stage 0")
+  expect clears.added_by("ADVANCE 1m") == ["15 detector stage ballroom clear"]
+}
+
+test "an ending and a trip in the same second are heard in the loop's order" {
+  disabled = each("stage", "dance-floor")
+  var bench = sample_after("DISABLE {disabled} 5s\nSMOKE stage 600\nSMOKE dance-floor 600")
+  expect bench.added_by("ADVANCE 5s").has("5 zone ballroom fire stage")
+}
+
+test "disabling leaves a fire sounding, and an ending in smoke sounds the buzzer again" {
+  var bench = sample_after("{kitchen_fire}\nACK")
+  expect bench.added_by("DISABLE range 1m") == ["1 detector range kitchen smoke disabled-until 61"]
+  (ending, time) = each(("ENABLE range", 1), ("ADVANCE 1m", 61))
+  expect bench.added_by(ending) == ["{time} detector range kitchen smoke", "{time} buzzer on"]
+}
+
+test "a disabled detector's trip ends no silence, but its ending does" {
+  var bench = sample_after("DISABLE stage 1m\nPRESS garden-exit\nSILENCE\nACK")
+  expect bench.added_by("SMOKE stage 600\nADVANCE 59s")
+    == ["5 detector stage ballroom smoke disabled-until 60"]
+  expect bench.added_by("ADVANCE 1s")[..2]
+    == ["60 detector stage ballroom smoke", "60 zone ballroom fire stage"]
+}
+
+test "a disabled detector that becomes dirty sounds the buzzer, and again at a repair" {
+  var bench = sample_after("DUST stage 0 5\nADVANCE 99h\nDISABLE stage 2h")
+  dirty = "360000 detector stage ballroom clear dirty disabled-until 363600"
+  expect bench.added_by("ADVANCE 1h") == [dirty, "360000 buzzer on"]
+  bench.run("{around_stage}\nACK")
+  expect bench.added_by("REPAIR dance-floor stage")[1..] == [dirty, "360000 buzzer on"]
+}
+
+test "a disabled detector holds off a reset only while its own zone has an alarm" {
+  var bench = sample_after("DISABLE stage 1h\nSMOKE stage 600\nADVANCE 5s")
+  bench.run("PRESS front-door\nRESTORE front-door\nRESET")
+  expect bench.status().has("detector stage ballroom smoke disabled-until 3600")
+  expect bench.added_by("PRESS garden-exit").count(event => event.ends_with(" evacuate")) == 3
+  expect bench.run("RESTORE garden-exit\nRESET") fails :cause_remains(["stage"])
+  expect bench.after("SMOKE stage 0\nADVANCE 10s\nRESET").has("zone ballroom normal")
+}
+
+test "a disablement that ends in smoke while it's cut off keeps the alarm for its repair" {
+  var bench = sample_after("DISABLE stage 1m\n{around_stage}")
+  expect bench.status().has("detector stage ballroom unknown disabled-until 60 cut-off")
+  bench.run("SMOKE stage 600\nACK")
+  expect bench.added_by("ADVANCE 1m") == ["60 detector stage ballroom unknown cut-off"]
+  bench.run("SMOKE stage 0\nADVANCE 1m")
+  expect bench.added_by("REPAIR dance-floor stage") == [
+    "120 loop break stage ballroom-horn",
+    "120 detector stage ballroom clear",
+    "120 kept detector stage ballroom",
+    "120 zone ballroom waiting stage",
+    "120 buzzer on",
+  ]
+}
+
+test "a disabled detector's smoke isn't kept, sounds nothing at a repair, and allows a START" {
+  var bench = sample_after("DISABLE stage 1h\n{around_stage}\nSMOKE stage 600\nACK\nADVANCE 1m")
+  expect bench.added_by("REPAIR dance-floor stage")
+    == ["60 loop break stage ballroom-horn", "60 detector stage ballroom smoke disabled-until 3600"]
+  bench.run(sample_site)
+  expect bench.status().has("detector stage ballroom clear")
+  expect bench.added_by("ADVANCE 2h").is_empty()
+}
+
+test "a wrong DISABLE is refused, and a day is the longest" {
+  var bench = sample_after("")
+  expect bench.run("DISABLE stage 0s") fails :bad_value("0s")
+  expect bench.run("DISABLE stage 25h") fails :bad_value("25h")
+  expect bench.run("DISABLE stage") fails :bad_arguments
+  expect bench.run("DISABLE ballroom 1m") fails :no_such_device("ballroom")
+  expect bench.run("ENABLE ballroom") fails :no_such_device("ballroom")
+  expect bench.added_by("DISABLE stage 1d")
+    == ["0 detector stage ballroom clear disabled-until 86400"]
 }

@@ -14,7 +14,7 @@ pub fn Bench.new(site: Str) -> Bench {
   bench
 }
 
-const sample_site: Str = embed "../banquet-hall.txt"
+pub const sample_site: Str = embed "../banquet-hall.txt"
 
 // Returns a bench that's running the sample site, and has then run these lines.
 pub fn sample_after(lines: Str) -> Bench {

@@ -34,9 +34,9 @@ pub type Panel {
       if device.has_unheard_alarm { @has_taken_alarm(at) }
     }
   }
-  // A connected device that's pressed or tripped is never ignored.
+  // A connected device that's pressed or tripped is never ignored, unless it's disabled.
   claim every at, device in @devices {
-    if device.kind.is_active() {
+    if device.is_alarming() {
       device.has_unheard_alarm or @zones[device.zone].is_acting_on(at)
     }
   }
@@ -46,8 +46,9 @@ pub type Panel {
   claim every zone in @zones {
     if zone.alarm is :waiting(wait) { 0 < wait.seconds_left <= zone.wait }
   }
-  // Apart from time and a reset, nothing ends or restarts a wait but a fire.
-  claim every method except [pass_second, reset] {
+  // Apart from time, a reset and disabling its detector, nothing ends or restarts a wait but a
+  // fire.
+  claim every method except [pass_second, reset, disable] {
     every id, zone in old @zones {
       if zone.alarm is :waiting(_) {
         @zones.get(id) is some(now) and (now.alarm == zone.alarm or now.alarm is :fire(_))
@@ -240,14 +241,15 @@ pub fn Panel.pass_second(edit self, now: Int) {
     }
   }
 
-  // A detector's trip reaches its zone in the same second, or is kept if it's cut off.
+  // A detector's trip reaches its zone in the same second, or is kept if it's cut off. A
+  // disablement that ends in smoke counts as a trip, and smoke during one doesn't.
   claim every at, device in old @devices {
-    if @devices[at].kind.is_active() and not device.kind.is_active() { @has_taken_alarm(at) }
+    if @devices[at].is_alarming() and not device.is_alarming() { @has_taken_alarm(at) }
   }
 
   // In a zone that's waiting, a connected detector's trip is a second opinion.
   claim every at, device in old @devices {
-    if @devices[at].kind.is_active() and not device.kind.is_active() and @wiring.reaches(at) {
+    if @devices[at].is_alarming() and not device.is_alarming() and @wiring.reaches(at) {
       (old @zones)[device.zone].alarm is :normal or @zones[device.zone].alarm is :fire(_)
     }
   }
@@ -259,12 +261,13 @@ pub fn Panel.pass_second(edit self, now: Int) {
     }
   }
 
-  // No fire begins without a detector that shows smoke, unless a wait's own detector is cut off.
+  // No fire begins without an enabled detector that shows smoke, unless a wait's own detector is
+  // cut off.
   claim every id, zone in old @zones {
     if zone.alarm is not :fire(_) and @zones[id].alarm is :fire(_) {
       (zone.alarm is :waiting(wait) and not @wiring.reaches(wait.by))
         or any at, device in @devices {
-          device.zone == id and device.kind.is_active() and @wiring.reaches(at)
+          device.zone == id and device.is_alarming() and @wiring.reaches(at)
         }
     }
   }
@@ -286,7 +289,7 @@ pub fn Panel.pass_second(edit self, now: Int) {
   // The samples come first, so that a wait's last second counts like any other.
   for edit device in @devices {
     if edit device.kind is :detector(detector) {
-      if detector.sample() { device.has_unheard_alarm = true }
+      if detector.sample() and not device.is_disabled() { device.has_unheard_alarm = true }
     }
 
     if device.is_due_back(now) { device.enable() }
@@ -296,7 +299,7 @@ pub fn Panel.pass_second(edit self, now: Int) {
     before = (old @devices)[at]
     device.zone == before.zone
       and device.has_unheard_alarm
-        == (before.has_unheard_alarm or (device.kind.is_active() and not before.kind.is_active()))
+        == (before.has_unheard_alarm or (device.is_alarming() and not before.is_alarming()))
   }
 
   prove every at, device in @devices {
@@ -354,14 +357,14 @@ pub fn Panel.pass_second(edit self, now: Int) {
   }
 }
 
-// Whether a connected device in that zone is tripped or pressed.
+// Whether a connected device in that zone is tripped or pressed, and isn't disabled.
 fn shows_alarm(wiring: Wiring, devices: [Device], zone: Int) -> Bool {
   claim result == any at, device in devices {
-    device.zone == zone and device.kind.is_active() and wiring.reaches(at)
+    device.zone == zone and device.is_alarming() and wiring.reaches(at)
   }
 
   for at, device in devices {
-    if device.zone == zone and device.kind.is_active() and wiring.reaches(at) { return true }
+    if device.zone == zone and device.is_alarming() and wiring.reaches(at) { return true }
   }
 
   false
@@ -392,10 +395,15 @@ pub fn Panel.disable(edit self, at: Size, end: Int) {
 
   // Otherwise disabling would be a way to open a door on a fire.
   if @shuts(device) { fail Refusal.in_alarm }
+  @zones[device.zone].stop_waiting_on(at)
   @devices[at].disabled_until = end
 }
 
-pub fn Panel.enable(edit self, at: Size) { @devices[at].enable() }
+pub fn Panel.enable(edit self, at: Size) {
+  edit device = @devices[at]
+  device.enable()
+  poll(@wiring, at, edit device, edit @zones[device.zone])
+}
 
 // ## The panel's buttons
 
@@ -425,8 +433,8 @@ pub fn Panel.reset(edit self) {
     }
   }
 
-  // It's refused for a connected device with a cause, even in a normal zone, and for a cut-off
-  // input in a zone with an alarm, even with no cause. Nothing else refuses it.
+  // It's refused for a connected device with a cause, even in a normal zone unless it's disabled,
+  // and for a cut-off input in a zone with an alarm, even with no cause. Nothing else refuses it.
   claim fails == any at in 0..@devices.size { (old self).is_in_the_way(at) }
 
   // The refusal names each of those devices.
@@ -462,16 +470,21 @@ pub fn Panel.reset(edit self) {
 
 fn Panel.holds_off_reset(self, at: Size) -> Bool {
   device = @devices[at]
-  if @wiring.reaches(at) { return device.has_cause() }
+  has_alarm = @zones[device.zone].alarm is not :normal
+  if @wiring.reaches(at) {
+    return device.has_cause() and (has_alarm or not device.is_disabled())
+  }
 
   // The fire may be what cut it off, so the panel doesn't assume that it has cleared.
-  device.is_input() and @zones[device.zone].alarm is not :normal
+  device.is_input() and has_alarm
 }
 
 // Whether no zone has an alarm, and nothing is about to raise one.
 pub fn Panel.is_at_rest(self) -> Bool {
   @zones.all(zone => zone.alarm is :normal)
-    and not @devices.any(device => device.has_cause() or device.has_unheard_alarm)
+    and not @devices.any(
+      device => (device.has_cause() and not device.is_disabled()) or device.has_unheard_alarm
+    )
 }
 
 // ## Terms for claims
@@ -512,6 +525,7 @@ pub spec fn Panel.is_in_the_way(self, at: Size) -> Bool {
     :sounder | :door | :damper => false
     _ if not @wiring.reaches(at) => @zones[device.zone].alarm is not :normal
     :call_point(is_pressed) => is_pressed
+    _ if device.disabled_until is not none and @zones[device.zone].alarm is :normal => false
     :detector(detector) => detector.is_tripped or detector.sees_smoke()
   }
 }
@@ -554,12 +568,13 @@ pub spec fn silences_nothing(before: [Zone], after: [Zone]) -> Bool {
   }
 }
 
-// A device is connected again that has kept an alarm, or is pressed, tripped or dirty.
+// A device is connected again that has kept an alarm, or is dirty, or is pressed or tripped and
+// isn't disabled.
 pub spec fn brings_back_trouble(before: Panel, after: Panel) -> Bool {
   before.devices.size == after.devices.size and any at, device in after.devices {
     not before.wiring.reaches(at)
       and after.wiring.reaches(at)
-      and (before.devices[at].has_unheard_alarm or device.kind.is_active() or device.is_dirty())
+      and (before.devices[at].has_unheard_alarm or device.is_alarming() or device.is_dirty())
   }
 }
 

@@ -90,8 +90,10 @@ fn count_down(edit panel: Panel, at: Size, sounder: Size, seconds: Size, time: I
 
 fn zone_of(panel: Panel, at: Size) -> read Zone { panel.zones[panel.devices[at].zone] }
 
+// Whether it's a detector that sees smoke, and isn't disabled.
 spec fn is_in_smoke(panel: Panel, at: Size) -> Bool {
-  panel.devices[at].kind is :detector(detector) and detector.sees_smoke()
+  device = panel.devices[at]
+  device.kind is :detector(detector) and detector.sees_smoke() and not device.is_disabled()
 }
 
 fn delay(panel: Panel, input: Size, sounder: Size) -> Delay {

@@ -55,7 +55,7 @@ pub fn Simulator.install(edit self, site: Site) {
   claim if succeeds {
     (every zone in old @panel.zones { zone.alarm is :normal })
       and every device in old @panel.devices {
-        not device.has_cause() and not device.has_unheard_alarm
+        (device.is_disabled() or not device.has_cause()) and not device.has_unheard_alarm
       }
   } else {
     identical(@panel, old @panel)

@@ -30,6 +30,10 @@ pub data DeviceStatus {
   is_cut_off: Bool = false,
 }
 
+fn DeviceStatus.shows_alarm(self) -> Bool {
+  @state is :smoke | :pressed and @disabled_until is none
+}
+
 pub type Status {
   wiring: Diagnosis,
   zones: List<ZoneStatus>,
@@ -134,7 +138,7 @@ pub fn needs_attention(before: Status, after: Status) -> Bool {
 
   for at, device in after.devices {
     earlier = before.devices[at]
-    if device.state != earlier.state and device.state is :smoke | :pressed { return true }
+    if device.shows_alarm() and not earlier.shows_alarm() { return true }
     if device.is_dirty and not earlier.is_dirty { return true }
   }
 

@@ -139,6 +139,10 @@ pub fn Zone.silence(edit self) {
   if edit @alarm is :fire(fire) { fire.is_silenced = true }
 }
 
+pub fn Zone.stop_waiting_on(edit self, detector: Size) {
+  if @alarm is :waiting(wait) and wait.by == detector { @alarm = :normal }
+}
+
 pub fn Zone.reset(edit self) { @alarm = :normal }
 
 // ## Terms for claims
