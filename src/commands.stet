@@ -73,11 +73,11 @@ pub fn run(edit simulator: Simulator, command: Command) {
     :acknowledge => simulator.acknowledge()
     :silence => simulator.silence()
     :reset => simulator.reset()
-    :disable(device, seconds) => {
+    :disable(target, seconds) => {
       end = simulator.now + seconds
-      simulator.operate(panel => panel.disable(panel.find(device), end))
+      simulator.operate(panel => panel.disable(target, end))
     }
-    :enable(device) => simulator.operate(panel => panel.enable(panel.find(device)))
+    :enable(target) => simulator.operate(panel => panel.enable(target))
   }
 }
 

@@ -166,3 +166,65 @@ test "a wrong DISABLE is refused, and a day is the longest" {
   expect bench.added_by("DISABLE stage 1d")
     == ["0 detector stage ballroom clear disabled-until 86400"]
 }
+
+// ## Zones
+
+const fog = "SMOKE stage 600\nSMOKE dance-floor 400"
+
+test "fog in a disabled zone is shown, and raises nothing" {
+  var bench = sample_after("")
+  expect bench.added_by("DISABLE ZONE ballroom 20m") == [
+    "0 detector dance-floor ballroom clear disabled-until 1200",
+    "0 detector stage ballroom clear disabled-until 1200",
+  ]
+  expect bench.added_by("{fog}\nADVANCE 10m") == [
+    "5 detector stage ballroom smoke disabled-until 1200",
+    "8 detector dance-floor ballroom smoke disabled-until 1200",
+  ]
+  expect bench.added_by("SMOKE stage 0\nSMOKE dance-floor 0\nADVANCE 30d") == [
+    "610 detector dance-floor ballroom clear disabled-until 1200",
+    "610 detector stage ballroom clear disabled-until 1200",
+    "1200 detector dance-floor ballroom clear",
+    "1200 detector stage ballroom clear",
+  ]
+}
+
+test "fog that outlasts a zone's disablement is a fire, with its second opinion" {
+  var bench = sample_after("DISABLE ZONE ballroom 1m\n{fog}\nADVANCE 59s")
+  (ending, time) = each(("ADVANCE 1s", 60), ("ENABLE ZONE ballroom", 59))
+  expect bench.added_by(ending) == [
+    "{time} detector dance-floor ballroom smoke",
+    "{time} detector stage ballroom smoke",
+    "{time} zone ballroom fire stage",
+    "{time} sounder foyer-bell foyer alert",
+    "{time} door ballroom-doors ballroom released",
+    "{time} sounder ballroom-horn ballroom evacuate",
+    "{time} door servery kitchen released",
+    "{time} sounder kitchen-bell kitchen alert",
+    "{time} buzzer on",
+  ]
+}
+
+test "ENABLE ends a detector's disablement however it began, and a zone's doesn't cover a door" {
+  var bench = sample_after("DISABLE ballroom-doors 1h\nDISABLE range 1h\nDISABLE ZONE ballroom 1h")
+  expect bench.added_by("ENABLE stage") == ["0 detector stage ballroom clear"]
+  expect bench.added_by("DISABLE stage 1m\nENABLE ZONE ballroom")[1..]
+    == ["0 detector dance-floor ballroom clear", "0 detector stage ballroom clear"]
+  expect bench.added_by("ENABLE ZONE ballroom\nENABLE ZONE foyer").is_empty()
+}
+
+test "a zone is refused whole if any of its detectors is cut off, and each of those is named" {
+  var bench = sample_after("DISABLE stage 1m\n{around_stage}")
+  expect bench.run("DISABLE ZONE ballroom 1h") fails :cut_off(["stage"])
+  expect bench.status().has("detector dance-floor ballroom clear")
+  expect bench.run("BREAK OUT front-door\nDISABLE ZONE ballroom 1h") fails :cut_off([
+    "dance-floor", "stage",
+  ])
+}
+
+test "a zone has to be named, and to have a detector" {
+  var bench = sample_after("")
+  expect bench.run("DISABLE ZONE foyer 1m") fails :cannot_disable("foyer")
+  expect bench.run(each("DISABLE ZONE attic 1m", "ENABLE ZONE attic")) fails :no_such_zone("attic")
+  expect bench.run(each("DISABLE ZONE ballroom", "ENABLE ZONE")) fails :bad_arguments
+}

@@ -10,6 +10,9 @@ import ./zone { Action, Alarm, Fire, Zone, ZoneId, max_delay }
 // A place where a segment of cable ends: a device, or one of the panel's two terminals.
 pub type Joint = out | device(Name) | back
 
+// What DISABLE and ENABLE apply to: one device, or each detector in a zone.
+pub type Target = device(Name) | zone(Name)
+
 pub type Panel {
   pub readonly zones: List<Zone>,
   pub readonly devices: List<Device>,
@@ -388,21 +391,50 @@ pub fn Panel.next_ending(self, limit: Int) -> Int {
 
 // ## Disablements
 
-pub fn Panel.disable(edit self, at: Size, end: Int) {
-  device = @devices[at]
-  if not device.can_be_disabled() { fail Refusal.cannot_disable(device.name) }
-  if not @wiring.reaches(at) { fail Refusal.cut_off([device.name]) }
+pub fn Panel.disable(edit self, target: Target, end: Int) {
+  chosen = @select(target)
+  if not chosen.any(at => @devices[at].can_be_disabled()) {
+    fail Refusal.cannot_disable(target.word())
+  }
+
+  cut_off = chosen.filter(at => not @wiring.reaches(at))
+  if not cut_off.is_empty() {
+    fail Refusal.cut_off(cut_off.map(at => Text(@devices[at].name)))
+  }
 
   // Otherwise disabling would be a way to open a door on a fire.
-  if @shuts(device) { fail Refusal.in_alarm }
-  @zones[device.zone].stop_waiting_on(at)
-  @devices[at].disabled_until = end
+  if chosen.any(at => @shuts(@devices[at])) { fail Refusal.in_alarm }
+  for at in chosen {
+    edit device = @devices[at]
+    device.disabled_until = end
+    @zones[device.zone].stop_waiting_on(at)
+  }
 }
 
-pub fn Panel.enable(edit self, at: Size) {
-  edit device = @devices[at]
-  device.enable()
-  poll(@wiring, at, edit device, edit @zones[device.zone])
+pub fn Panel.enable(edit self, target: Target) {
+  for at in @select(target) {
+    edit device = @devices[at]
+    device.enable()
+    poll(@wiring, at, edit device, edit @zones[device.zone])
+  }
+}
+
+// Returns the positions of the target's devices, in the loop's order.
+fn Panel.select(self, target: Target) -> List<Size> {
+  :zone(name) = target else return [@find(target.word())]
+  if not @zones.any(zone => zone.name == name) { fail Refusal.no_such_zone(name) }
+  var chosen = List<Size>()
+  for at, device in @devices {
+    if device.kind is :detector(_) and @zones[device.zone].name == name { chosen.push(at) }
+  }
+
+  chosen
+}
+
+fn Target.word(self) -> Name {
+  match self {
+    :device(name) | :zone(name) => name
+  }
 }
 
 // ## The panel's buttons

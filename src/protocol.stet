@@ -2,7 +2,7 @@
 import ./detector { Detector, Level, Threshold, default_threshold }
 import ./device { Kind }
 import ./name { Name }
-import ./panel { Joint }
+import ./panel { Joint, Target }
 import ./refusal { Refusal }
 import ./site { Zones }
 import ./wiring { Condition }
@@ -35,8 +35,8 @@ pub type Command =
   | acknowledge
   | silence
   | reset
-  | disable(device: Name, seconds: Span)
-  | enable(device: Name)
+  | disable(target: Target, seconds: Span)
+  | enable(target: Target)
 
 // How long a disablement lasts, in seconds.
 pub type Span = Int where 1 <= it <= max_disablement
@@ -84,8 +84,11 @@ pub fn parse(line: [u8]) -> Request {
     ["ACK"] => :command(:acknowledge)
     ["SILENCE"] => :command(:silence)
     ["RESET"] => :command(:reset)
-    ["DISABLE", device, time] => :command(:disable(parse_name(device), parse_span(time)))
-    ["ENABLE", device] => :command(:enable(parse_name(device)))
+    ["DISABLE", "ZONE", zone, time] => :command(:disable(:zone(parse_name(zone)), parse_span(time)))
+    ["DISABLE", device, time] if device != "ZONE" =>
+      :command(:disable(:device(parse_name(device)), parse_span(time)))
+    ["ENABLE", "ZONE", zone] => :command(:enable(:zone(parse_name(zone))))
+    ["ENABLE", device] if device != "ZONE" => :command(:enable(:device(parse_name(device))))
     ["ADVANCE", time] => :advance(parse_seconds(time, max_advance))
 
     ["STATUS"] => :query(:status)
