@@ -59,6 +59,7 @@ type Model {
   inputs: List<Input> = List.filled(9, Input {}),
   areas: List<Area> = List.filled(2, Area {}),
   cable: List<Text> = List.filled(10, ""),  // Each is "", "break" or "short".
+  disabled: Map<Int, Int> = Map(),  // When each disabled device's time is up.
   kept: List<Text> = [],  // The events for the alarms that the last step brought in.
 }
 
@@ -100,13 +101,20 @@ fn Model.tick(edit self) {
     if wired[at].0 != "DETECTOR" { continue }
     input.evidence += if input.signal() >= 300 { input.signal() } else { -300 }
     input.evidence = input.evidence.clamp(0, 3000)
-    if input.evidence == 3000 and not input.is_on { input.is_unheard = true }
+    if input.evidence == 3000 and not input.is_on and not @disabled.has(at) {
+      input.is_unheard = true
+    }
+
     input.is_on = input.evidence == 3000 or (input.is_on and input.evidence > 0)
     if @now % 3600 == 0 {
       is_quiet = not input.is_on and input.signal() < 300
       input.dust = min(input.dust + input.growth, 10_000)
       if is_quiet { input.allowance += min(input.signal(), 5) }
     }
+  }
+
+  for at in 0..9 {
+    if @disabled.get(at) == @now { @enable(at) }
   }
 
   @listen()
@@ -167,6 +175,8 @@ fn Model.device_state(self, at: Int) -> Text {
   (kind, _, zone) = wired[at]
   is_lost = not @is_connected(at)
   state = match kind {
+    "DOOR" if @disabled.has(at) and not is_lost => "held"
+    "DAMPER" if @disabled.has(at) and not is_lost => "open"
     "DETECTOR" | "CALLPOINT" if is_lost => "unknown"
     "DETECTOR" => if @inputs[at].is_on { "smoke" } else { "clear" }
     "CALLPOINT" => if @inputs[at].is_on { "pressed" } else { "ready" }
@@ -177,17 +187,18 @@ fn Model.device_state(self, at: Int) -> Text {
     else => "quiet"
   }
 
-  if is_lost { "{state} cut-off" } else { state }
+  until: Text = if @disabled.get(at) is some(end) { " disabled-until {end}" } else { "" }
+  "{state}{until}{if is_lost { " cut-off" } else { "" }}"
 }
 
 // Takes a random step. Returns its line, and whether the panel has to accept it.
-fn Model.step(edit self, edit rng: random.Rng) -> (Text, Bool) {
+fn Model.step(edit self, edit rng: random.Rng, may_disable: Bool) -> (Text, Bool) {
   detector = [0, 4, 5][rng.below(3)]
   call_point = [2, 8][rng.below(2)]
   segment = [0, 1, 3, 5, 9][rng.below(5)]
   level = [0, 0, 0, 0, 0, 295, 300, 3000][rng.below(8)]
   @kept = []
-  line: Text = match rng.below(40) {
+  line: Text = match rng.below(if may_disable { 48 } else { 40 }) {
     0..=9 => {
       edit input = @inputs[detector]
       input.smoke = level
@@ -224,6 +235,16 @@ fn Model.step(edit self, edit rng: random.Rng) -> (Text, Bool) {
     }
     21..=23 => return ("SILENCE", @silence())
     24..=29 => return ("RESET", @reset())
+    40..=45 => {
+      (target, devices) = pick_target(edit rng)
+      seconds = [1, 2, 10, 15, 40, 90, 2000, 4000][rng.below(8)]
+      return ("DISABLE {target} {seconds}s", @disable(devices, seconds))
+    }
+    46..=47 => {
+      (target, devices) = pick_target(edit rng)
+      for at in devices { @enable(at) }
+      "ENABLE {target}"
+    }
     else => {
       seconds = [1, 2, 5, 10, 10, 15, 30, 40, 2000][rng.below(9)]
       for _ in 0..seconds { @tick() }
@@ -235,13 +256,41 @@ fn Model.step(edit self, edit rng: random.Rng) -> (Text, Bool) {
   (line, true)
 }
 
+// Returns the words that name a device or a zone, and the devices that they stand for.
+fn pick_target(edit rng: random.Rng) -> (Text, List<Int>) {
+  match rng.below(12) {
+    9 | 10 => ("ZONE hall", [0, 4])
+    11 => ("ZONE foyer", [5])
+    at => (wired[at].1, [at])
+  }
+}
+
+fn Model.disable(edit self, devices: [Int], seconds: Int) -> Bool {
+  for at in devices {
+    if wired[at].0 is "CALLPOINT" | "SOUNDER" or not @is_connected(at) { return false }
+    if @device_state(at) is "released" | "closed" { return false }
+  }
+
+  for at in devices {
+    @disabled[at] = @now + seconds
+    edit area = @areas[wired[at].2]
+    if area.state == "waiting" and area.by == at { area = Area {} }
+  }
+
+  true
+}
+
+fn Model.enable(edit self, at: Int) {
+  if @disabled.swap_remove(at) is not none and @inputs[at].is_on { @inputs[at].is_unheard = true }
+}
+
 fn Model.set_cable(edit self, segment: Int, fault: Str) {
   before = self
   @cable[segment] = fault
   if @faults().any(shown => not before.faults().has(shown)) { @is_buzzing = true }
   for at, (kind, name, zone) in wired {
     if before.is_connected(at) or not @is_connected(at) { continue }
-    if @inputs[at].is_on { @is_buzzing = true }
+    if @inputs[at].is_on and not @disabled.has(at) { @is_buzzing = true }
     if @inputs[at].is_unheard {
       @kept.push("kept {kind.lower_ascii()} {name} {zone_names[zone]}")
     }
@@ -259,6 +308,7 @@ fn Model.silence(edit self) -> Bool {
 fn Model.reset(edit self) -> Bool {
   for at, (kind, _, zone) in wired {
     if kind is not "DETECTOR" | "CALLPOINT" { continue }
+    if @disabled.has(at) and @areas[zone].state == "normal" { continue }
     if if @is_connected(at) { @has_cause(at) } else { @areas[zone].state != "normal" } {
       return false
     }
@@ -286,12 +336,15 @@ fn place(event: Str) -> Int {
 
 // A walk is too short for a detector to use up its allowance, so panel.tests covers that.
 test "the panel agrees with the model, and so does a monitor that only reads the history" {
+  may_disable = each(false, true)
   var rng = random.new(each(0..60)), model = Model {}, bench = Bench(site())
   var monitor = Map.of(model.status(), line => (subject(line), line))
   for step in 0..400 {
-    (line, is_allowed) = model.step(edit rng)
+    (line, is_allowed) = model.step(edit rng, may_disable)
     if is_allowed {
       bench.run(line)
+    } else if line.starts_with("DISABLE") {
+      expect bench.run(line) fails :cannot_disable(_) | :cut_off(_) | :in_alarm
     } else {
       expect bench.run(line) fails :no_fire | :cause_remains(_)
     }
