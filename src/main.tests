@@ -152,6 +152,34 @@ test "callers that skip ahead at once each add their time" with scenarios {
   })
 }
 
+test "whatever order callers disable, enable and skip ahead in, smoke ends in an alarm"
+    with scenarios {
+  with_server(() => {
+    load_venue()
+    expect send("a", "DISABLE stage 1m\nSMOKE stage 600\nADVANCE 5s\n") == "OK\n".repeat(3)
+    expect send("monitor", "WATCH\n") == "OK\n"
+    lines = ["DISABLE ZONE hall 90m\n", "ENABLE stage\n", "ADVANCE 2h\n"]
+    replies = simulate(only: [], () => tasks.map_index(3, i => send("caller-{i}", lines[i])))
+    expect replies == ["OK\n", "OK\n", "OK\n"]
+    expect send("a", "ADVANCE 90m\n") == "OK\n"
+
+    expect send("monitor", "").count(" zone hall fire stage\n") == 1
+    status = send("a", "STATUS\n")
+    expect status.contains("\ndetector stage hall smoke\n") and status.contains("buzzer on")
+  })
+}
+
+test "a disablement also ends by the real clock, and its refusals are worded" with scenarios {
+  scenarios.run(main, settings: ["--listen", "127.0.0.1:8090"], () => {
+    load_venue()
+    lines = "DISABLE exit 5s\nDISABLE stage 5s\nBREAK OUT exit\nBREAK stage bell\nDISABLE stage 1h"
+    expect send("a", "{lines}\nWATCH\n")
+      == "ERR cannot-disable exit\nOK\nOK\nOK\nERR cut-off stage\nOK\n"
+    wait(5s)
+    expect send("a", "").ends_with(" detector stage hall unknown cut-off\n")
+  })
+}
+
 test "a shutdown doesn't wait for an idle client" with scenarios {
   with_server(() => {
     expect send("a", "HISTORY 1\n") == "OK 0\n"

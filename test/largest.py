@@ -56,6 +56,29 @@ def every_input_keeps_an_alarm(client):
     client.do("RESET", "ACK")
 
 
+def every_detector_is_disabled(client):
+    """A month is skipped, in which each of 499 disablements ends in smoke, in a second of its own."""
+    detectors = NAMES[:499]
+    client.do("SITE " + " ".join(ZONES), *(f"DETECTOR {name} {ZONES[0]}" for name in detectors))
+    client.do(f"SOUNDER {NAMES[-1]} {ZONES[0]}", "EFFECT * evacuate *", "START")
+    client.do(f"BREAK OUT {NAMES[0]}", f"BREAK {NAMES[-1]} RETURN")
+    client.send(f"DISABLE ZONE {ZONES[0]} 24h")
+    assert client.read() == "ERR cut-off " + " ".join(detectors)
+    client.do(f"REPAIR OUT {NAMES[0]}", f"DISABLE ZONE {ZONES[0]} 24h", "ACK")
+    client.do(*(f"SMOKE {name} 3000" for name in detectors), "ADVANCE 1s")
+    client.do(*(f"DISABLE {name} {86_400 - 173 * n}s" for n, name in enumerate(detectors)))
+    status = client.ask("STATUS")
+    assert status[0].endswith("buzzer off")
+    ends = sorted((line.split()[5], line.split()[1]) for line in status if "disabled-until" in line)
+    before = client.latest_event()
+    client.do("ADVANCE 30d")
+    events = client.ask(f"HISTORY {before}") + client.ask(f"HISTORY {before + 1000}")
+    heard = [(words[1], words[5]) for words in map(str.split, events) if words[2] == "zone"]
+    assert len(set(heard)) == 499 and sorted(heard) == ends
+    client.do(f"DISABLE ZONE {ZONES[0]} 1s", f"ENABLE ZONE {ZONES[0]}")
+    client.do(*(f"SMOKE {name} 0" for name in detectors), "ADVANCE 10s", "RESET", "ACK")
+
+
 def load(client):
     client.do("SITE " + " ".join(ZONES), *(" ".join(device) for device in DEVICES))
     for action in ["alert", "evacuate", "release", "close"]:
@@ -137,6 +160,7 @@ try:
     installer = Client()
     for step in [
         every_input_keeps_an_alarm,
+        every_detector_is_disabled,
         load,
         real_time_passes,
         a_month_of_fires,
