@@ -73,10 +73,7 @@ pub fn run(edit simulator: Simulator, command: Command) {
     :acknowledge => simulator.acknowledge()
     :silence => simulator.silence()
     :reset => simulator.reset()
-    :disable(target, seconds) => {
-      end = simulator.now + seconds
-      simulator.operate(panel => panel.disable(target, end))
-    }
+    :disable(target, seconds) => simulator.disable(target, seconds)
     :enable(target) => simulator.operate(panel => panel.enable(target))
   }
 }

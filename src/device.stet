@@ -3,6 +3,11 @@ import ./detector { Detector }
 import ./name { Name }
 import ./zone { Zone, ZoneId }
 
+pub const max_disablement = 24 * 3600
+
+// How long a disablement lasts, in seconds.
+pub type Span = Int where 1 <= it <= max_disablement
+
 pub type Kind = detector(Detector) | call_point(is_pressed: Bool) | sounder | door | damper
 
 // Whether it's a call point that's pressed, or a detector that's tripped.
@@ -25,9 +30,6 @@ pub data Device {
 pub fn Device.can_be_disabled(self) -> Bool { @kind is :detector(_) | :door | :damper }
 
 pub fn Device.is_disabled(self) -> Bool { @disabled_until is not none }
-
-// Whether its disablement has run out by that second.
-pub fn Device.is_due_back(self, now: Int) -> Bool { @disabled_until is some(end) and end <= now }
 
 // A detector that's tripped counts as tripping anew.
 pub fn Device.enable(edit self) {
@@ -64,6 +66,15 @@ pub fn Device.has_cause(self) -> Bool {
     :call_point(is_pressed) => is_pressed
     :sounder | :door | :damper => false
   }
+}
+
+// A disablement ends just after its last second's sample.
+pub fn Device.pass_second(edit self, now: Int) {
+  if edit @kind is :detector(detector) {
+    if detector.sample() and not @is_disabled() { @has_unheard_alarm = true }
+  }
+
+  if @disabled_until is some(end) and end <= now { @enable() }
 }
 
 pub fn Device.is_settled(self) -> Bool {

@@ -37,13 +37,19 @@ pub type Panel {
       if device.has_unheard_alarm { @has_taken_alarm(at) }
     }
   }
+  // Only a detector, a door or a damper can be disabled, and then it keeps no alarm.
+  claim every device in @devices {
+    if device.is_disabled() {
+      device.kind is :detector(_) | :door | :damper and not device.has_unheard_alarm
+    }
+  }
   // A connected device that's pressed or tripped is never ignored, unless it's disabled.
   claim every at, device in @devices {
     if device.is_alarming() {
       device.has_unheard_alarm or @zones[device.zone].is_acting_on(at)
     }
   }
-  // A zone's alarm is put down to one of its own inputs, and only a detector's can wait.
+  // A zone's alarm is put down to one of its own inputs, and only an enabled detector's can wait.
   claim every id, zone in @zones { is_raised_in(id, zone.alarm, @devices) }
   // No wait is longer than the table allows.
   claim every zone in @zones {
@@ -56,6 +62,12 @@ pub type Panel {
       if zone.alarm is :waiting(_) {
         @zones.get(id) is some(now) and (now.alarm == zone.alarm or now.alarm is :fire(_))
       }
+    }
+  }
+  // Nothing else begins, moves or ends a disablement.
+  claim every method except [disable, enable, pass_second] {
+    @devices.size == old @devices.size and every at, device in @devices {
+      device.disabled_until == (old @devices)[at].disabled_until
     }
   }
   // Nothing changes what was installed.
@@ -230,6 +242,12 @@ pub fn Panel.pass_second(edit self, now: Int) {
       }
   }
 
+  // A disablement ends in its own second, even if the device is cut off, and no sooner.
+  claim every at, device in old @devices {
+    @devices[at].disabled_until
+      == if device.disabled_until is some(end) and now < end { some(end) } else { none }
+  }
+
   // Every fire comes a second nearer to its later stages.
   claim every id, zone in old @zones {
     if zone.alarm is :fire(before) {
@@ -290,13 +308,7 @@ pub fn Panel.pass_second(edit self, now: Int) {
   }
 
   // The samples come first, so that a wait's last second counts like any other.
-  for edit device in @devices {
-    if edit device.kind is :detector(detector) {
-      if detector.sample() and not device.is_disabled() { device.has_unheard_alarm = true }
-    }
-
-    if device.is_due_back(now) { device.enable() }
-  }
+  for edit device in @devices { device.pass_second(now) }
 
   prove every at, device in @devices {
     before = (old @devices)[at]
@@ -321,6 +333,22 @@ pub fn Panel.pass_second(edit self, now: Int) {
 
   spec sampled = @devices
   spec ticked = @zones
+  prove every id, zone in old @zones {
+    match zone.alarm {
+      :normal => ticked[id].alarm is :normal
+      :fire(before) => ticked[id].alarm is :fire(after)
+        and after.by == before.by
+        and after.stage == min(before.stage + 1, max_delay)
+      :waiting(before) => match ticked[id].alarm {
+        :waiting(after) => after.by == before.by and after.seconds_left == before.seconds_left - 1
+        :fire(fire) => before.seconds_left == 1 and not fire.is_silenced
+        :normal => before.seconds_left == 1
+          and @wiring.reaches(before.by)
+          and not sampled[before.by].kind.is_active()
+      }
+    }
+  }
+
   for at, edit device in @devices {
     // Hearing a trip neither moves a fire's stage nor silences it.
     invariant every id, zone in ticked {
@@ -346,6 +374,20 @@ pub fn Panel.pass_second(edit self, now: Int) {
         ..sampled[other],
         has_unheard_alarm: sampled[other].has_unheard_alarm
           and (other >= at or not @wiring.reaches(other)),
+      }
+    }
+
+    // Each trip that has been heard has raised its zone's alarm.
+    invariant every other, tripped in sampled {
+      if other < at and tripped.has_unheard_alarm and @wiring.reaches(other) {
+        @zones[tripped.zone].has_new_alarm()
+      }
+    }
+
+    // Nothing else changes an alarm.
+    invariant every id, zone in ticked {
+      @zones[id].alarm == zone.alarm or any other, tripped in sampled {
+        tripped.zone == id and tripped.has_unheard_alarm and @wiring.reaches(other)
       }
     }
 
@@ -381,6 +423,13 @@ pub fn Panel.is_settled(self) -> Bool {
 
 // The first second in which a disablement ends, or `limit` if that's sooner.
 pub fn Panel.next_ending(self, limit: Int) -> Int {
+  claim result <= limit
+  claim every device in @devices {
+    if device.disabled_until is some(end) { result <= end }
+  }
+
+  claim result == limit or any device in @devices { device.disabled_until == result }
+
   var first = limit
   for device in @devices {
     if device.disabled_until is some(end) { first = min(first, end) }
@@ -392,6 +441,32 @@ pub fn Panel.next_ending(self, limit: Int) -> Int {
 // ## Disablements
 
 pub fn Panel.disable(edit self, target: Target, end: Int) {
+  // It gives that end to each of the target's devices, and changes no other.
+  claim if succeeds {
+    every at, device in old @devices {
+      @devices[at]
+        == if (old self).covers(target, at) {
+          Device { ..device, disabled_until: end }
+        } else {
+          device
+        }
+    }
+  } else {
+    identical(self, old self)
+  }
+
+  // A wait ends if its own detector is disabled. No other alarm changes, and so no fire ends.
+  claim if succeeds {
+    every id, zone in old @zones {
+      @zones[id].alarm
+        == if zone.alarm is :waiting(wait) and (old self).covers(target, wait.by) {
+          :normal
+        } else {
+          zone.alarm
+        }
+    }
+  }
+
   chosen = @select(target)
   if not chosen.any(at => @devices[at].can_be_disabled()) {
     fail Refusal.cannot_disable(target.word())
@@ -404,7 +479,21 @@ pub fn Panel.disable(edit self, target: Target, end: Int) {
 
   // Otherwise disabling would be a way to open a door on a fire.
   if chosen.any(at => @shuts(@devices[at])) { fail Refusal.in_alarm }
-  for at in chosen {
+  for done, at in chosen {
+    invariant every other, device in old @devices {
+      @devices[other]
+        == if chosen[..done].has(other) { Device { ..device, disabled_until: end } } else { device }
+    }
+
+    invariant every id, zone in old @zones {
+      @zones[id].alarm
+        == if zone.alarm is :waiting(wait) and chosen[..done].has(wait.by) {
+          :normal
+        } else {
+          zone.alarm
+        }
+    }
+
     edit device = @devices[at]
     device.disabled_until = end
     @zones[device.zone].stop_waiting_on(at)
@@ -412,7 +501,25 @@ pub fn Panel.disable(edit self, target: Target, end: Int) {
 }
 
 pub fn Panel.enable(edit self, target: Target) {
-  for at in @select(target) {
+  // It ends the disablement of each of the target's devices, and no other.
+  claim every at, device in old @devices {
+    @devices[at].kind == device.kind
+      and @devices[at].disabled_until
+        == if succeeds and (old self).covers(target, at) { none } else { device.disabled_until }
+  }
+
+  // Smoke that's still there reaches its zone, or is kept if its detector is cut off.
+  claim every at, device in old @devices {
+    if @devices[at].is_alarming() and not device.is_alarming() { @has_taken_alarm(at) }
+  }
+
+  chosen = @select(target)
+  for done, at in chosen {
+    invariant every other, device in old @devices {
+      @devices[other].disabled_until
+        == if chosen[..done].has(other) { none } else { device.disabled_until }
+    }
+
     edit device = @devices[at]
     device.enable()
     poll(@wiring, at, edit device, edit @zones[device.zone])
@@ -421,6 +528,13 @@ pub fn Panel.enable(edit self, target: Target) {
 
 // Returns the positions of the target's devices, in the loop's order.
 fn Panel.select(self, target: Target) -> List<Size> {
+  claim if succeeds {
+    (every at in result { at < @devices.size and @covers(target, at) })
+      and every at in 0..@devices.size {
+        if @covers(target, at) { result.has(at) }
+      }
+  }
+
   :zone(name) = target else return [@find(target.word())]
   if not @zones.any(zone => zone.name == name) { fail Refusal.no_such_zone(name) }
   var chosen = List<Size>()
@@ -543,6 +657,15 @@ pub spec fn Panel.joins(self, segment: Size, one: Joint, other: Joint) -> Bool {
       or (other == @joint(segment) and one == @joint(segment + 1)))
 }
 
+// Whether the device is the target, or is one of its detectors.
+pub spec fn Panel.covers(self, target: Target, at: Size) -> Bool {
+  device = @devices[at]
+  match target {
+    :device(name) => device.name == name
+    :zone(name) => device.kind is :detector(_) and @zones[device.zone].name == name
+  }
+}
+
 // The panel is settled, and no disablement has run out by that second.
 pub spec fn Panel.stays_settled_at(self, time: Int) -> Bool {
   @is_settled() and every device in @devices {
@@ -573,8 +696,10 @@ pub spec fn Panel.has_taken_alarm(self, at: Size) -> Bool {
 spec fn is_raised_in(zone: Int, alarm: Alarm, devices: [Device]) -> Bool {
   match alarm {
     :normal => true
-    :waiting(wait) =>
-      devices.get(wait.by) is some(by) and by.zone == zone and by.kind is :detector(_)
+    :waiting(wait) => devices.get(wait.by) is some(by)
+      and by.zone == zone
+      and by.kind is :detector(_)
+      and not by.is_disabled()
     :fire(fire) => devices.get(fire.by) is some(by) and by.zone == zone and by.is_input()
   }
 }

@@ -1,6 +1,6 @@
 // Parses a line into a request. README.md lists the commands.
 import ./detector { Detector, Level, Threshold, default_threshold }
-import ./device { Kind }
+import ./device { Kind, Span, max_disablement }
 import ./name { Name }
 import ./panel { Joint, Target }
 import ./refusal { Refusal }
@@ -9,7 +9,6 @@ import ./wiring { Condition }
 import ./zone { Action, Delay, max_delay }
 
 const max_advance = 30 * 24 * 3600
-const max_disablement = 24 * 3600
 
 pub type Request =
   | comment  // A blank line, or one that begins with #. It gets no reply.
@@ -37,9 +36,6 @@ pub type Command =
   | reset
   | disable(target: Target, seconds: Span)
   | enable(target: Target)
-
-// How long a disablement lasts, in seconds.
-pub type Span = Int where 1 <= it <= max_disablement
 
 pub type Query = status | history(after: Int)
 

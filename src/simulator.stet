@@ -1,8 +1,9 @@
 // The state that all connections share.
 import shared_state { SharedState, Visitor }
 import tasks
+import ./device { Span }
 import ./history { History }
-import ./panel { Panel, has_new_trouble }
+import ./panel { Panel, Target, has_new_trouble }
 import ./refusal { Refusal }
 import ./site { Site, every_alarm_sounds }
 import ./status { Status }
@@ -22,6 +23,10 @@ pub type Simulator {
   claim @now >= 0 and every event in @history.told { event.time <= @now }
   claim every at in 1..@history.told.size { @history.told[at - 1].time <= @history.told[at].time }
   claim every method { (old @history.told).is_prefix_of(@history.told) }
+  // Nothing stays disabled past its time.
+  claim every device in @panel.devices {
+    if device.disabled_until is some(end) { @now < end }
+  }
   // Only ACK stops the buzzer.
   claim every method except [acknowledge] { @is_buzzing or not old @is_buzzing }
 
@@ -89,6 +94,11 @@ pub fn Simulator.operate(edit self, change: fn(edit Panel) fails Refusal) {
 
   before = Status(@panel)
   change(edit @panel)
+  @record(before)
+}
+
+// Adds what has changed since that status to the history, and sounds the buzzer if it has to.
+fn Simulator.record(edit self, before: Status) {
   after = Status(@panel)
   @history.add_all(@now, status.changes(@panel, before, after))
   if not @is_buzzing and status.needs_attention(before, after) {
@@ -114,6 +124,14 @@ pub fn Simulator.silence(edit self) {
 pub fn Simulator.reset(edit self) {
   @history.add(@now, "reset")
   @operate(panel => panel.reset())
+}
+
+pub fn Simulator.disable(edit self, target: Target, seconds: Span) {
+  claim if succeeds { @has_reported_since(old self) }
+
+  before = Status(@panel)
+  @panel.disable(target, @now + seconds)
+  @record(before)
 }
 
 // ## Time
@@ -147,14 +165,22 @@ pub fn Simulator.advance(edit self, seconds: Size) {
     }
 
     spec earlier = self
-    @now = next
-    @operate(panel => {
-      panel.pass_second(next)
-      if next == next_hour { panel.pass_hour() }
-    })
-
+    @live_through(next)
     proof has_told_one_more(start, earlier, self)
   }
+}
+
+// The clock and the panel move together, so that nothing is ever disabled past its time.
+fn Simulator.live_through(edit self, second: Int) {
+  require second > @now
+  claim @now == second and identical(@panel, a_second_on(old @panel, second))
+  claim @has_reported_since(old self)
+
+  before = Status(@panel)
+  @now = second
+  @panel.pass_second(second)
+  if second % hour == 0 { @panel.pass_hour() }
+  @record(before)
 }
 
 // ## Terms for claims
@@ -163,7 +189,11 @@ pub fn Simulator.advance(edit self, seconds: Size) {
 spec fn Simulator.panel_at(self, time: Int) -> Panel {
   decreases time - @now
 
-  if time <= @now { @panel } else { a_second_on(@panel_at(time - 1), time) }
+  if time <= @now or time > Int.max_value() {
+    @panel
+  } else {
+    a_second_on(@panel_at(time - 1), time)
+  }
 }
 
 fn a_second_on(start: Panel, time: Int) -> Panel {
@@ -174,6 +204,15 @@ fn a_second_on(start: Panel, time: Int) -> Panel {
   panel.pass_second(time)
   if time % 3600 == 0 { panel.pass_hour() }
   panel
+}
+
+// The history and the buzzer have taken up one change to the panel.
+spec fn Simulator.has_reported_since(self, start: Simulator) -> Bool {
+  @panel.has_same_site(start.panel)
+    and @is_buzzing == (start.is_buzzing or status.sounds_buzzer(start.panel, @panel))
+    and if status.news(start.panel, @panel) returns news {
+      every line in news { @history.tells(start.history.latest, @now, line) }
+    }
 }
 
 spec fn Simulator.has_told_all_since(self, start: Simulator) -> Bool {

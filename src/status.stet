@@ -301,7 +301,11 @@ pub fn sounds_buzzer(before: Panel, after: Panel) -> Bool {
 
 pub proof fn a_cable_sounds_only_for_news(before: Panel, after: Panel) {
   require after.has_same_site(before)
-  require every at, device in before.devices { after.devices[at].kind == device.kind }
+  require every at, device in before.devices {
+    after.devices[at].kind == device.kind
+      and after.devices[at].disabled_until == device.disabled_until
+  }
+
   require identical(after.zones, before.zones)
     or any at, device in before.devices { device.has_unheard_alarm and after.wiring.reaches(at) }
   claim sounds_buzzer(before, after)
