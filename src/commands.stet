@@ -44,6 +44,15 @@ pub fn run(edit simulator: Simulator, command: Command) {
       }
     }
     :reset => fails == any at in 0..start.panel.devices.size { start.panel.is_in_the_way(at) }
+    :disable(target, seconds) => succeeds == start.panel.may_disable(target)
+      and every at, device in simulator.panel.devices {
+        if succeeds and start.panel.covers(target, at) {
+          device.disabled_until is some(end) and end == start.now + seconds
+        }
+      }
+    :enable(target) => every at, device in simulator.panel.devices {
+      if start.panel.covers(target, at) { succeeds and device.disabled_until is none }
+    }
     else => true
   }
 

@@ -64,7 +64,13 @@ pub type Panel {
       }
     }
   }
-  // Nothing else begins, moves or ends a disablement.
+  // No command begins a wait or a fire, or ends a silence, on a disabled detector's word.
+  claim every method except [pass_second] {
+    @zones.size == old @zones.size and every id, zone in @zones {
+      if zone.is_newly_raised((old @zones)[id]) { @hears_enabled_device(old self, id) }
+    }
+  }
+  // Only DISABLE, ENABLE and time begin, move or end a disablement.
   claim every method except [disable, enable, pass_second] {
     @devices.size == old @devices.size and every at, device in @devices {
       device.disabled_until == (old @devices)[at].disabled_until
@@ -307,6 +313,18 @@ pub fn Panel.pass_second(edit self, now: Int) {
     }
   }
 
+  // Disabled smoke raises nothing. Without a new alarm from an enabled device, a zone just follows
+  // its clock.
+  claim every id, zone in old @zones {
+    @hears_enabled_device(old self, id) or match zone.alarm {
+      :normal => @zones[id].alarm is :normal
+      :waiting(wait) => @zones[id].alarm is not :fire(_)
+        or (wait.seconds_left == 1
+          and (@devices[wait.by].kind.is_active() or not @wiring.reaches(wait.by)))
+      :fire(fire) => not fire.is_silenced or @zones[id].is_silenced() or zone.is_about_to_sound()
+    }
+  }
+
   // The samples come first, so that a wait's last second counts like any other.
   for edit device in @devices { device.pass_second(now) }
 
@@ -441,6 +459,9 @@ pub fn Panel.next_ending(self, limit: Int) -> Int {
 // ## Disablements
 
 pub fn Panel.disable(edit self, target: Target, end: Int) {
+  // It's refused if there's nothing to disable, or any of it is cut off or shut by a fire.
+  claim succeeds == (old self).may_disable(target)
+
   // It gives that end to each of the target's devices, and changes no other.
   claim if succeeds {
     every at, device in old @devices {
@@ -505,7 +526,7 @@ pub fn Panel.enable(edit self, target: Target) {
   claim every at, device in old @devices {
     @devices[at].kind == device.kind
       and @devices[at].disabled_until
-        == if succeeds and (old self).covers(target, at) { none } else { device.disabled_until }
+        == if (old self).covers(target, at) { none } else { device.disabled_until }
   }
 
   // Smoke that's still there reaches its zone, or is kept if its detector is cut off.
@@ -533,6 +554,8 @@ fn Panel.select(self, target: Target) -> List<Size> {
       and every at in 0..@devices.size {
         if @covers(target, at) { result.has(at) }
       }
+  } else {
+    every at in 0..@devices.size { not @covers(target, at) }
   }
 
   :zone(name) = target else return [@find(target.word())]
@@ -663,6 +686,36 @@ pub spec fn Panel.covers(self, target: Target, at: Size) -> Bool {
   match target {
     :device(name) => device.name == name
     :zone(name) => device.kind is :detector(_) and @zones[device.zone].name == name
+  }
+}
+
+// README.md's rule for DISABLE. It's spelled out, so that it shares no slip with `shuts`.
+pub spec fn Panel.may_disable(self, target: Target) -> Bool {
+  (any at in 0..@devices.size { @covers(target, at) }) and every at, device in @devices {
+    if @covers(target, at) {
+      @wiring.reaches(at) and match device.kind {
+        :call_point(_) | :sounder => false
+        :detector(_) => true
+        :door => device.disabled_until is not none or not @orders(:release, device.zone)
+        :damper => device.disabled_until is not none or not @orders(:close, device.zone)
+      }
+    }
+  }
+}
+
+// A connected device in that zone, which isn't disabled, is a pressed call point, or has brought in
+// a kept alarm, or has just tripped or been enabled in smoke.
+spec fn Panel.hears_enabled_device(self, before: Panel, zone: Int) -> Bool {
+  @devices.size == before.devices.size and any at, device in @devices {
+    earlier = before.devices[at]
+    device.zone == zone
+      and @wiring.reaches(at)
+      and device.disabled_until is none
+      and (earlier.has_unheard_alarm
+        or (device.kind.is_active()
+          and (device.is_call_point()
+            or not earlier.kind.is_active()
+            or earlier.disabled_until is not none)))
   }
 }
 

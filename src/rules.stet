@@ -127,3 +127,21 @@ pub fn a_break_is_reported_by_name(start: Panel, segment: Size, one: Joint, othe
   expected = "loop break {start.joint(segment).word()} {start.joint(segment + 1).word()}"
   status.lines(panel)[0] == expected and not Status(panel).devices.any(device => device.is_cut_off)
 }
+
+// ## Smoke that outlasts a disablement raises the alarm
+
+// In the very second that it ends, whatever was silenced or acknowledged.
+pub fn smoke_is_heard_at_the_end(start: Panel, at: Size, end: Int) -> Bool {
+  proved require start.devices.get(at) is some(device) and device.disabled_until == end
+  proved require start.devices[at].kind is :detector(detector) and detector.sampled().is_tripped
+  claim result
+
+  var panel = start
+  panel.pass_second(end)
+  if not panel.wiring.reaches(at) { return panel.devices[at].has_unheard_alarm }
+  status.sounds_buzzer(start, panel) and match zone_of(panel, at).alarm {
+    :normal => false
+    :waiting(wait) => wait.by == at
+    :fire(fire) => not fire.is_silenced
+  }
+}

@@ -80,6 +80,7 @@ fn zone_status(alarm: Alarm) -> ZoneStatus {
 fn device_status(panel: Panel, at: Size) -> DeviceStatus {
   require at < panel.devices.size
   claim result.is_cut_off == not panel.wiring.reaches(at)
+  claim result.disabled_until == panel.devices[at].disabled_until
 
   // A connected sounder does what it's ordered to, and `evacuate` overrides `alert`.
   spec zone = panel.devices[at].zone
@@ -87,6 +88,26 @@ fn device_status(panel: Panel, at: Size) -> DeviceStatus {
   claim (result.state is :evacuate) == (can_sound and panel.orders(:evacuate, zone))
   claim (result.state is :alert)
     == (can_sound and panel.orders(:alert, zone) and not panel.orders(:evacuate, zone))
+
+  // A connected door or damper follows the table, unless it's disabled.
+  spec is_enabled = panel.devices[at].disabled_until is none
+  claim if panel.devices[at].kind is :door {
+    result.state
+      == if result.is_cut_off or (is_enabled and panel.orders(:release, zone)) {
+        :released
+      } else {
+        :held
+      }
+  }
+
+  claim if panel.devices[at].kind is :damper {
+    result.state
+      == if result.is_cut_off or (is_enabled and panel.orders(:close, zone)) {
+        :closed
+      } else {
+        :open
+      }
+  }
 
   device = panel.devices[at]
   disabled_until = device.disabled_until
@@ -257,6 +278,13 @@ fn device_line(panel: Panel, at: Size, status: DeviceStatus) -> Text {
   require at < panel.devices.size
   claim result.starts_with("{kind_word(panel.devices[at].kind)} {panel.devices[at].name} ")
   claim if status.is_cut_off { result.ends_with(" cut-off") }
+  claim if status.disabled_until is some(end) {
+    if status.is_cut_off {
+      result.ends_with(" disabled-until {end} cut-off")
+    } else {
+      result.ends_with(" disabled-until {end}")
+    }
+  }
 
   device = panel.devices[at]
   var line =
@@ -348,6 +376,15 @@ pub fn a_cut_off_device_is_named(before: Panel, after: Panel, at: Size) -> Bool 
   news(before, after).has(line)
     and line.starts_with("{kind_word(device.kind)} {device.name} ")
     and line.ends_with(" cut-off")
+}
+
+pub fn a_disablement_is_shown(panel: Panel, at: Size, end: Int) -> Bool {
+  proved require panel.devices.get(at) is some(device) and device.disabled_until == end
+  claim result
+
+  line = lines(panel)[1 + panel.zones.size + at]
+  line.starts_with("{kind_word(panel.devices[at].kind)} {panel.devices[at].name} ")
+    and (line.ends_with(" disabled-until {end}") or line.ends_with(" disabled-until {end} cut-off"))
 }
 
 // Whatever change brings it in, and whatever its device and its zone show then.

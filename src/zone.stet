@@ -154,6 +154,13 @@ pub spec fn Zone.is_next_stage(self, action: Action, target: ZoneId) -> Bool {
   @alarm is :fire(fire) and @delay(action, target) is some(delay) and delay == fire.stage + 1
 }
 
+// The zone is in fire, and a stage of sound is due in one second.
+pub spec fn Zone.is_about_to_sound(self) -> Bool {
+  any target in 0..max_zones {
+    @is_next_stage(:alert, target) or @is_next_stage(:evacuate, target)
+  }
+}
+
 // The zone is in fire, with nothing silenced and no stage still to come.
 pub spec fn Zone.is_in_full_alarm(self) -> Bool {
   @alarm is :fire(fire) and not fire.is_silenced and fire.stage == max_delay
