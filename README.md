@@ -40,7 +40,7 @@ A name is 1 to 32 of `a-z`, `0-9` and `-`. A time is written `90s`, `5m`, `2h` o
 | `CALLPOINT`, `SOUNDER`, `DOOR` or `DAMPER` `name zone` | The same, for the other devices. |
 | `EFFECT cause action target [delay]` | A fire in the cause zone makes the target zone's sounders `alert` or `evacuate`, its doors `release` or its dampers `close`, after up to 10m. `*` is every zone. A later row replaces one with the same cause, action and target. |
 | `CONFIRM zone wait` | Lets a lone detector in that zone, or in `*`, wait up to 10m for a second opinion. |
-| `START` | Replaces the running site. It's refused while that has an alarm or a cause for one, or if a zone with a detector or call point would evacuate no sounder. |
+| `START` | Replaces the running site. It's refused while that has an alarm or a cause for one, other than a disabled detector's, or if a zone with a detector or call point would evacuate no sounder. |
 
 | To make things happen | |
 |-|-|
@@ -55,6 +55,9 @@ A name is 1 to 32 of `a-z`, `0-9` and `-`. A time is written `90s`, `5m`, `2h` o
 | `ACK` | Stops the panel's buzzer, which sounds for each new alarm or fault. |
 | `SILENCE` | Stops the sounders for the zones that are in fire now. |
 | `RESET` | Ends every alarm and puts the outputs back, or names the devices that prevent it. |
+| `DISABLE device time` | Disables a detector, door or damper for 1s to 24h. Disabling it again replaces its end, whether sooner or later. |
+| `DISABLE ZONE zone time` | Does that to each detector in the zone, and to nothing else. |
+| `ENABLE device`, `ENABLE ZONE zone` | Ends those disablements now, however they were begun. Enabling what isn't disabled changes nothing. |
 | `STATUS` | Lists `panel time T event N buzzer on\|off`, and then the status lines below. |
 | `HISTORY [N]` | Lists the next 1,000 events after number N, each as `number time text`. |
 | `WATCH [N]` | Sends `EVENT number time text` for each event after N, or from now on, between replies. |
@@ -64,20 +67,20 @@ The status lines are:
     loop intact | loop FAULT | loop FAULT FAULT      A FAULT is `break a b` or `short a b`.
     zone NAME normal
     zone NAME waiting|fire|silenced DEVICE           DEVICE's alarm was heard most recently.
-    detector NAME ZONE clear|smoke|unknown [dirty] [cut-off]
+    detector NAME ZONE clear|smoke|unknown [dirty] [disabled-until T] [cut-off]
     callpoint NAME ZONE ready|pressed|unknown [cut-off]
     sounder NAME ZONE quiet|alert|evacuate [cut-off]
-    door NAME ZONE held|released [cut-off]
-    damper NAME ZONE open|closed [cut-off]
+    door NAME ZONE held|released [disabled-until T] [cut-off]
+    damper NAME ZONE open|closed [disabled-until T] [cut-off]
 
 An event is a status line that has changed, or one of `started`, `loaded` (followed by all of the new site's lines), `silence`, `reset`, `buzzer on`, `buzzer off`, `kept callpoint NAME ZONE` and `kept detector NAME ZONE`. Its time is in simulated seconds since the server started. To miss nothing, a monitor sends `STATUS`, and then `WATCH` with the event number from it. The latest 100,000 events are kept, so a jump in the numbers means that it fell further behind than that.
 
 ## Wiring faults
 One fault loses no device, but two cut off every device between them. **So two faults can leave a press with no sounder.** If they cut off all the sounders that the table gives for its zone, the zone goes to fire and the buzzer sounds, but no other sounder stands in.
 
-A device that's pressed or tripped while it's cut off keeps the alarm, even if it's restored or clears. The repair that connects it raises that alarm and adds one `kept` event for the device, however often it was pressed or tripped. These come in the loop's order, after the repair's detector and call point lines and before its zone lines. An alarm that was heard before the device was cut off gets none.
+A device that's pressed or tripped while it's cut off keeps the alarm, even if it's restored or clears, unless it was disabled at the time. The repair that connects it raises that alarm and adds one `kept` event for the device, however often it was pressed or tripped. These come in the loop's order, after the repair's detector and call point lines and before its zone lines. An alarm that was heard before the device was cut off gets none.
 
-A repair sounds the buzzer only if the loop's line then has a fault that it didn't have just before, or it brings in a kept alarm, or a device comes back showing `smoke`, `pressed` or `dirty`. It never stops the buzzer.
+A repair sounds the buzzer only if the loop's line then has a fault that it didn't have just before, or it brings in a kept alarm, or a device comes back showing `pressed`, `dirty`, or `smoke` without being disabled. It never stops the buzzer.
 
 ## How a detector decides
 Each second that its reading is at or over the threshold adds that reading to its evidence, and it trips at ten times the threshold. That takes ten seconds in thin smoke, and one in thick. Each second under the threshold drains a tenth of that, and it clears when none is left.
@@ -86,21 +89,40 @@ While it's quiet, it allows for dust by up to 5 more each hour. At 500 it's repo
 
 **Slow smoke passes for dust too, up to that limit of 500.** Smoke that creeps up by 5 an hour or less can go unseen until it's 500 over the threshold, which is 800 by default.
 
+## Disablements
+To rehearse a first dance with fog, send `DISABLE ZONE ballroom 20m` beforehand. Each disabled device's line then has `disabled-until T`, where T is its end in the history's seconds. Those changed lines are the only events that tell of it.
+
+After the usual checks of its words and names, DISABLE is refused whole with the first of these that applies:
+1. `ERR cannot-disable NAME`, for a call point, a sounder, or a zone with no detector.
+2. `ERR cut-off DEVICE…`, naming each of its devices that's cut off, in the loop's order.
+3. `ERR in-alarm`, for a door that's released or a damper that's closed.
+
+A disabled detector weighs smoke and dust as ever, and shows `smoke` or `clear`, so staff can see when it's safe to enable. Its `dirty` still sounds the buzzer. Disabling never ends or silences a fire. RESET and wiring faults leave disablements alone, and START clears them all.
+
+**A disablement suspends these promises, for that device alone:**
+- *That smoke raises the alarm.* Its smoke begins no wait or fire, confirms no wait, ends no silence, and isn't kept while it's cut off. So a real fire that only disabled detectors see sounds nothing, until a disablement ends or someone presses a call point.
+- *That smoke sounds the buzzer.* Its smoke never does, even at a repair.
+- *That a wait ends in a fire if the smoke stays.* Disabling the detector that a zone is waiting on returns the zone to normal at once.
+- *That a cause holds off RESET and START.* It holds off RESET only while its own zone has an alarm, and never holds off START.
+- *That outputs follow the table,* even for a call point. A door stays held and a damper open. If it's cut off, it's still released or closed.
+
+A disablement ends at ENABLE, or by itself in second T, just after that second's samples, even if the device is cut off. A door or damper follows the table again at once. A detector that's tripped then counts as tripping anew, so it begins a wait or a fire, gives a second opinion or ends a silence. It sounds the buzzer, even if its zone's line doesn't change. Several are heard in the loop's order, and one that's cut off keeps the alarm for its repair. Nothing else about disabling or enabling sounds the buzzer.
+
 ## What's proved
 These hold for every site and state. The proofs begin after a request has been parsed, and end at the status and at the events that are added to the history. `stet prove --list-claims` lists them.
 
 **A call point alarms without delay.**
-- Pressing a connected call point at once orders every effect that the table gives its zone. Each connected sounder that it evacuates then shows `evacuate`, whatever was waiting or silenced.
+- Pressing a connected call point at once orders every effect that the table gives its zone, though a disabled door or damper ignores the order. Each connected sounder that it evacuates then shows `evacuate`, whatever was waiting or silenced.
 - Every call point and detector of a running site has a sounder to evacuate. So with one wiring fault at most, a press always sounds one. Two faults can cut off the call point, or all of its sounders.
-- A press or a trip that's cut off is kept by every change to the panel, including RESTORE, RESET and passing time, and START is refused meanwhile. It reaches its zone with the repair that connects it.
+- A press, or an enabled detector's trip, that's cut off is kept by every change to the panel, including RESTORE, RESET and passing time, and START is refused meanwhile. It reaches its zone with the repair that connects it.
 
 **Silencing never suppresses a later alarm from another zone.**
 - Silencing only marks the zones that are in fire, and no other command or passing second silences one. A fire that isn't silenced orders each effect that's due, and a silenced one sounds again at its next stage of sound.
-- A connected detector's trip reaches its zone in the same second. While a connected device is tripped or pressed, its zone is in fire, or is waiting on that very detector.
-- If a connected detector sees smoke, in a zone that isn't silenced, each connected sounder that it evacuates shows `evacuate` within ten seconds plus the table's wait and delay. Other zones may be silenced already, and SILENCE may come in any second until that sounder is due. This proof has no other command arrive meanwhile.
+- A connected, enabled detector's trip reaches its zone in the same second. While a connected, enabled device is tripped or pressed, its zone is in fire, or is waiting on that very detector.
+- If a connected, enabled detector sees smoke, in a zone that isn't silenced, each connected sounder that it evacuates shows `evacuate` within ten seconds plus the table's wait and delay. Other zones may be silenced already, and SILENCE may come in any second until that sounder is due. This proof has no other command arrive meanwhile.
 
 **Reset is refused while the cause remains.**
-- It's refused exactly when a connected call point is pressed, a connected detector is tripped or sees smoke, or either kind is cut off in a zone with an alarm. The refusal names each such device, and leaves the panel as it was.
+- It's refused exactly when a connected call point is pressed, a connected detector is tripped or sees smoke, or either kind is cut off in a zone with an alarm. A disabled detector only counts in a zone with an alarm. The refusal names each such device, and leaves the panel as it was.
 - Only a reset ends a fire. No other command does, and nor does passing time or starting a site.
 
 **One break loses no device, and is reported between the right two.**
@@ -111,8 +133,8 @@ These hold for every site and state. The proofs begin after a request has been p
 **Dust doesn't hide sudden or thick smoke, and a wait ends.**
 - However dirty a detector is, it sees smoke that jumps by its threshold, or that reaches 500 over it. Ten samples of smoke that it sees leave it tripped. Thinner smoke that creeps up can pass for dust.
 - A wait is no longer than the table allows. A zone that goes on waiting has less time left each second, whatever its detectors do.
-- Unless it's reset, a wait ends in a fire if its detector hasn't cleared or is cut off, or as soon as a connected detector in its zone trips.
-- No passing second begins a fire unless a connected detector in that zone is tripped, or a wait's own detector is cut off.
+- Unless it's reset or its detector is disabled, a wait ends in a fire if that detector hasn't cleared or is cut off, or as soon as a connected, enabled detector in its zone trips.
+- No passing second begins a fire unless a connected, enabled detector in that zone is tripped, or a wait's own detector is cut off.
 
 **The history has every change, in order.**
 - Events are only added, with consecutive numbers and times that never go back.
@@ -121,18 +143,33 @@ These hold for every site and state. The proofs begin after a request has been p
 - Skipping ahead leaves the panel just as living through every second would, and adds each change with the second in which it would have come. This covers each hour-long piece of an ADVANCE.
 
 **The buzzer sounds for new alarms and faults, whatever was acknowledged.**
-- A command or a second leaves it on if a zone begins a wait or a fire, a silenced fire sounds again, a connected device becomes pressed, tripped or dirty, or the loop shows a fault that it didn't just before.
-- A repair sounds it exactly when the loop shows such a fault, or a device comes back that has kept an alarm or is pressed, tripped or dirty.
+- A command or a second leaves it on if a zone begins a wait or a fire, a silenced fire sounds again, a connected device becomes pressed or dirty, trips while enabled or is enabled while tripped, or the loop shows a fault that it didn't just before.
+- A repair sounds it exactly when the loop shows such a fault, or a device comes back that has kept an alarm, or is pressed or dirty, or is tripped and enabled.
 - Only ACK stops it.
+
+**Nothing stays disabled past its time, and smoke that's still there then raises the alarm.**
+- DISABLE is refused exactly when it names nothing that can be disabled, or something that's cut off, released or closed. Otherwise it sets the end that was asked for, on just the devices that it names.
+- Each disablement's end is later than the panel's time. It ends in that very second, or at an ENABLE that names it, even if it's cut off. Nothing else changes it but another DISABLE or a new site.
+- A detector that's tripped at its end reaches its zone and sounds the buzzer, or keeps the alarm if it's cut off.
+
+**A disabled detector never begins or confirms an alarm, and disabling never ends a fire.**
+- A zone only begins a wait or a fire, or ends a silence to sound again, for a new alarm from an enabled device, for a wait that runs out on its own detector, or for a later stage of sound. No zone waits on a disabled detector, and a disabled detector keeps no alarm.
+- DISABLE ends the wait of a detector that it disables, and changes no other alarm. Call points and sounders are never disabled.
+- A door or damper shows `released` or `closed` exactly when it's cut off, or it's enabled and the table has ordered that.
+
+**The panel always shows what's disabled, and until when.**
+- A disabled device's status line has its name, and `disabled-until` with its end, even if it's cut off.
 
 ## What's only tested
 Everything else, which includes:
 - parsing a line, and turning EFFECT and CONFIRM lines into the table
 - carrying SMOKE, DUST, RESTORE and SILENCE to the panel, and the refusals for a wrong name or pair
+- which refusal a DISABLE gets, that START clears disablements, and that an enabled device's line has no `disabled-until`
+- the order in which several endings are heard
 - exactly how little smoke a detector sees, when it clears, and when it becomes dirty
 - that an output doesn't operate before its delay or outside its row of the table, and that SILENCE quiets the sounders
-- what doors, dampers, inputs and zones show, and the rest of the status lines' wording
-- showing the buzzer in STATUS and the history, that ACK does stop it, and that anything but a repair sounds it only for a reason
+- what inputs and zones show, and the rest of the status lines' wording
+- showing the buzzer in STATUS and the history, that ACK does stop it, and that anything but a repair sounds it only for a reason, which a disabled detector's smoke isn't
 - that pressing a call point that's still pressed sounds the buzzer if its zone was naming another device
 - the order of the events within one change, and that the history has no extra ones, such as a second `kept` event for a device
 - storing the latest 100,000 events, and reading them back by HISTORY and WATCH
