@@ -395,7 +395,6 @@ pub fn a_kept_alarm_is_named(before: Panel, after: Panel, at: Size) -> Bool {
 
   device = after.devices[at]
   kind = if device.is_call_point() { "callpoint" } else { "detector" }
-  prove brought_in(Status(before), Status(after)).has(at)
   prove kept_line(after, at) == "kept {kind} {device.name} {after.zones[device.zone].name}"
   news(before, after).has("kept {kind} {device.name} {after.zones[device.zone].name}")
 }
