@@ -94,12 +94,11 @@ pub fn Simulator.operate(edit self, change: fn(edit Panel) fails Refusal) {
 
   before = Status(@panel)
   change(edit @panel)
-  @record(before)
+  @record(before, Status(@panel))
 }
 
-// Adds what has changed since that status to the history, and sounds the buzzer if it has to.
-fn Simulator.record(edit self, before: Status) {
-  after = Status(@panel)
+// Adds what has changed to the history, and sounds the buzzer if it has to.
+fn Simulator.record(edit self, before: Status, after: Status) {
   @history.add_all(@now, status.changes(@panel, before, after))
   if not @is_buzzing and status.needs_attention(before, after) {
     @is_buzzing = true
@@ -131,7 +130,7 @@ pub fn Simulator.disable(edit self, target: Target, seconds: Span) {
 
   before = Status(@panel)
   @panel.disable(target, @now + seconds)
-  @record(before)
+  @record(before, Status(@panel))
 }
 
 // ## Time
@@ -148,7 +147,10 @@ pub fn Simulator.advance(edit self, seconds: Size) {
   claim @has_buzzed_since(start)
 
   end = @now + seconds
+  var shown = Status(@panel)  // One second's status is the next one's starting point.
   while @now < end {
+    invariant identical(shown, Status(@panel))
+
     // The panel is where living through every second would have brought it.
     invariant start.now <= @now <= end and identical(@panel, start.panel_at(@now))
 
@@ -165,22 +167,25 @@ pub fn Simulator.advance(edit self, seconds: Size) {
     }
 
     spec earlier = self
-    @live_through(next)
+    shown = @live_through(next, shown)
     proof has_told_one_more(start, earlier, self)
   }
 }
 
-// The clock and the panel move together, so that nothing is ever disabled past its time.
-fn Simulator.live_through(edit self, second: Int) {
-  require second > @now
+// The clock and the panel move together, so that nothing is ever disabled past its time. Returns
+// the new status.
+fn Simulator.live_through(edit self, second: Int, before: Status) -> Status {
+  proved require second > @now and identical(before, Status(@panel))
+  claim identical(result, Status(@panel))
   claim @now == second and identical(@panel, a_second_on(old @panel, second))
   claim @has_reported_since(old self)
 
-  before = Status(@panel)
   @now = second
   @panel.pass_second(second)
   if second % hour == 0 { @panel.pass_hour() }
-  @record(before)
+  after = Status(@panel)
+  @record(before, after)
+  after
 }
 
 // ## Terms for claims
