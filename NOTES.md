@@ -35,6 +35,7 @@
 - Up to 500 of slow smoke may pass for dust, whatever the threshold. So smoke that creeps up by 5 an hour isn't seen until 800 at the default threshold, and doesn't hold off a reset below that.
 - SMOKE cuts a detector's allowance at once to no more than its smoke and dust together, and DUST to no more than its dust. So DUST can reveal smoke that had passed for dust.
 - Dust that settles faster than it's allowed for can raise a false alarm before the detector is reported dirty.
+- The rules above on trips, waits and outputs are for devices that aren't disabled. README.md lists what a disablement suspends.
 - A disabled door or damper isn't in alarm, even during a fire, so it can be disabled again for longer.
 - A detector that trips in the very second that its disablement ends is heard once, so it isn't its own second opinion. One that clears in that second isn't heard.
 - `DISABLE ZONE` and `ENABLE ZONE` with a word missing are `ERR bad-arguments`, since `ZONE` is never a device's name.
