@@ -147,8 +147,9 @@ pub fn Simulator.advance(edit self, seconds: Size) {
   claim @has_buzzed_since(start)
 
   end = @now + seconds
-  var shown = Status(@panel)  // One second's status is the next one's starting point.
+  var shown = Status(@panel)
   while @now < end {
+    // One second's status is the next one's starting point.
     invariant identical(shown, Status(@panel))
 
     // The panel is where living through every second would have brought it.
