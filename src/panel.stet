@@ -162,8 +162,8 @@ pub fn Panel.press(edit self, at: Size) {
     }
   }
 
-  // If it's cut off, the press is kept for `set_cable`.
-  claim if succeeds and not @wiring.reaches(at) { @devices[at].has_unheard_alarm }
+  // Its zone is in full alarm, or if it's cut off, the press is kept for `set_cable`.
+  claim if succeeds { @has_taken_alarm(at) }
 
   edit device = @devices[at]
   if not device.is_call_point() { fail Refusal.not_a_call_point }
