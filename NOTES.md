@@ -1,8 +1,8 @@
 # Notes
 
 ## Open questions
-- **Does `ENABLE ZONE` also enable the zone's doors and dampers?** Taken as no: like `DISABLE ZONE`, it covers the zone's detectors and nothing else.
-- **Which is heard first, if one detector trips in the very second that another's disablement ends in smoke?** Taken as the loop's order, like any two trips in one second. It only decides which of them the zone's line names.
+- **Should a call point sound a disabled sounder?** Taken as yes. The ticket says that one shows `quiet` in place of `alert` or `evacuate`, but it only speaks of smoke, and rule 1 outranks it. Otherwise a press during a quiet try could sound nothing at all. So call points can't be tried quietly.
+- **If a press is silenced, and smoke then sounds its zone again, do the disabled sounders join in?** Taken as no, since it's smoke that would sound them. Another press does.
 
 ## Rules that must always hold
 1. When I press a call point, the alarm sounds at once, whatever the panel was waiting for or had silenced.
@@ -16,6 +16,8 @@
 9. Nothing stays disabled past its time, and smoke that's still there then raises the alarm.
 10. A disabled detector never begins or confirms an alarm, and disabling never ends a fire.
 11. The panel always shows what's disabled, and until when.
+12. Disabling a sounder never changes what a zone, a door, a damper or another sounder does.
+13. No sounder stays disabled past its time, and a fire that still calls for it then sounds it.
 
 ## Other rules
 - A call point that two faults have cut off is reported so. It keeps a press, and alarms the moment that it's connected again, even if it was restored meanwhile. A detector does the same.
@@ -37,6 +39,11 @@
 - Dust that settles faster than it's allowed for can raise a false alarm before the detector is reported dirty.
 - The rules above on trips, waits and outputs are for devices that aren't disabled. README.md lists what a disablement suspends.
 - A disabled door or damper isn't in alarm, even during a fire, so it can be disabled again for longer.
+- A disabled sounder ignores smoke, but does what the table gives for a press, even a kept one, until SILENCE or RESET. Smoke meanwhile neither stops it nor turns its `alert` into `evacuate`.
+- A sounder is in alarm just while it shows `alert` or `evacuate`. So it can be disabled in a fire that's silenced or hasn't reached it yet, and disabled again for longer unless a press is sounding it.
+- The end of a sounder's disablement neither sounds the buzzer nor ends a silence.
+- `DISABLE ZONE` and `ENABLE ZONE` cover only the zone's detectors, and never its sounders, doors or dampers.
+- A trip and an ending in the same second are heard in the loop's order, like any two trips. That only decides which of them the zone's line names.
 - A detector that trips in the very second that its disablement ends is heard once, so it isn't its own second opinion. One that clears in that second isn't heard.
 - `DISABLE ZONE` and `ENABLE ZONE` with a word missing are `ERR bad-arguments`, since `ZONE` is never a device's name.
 - A long ADVANCE goes an hour at a time, and other callers' commands can land between those hours.
