@@ -27,7 +27,7 @@ pub data Device {
   disabled_until: Int? = none,      // The second in which its disablement ends.
 }
 
-pub fn Device.can_be_disabled(self) -> Bool { @kind is :detector(_) | :door | :damper }
+pub fn Device.can_be_disabled(self) -> Bool { not @is_call_point() }
 
 pub fn Device.is_disabled(self) -> Bool { @disabled_until is not none }
 

@@ -1,5 +1,5 @@
 // Disablements, on the sample site.
-import ./helpers { sample_after, sample_site }
+import ./helpers { Bench, sample_after, sample_site }
 
 const kitchen_fire = "SMOKE range 6000\nADVANCE 1s"
 const around_stage = "BREAK dance-floor stage\nBREAK stage ballroom-horn"
@@ -43,11 +43,10 @@ test "each disablement ends in its own second, which is the last one that it was
   ]
 }
 
-test "a call point or a sounder can't be disabled, whether or not it's cut off" {
+test "a call point can't be disabled, whether or not it's cut off" {
   var bench = sample_after(each("", "BREAK OUT front-door\nBREAK range extract"))
-  device = each("front-door", "foyer-bell")
-  expect bench.run("DISABLE {device} 1m") fails :cannot_disable(named) and named == device
-  expect bench.added_by("ENABLE {device}").is_empty()
+  expect bench.run("DISABLE front-door 1m") fails :cannot_disable("front-door")
+  expect bench.added_by("ENABLE front-door").is_empty()
 }
 
 // ## Detectors
@@ -227,4 +226,146 @@ test "a zone has to be named, and to have a detector" {
   expect bench.run("DISABLE ZONE foyer 1m") fails :cannot_disable("foyer")
   expect bench.run(each("DISABLE ZONE attic 1m", "ENABLE ZONE attic")) fails :no_such_zone("attic")
   expect bench.run(each("DISABLE ZONE ballroom", "ENABLE ZONE")) fails :bad_arguments
+}
+
+// ## Sounders
+
+const no_sounders = "DISABLE foyer-bell 1h\nDISABLE ballroom-horn 1h\nDISABLE kitchen-bell 1h"
+
+test "a sounder is disabled until its time is up" {
+  var bench = sample_after("")
+  expect bench.added_by("DISABLE ballroom-horn 10m")
+    == ["0 sounder ballroom-horn ballroom quiet disabled-until 600"]
+  expect bench.added_by("ADVANCE 30d") == ["600 sounder ballroom-horn ballroom quiet"]
+}
+
+test "a detector can be tried quietly, and a reset leaves the sounders disabled" {
+  var bench = sample_after("{no_sounders}\nSMOKE range 6000")
+  expect bench.added_by("ADVANCE 5m") == [
+    "1 detector range kitchen smoke",
+    "1 zone kitchen fire range",
+    "1 door ballroom-doors ballroom released",
+    "1 door servery kitchen released",
+    "1 damper extract kitchen closed",
+    "1 buzzer on",
+  ]
+  bench.run("SMOKE range 0\nADVANCE 10s\nRESET")
+  expect bench.status().filter(line => line.starts_with("sounder")) == [
+    "sounder foyer-bell foyer quiet disabled-until 3600",
+    "sounder ballroom-horn ballroom quiet disabled-until 3600",
+    "sounder kitchen-bell kitchen quiet disabled-until 3600",
+  ]
+}
+
+test "a sounder that's sounding can't be disabled, but a disabled one can be for longer" {
+  var bench = sample_after("DISABLE kitchen-bell 1m\n{kitchen_fire}")
+  expect bench.status().has("sounder foyer-bell foyer alert")
+  expect bench.status().has("sounder kitchen-bell kitchen quiet disabled-until 60")
+  expect bench.run("DISABLE foyer-bell 1m") fails :in_alarm
+  expect bench.added_by("DISABLE kitchen-bell 2m")
+    == ["1 sounder kitchen-bell kitchen quiet disabled-until 121"]
+  expect bench.added_by("ADVANCE 2m") == ["121 sounder kitchen-bell kitchen evacuate"]
+  expect bench.run("DISABLE kitchen-bell 1m") fails :in_alarm
+}
+
+test "a sounder that's enabled in a fire joins it at its stage, without the buzzer" {
+  var bench = sample_after("DISABLE foyer-bell 1h\nSMOKE range 6000\nADVANCE 10s\nACK")
+  expect bench.added_by("ENABLE foyer-bell") == ["10 sounder foyer-bell foyer alert"]
+  expect bench.added_by("ADVANCE 3m").has("181 sounder foyer-bell foyer evacuate")
+}
+
+test "a sounder's ending ends no silence" {
+  var bench = sample_after("DISABLE kitchen-bell 1m\nSMOKE range 6000\nADVANCE 10s\nSILENCE")
+  expect bench.added_by("ADVANCE 1m") == ["60 sounder kitchen-bell kitchen quiet"]
+}
+
+test "a silenced sounder can be disabled, and then sits out the next stage" {
+  var bench = sample_after("{kitchen_fire}\nSILENCE\nDISABLE foyer-bell 1h")
+  expect bench.added_by("ADVANCE 2h") == [
+    "181 zone kitchen fire range",
+    "181 sounder ballroom-horn ballroom evacuate",
+    "181 sounder kitchen-bell kitchen evacuate",
+    "3601 sounder foyer-bell foyer evacuate",
+  ]
+}
+
+test "a sounder that's cut off can't be disabled, and its time still runs out" {
+  var bench = sample_after("DISABLE ballroom-horn 1m")
+  bench.run("BREAK stage ballroom-horn\nBREAK ballroom-horn garden-exit")
+  expect bench.status().has("sounder ballroom-horn ballroom quiet disabled-until 60 cut-off")
+  expect bench.run("DISABLE ballroom-horn 1h") fails :cut_off(["ballroom-horn"])
+  expect bench.added_by("ADVANCE 1m") == ["60 sounder ballroom-horn ballroom quiet cut-off"]
+}
+
+test "a zone doesn't cover its sounders, and START enables them" {
+  var bench = sample_after("DISABLE foyer-bell 1h")
+  expect bench.added_by("ENABLE ZONE foyer").is_empty()
+  expect bench.run("DISABLE ZONE foyer 1m") fails :cannot_disable("foyer")
+  bench.run(sample_site)
+  expect bench.status().has("sounder foyer-bell foyer quiet")
+}
+
+// ## A call point still sounds a disabled sounder
+
+// What each sounder shows, in the loop's order.
+fn sounds(bench: Bench) -> Text {
+  lines = bench.status().filter(line => line.starts_with("sounder"))
+  lines.map(line => Text(line.words().list()[3])).join(" ")
+}
+
+test "a press sounds disabled sounders at once, whatever smoke came before" {
+  before = each("", "SMOKE stage 600\nADVANCE 5s", "SMOKE stage 600\nADVANCE 20m\nSILENCE")
+  var bench = sample_after("{no_sounders}\n{before}\nPRESS garden-exit")
+  expect sounds(bench) == "evacuate evacuate evacuate"
+  expect bench.status().has("sounder foyer-bell foyer evacuate disabled-until 3600")
+  expect bench.run("DISABLE foyer-bell 2h") fails :in_alarm
+}
+
+test "a press goes on sounding them until SILENCE or RESET, though its zone names a detector" {
+  var bench = sample_after("{no_sounders}\nPRESS garden-exit\nRESTORE garden-exit")
+  bench.run("SMOKE stage 600\nADVANCE 5s\nSMOKE stage 0\nADVANCE 20m")
+  expect bench.status().has("zone ballroom fire stage")
+  expect sounds(bench) == "evacuate evacuate evacuate"
+  bench.run(each("SILENCE", "RESET"))
+  expect sounds(bench) == "quiet quiet quiet"
+
+  // From then on smoke doesn't sound them, and another press does.
+  expect bench.after("SMOKE stage 600\nADVANCE 5m").has("zone ballroom fire stage")
+  expect sounds(bench) == "quiet quiet quiet"
+  bench.run("PRESS garden-exit")
+  expect sounds(bench) == "evacuate evacuate evacuate"
+}
+
+test "a kept press sounds them at its repair, though a kept trip is heard after it" {
+  var bench = Bench("""
+    SITE hall
+    CALLPOINT exit hall
+    DETECTOR bar hall
+    SOUNDER bell hall
+    EFFECT hall evacuate hall
+    """)
+  bench.run("DISABLE bell 1h\nBREAK OUT exit\nBREAK bar bell\nPRESS exit\nRESTORE exit")
+  bench.run("SMOKE bar 3000\nADVANCE 1s")
+  expect sounds(bench) == "quiet"
+  expect bench.after("REPAIR OUT exit").last_items(2)
+    == ["zone hall fire bar", "sounder bell hall evacuate disabled-until 3600"]
+}
+
+test "a disabled sounder does only what the press's own row of the table gives it" {
+  var bench = Bench("""
+    SITE hall annex shed
+    CALLPOINT exit hall
+    DETECTOR bar annex
+    SOUNDER bell hall
+    SOUNDER horn annex
+    SOUNDER gong shed
+    EFFECT hall evacuate hall
+    EFFECT hall alert annex 5m
+    EFFECT annex evacuate *
+    """)
+  bench.run("DISABLE horn 1h\nDISABLE gong 1h\nSMOKE bar 3000\nADVANCE 1s\nPRESS exit")
+  expect sounds(bench) == "evacuate alert quiet"
+  expect bench.run("DISABLE horn 2h") fails :in_alarm
+  bench.run("DISABLE gong 2h\nENABLE horn")
+  expect sounds(bench) == "evacuate evacuate quiet"
 }

@@ -37,10 +37,10 @@ pub type Panel {
       if device.has_unheard_alarm { @has_taken_alarm(at) }
     }
   }
-  // Only a detector, a door or a damper can be disabled, and then it keeps no alarm.
+  // A call point can't be disabled, and a device that is keeps no alarm.
   claim every device in @devices {
     if device.is_disabled() {
-      device.kind is :detector(_) | :door | :damper and not device.has_unheard_alarm
+      device.kind is not :call_point(_) and not device.has_unheard_alarm
     }
   }
   // A connected device that's pressed or tripped is never ignored, unless it's disabled.
@@ -146,6 +146,18 @@ pub fn Panel.shuts(self, device: Device) -> Bool {
     :damper => @orders(:close, device.zone)
     :detector(_) | :call_point(_) | :sounder => false
   }
+}
+
+// Whether it's a sounder that has to make that sound. A disabled one ignores smoke, but not a call
+// point, or a press could go unheard.
+pub fn Panel.sounds(self, device: Device, sound: Action) -> Bool {
+  if device.kind is not :sounder { return false }
+  if not device.is_disabled() { return @orders(sound, device.zone) }
+  @zones.any(zone => zone.has_press() and zone.calls_for(sound, device.zone))
+}
+
+fn Panel.is_in_alarm(self, device: Device) -> Bool {
+  @shuts(device) or @sounds(device, :alert) or @sounds(device, :evacuate)
 }
 
 // ## What happens in the building
@@ -459,7 +471,7 @@ pub fn Panel.next_ending(self, limit: Int) -> Int {
 // ## Disablements
 
 pub fn Panel.disable(edit self, target: Target, end: Int) {
-  // It's refused if there's nothing to disable, or any of it is cut off or shut by a fire.
+  // It's refused if there's nothing to disable, or any of it is cut off, shut or sounding.
   claim succeeds == (old self).may_disable(target)
 
   // It gives that end to each of the target's devices, and changes no other.
@@ -498,8 +510,8 @@ pub fn Panel.disable(edit self, target: Target, end: Int) {
     fail Refusal.cut_off(cut_off.map(at => Text(@devices[at].name)))
   }
 
-  // Otherwise disabling would be a way to open a door on a fire.
-  if chosen.any(at => @shuts(@devices[at])) { fail Refusal.in_alarm }
+  // Otherwise disabling would be a way to open a door on a fire, or to stop its sounders.
+  if chosen.any(at => @is_in_alarm(@devices[at])) { fail Refusal.in_alarm }
   for done, at in chosen {
     invariant every other, device in old @devices {
       @devices[other]
@@ -584,7 +596,7 @@ pub fn Panel.silence(edit self) {
   // A zone in fire is silenced, and that's all that happens to it.
   claim every id, zone in old @zones {
     if zone.alarm is :fire(fire) {
-      @zones[id].alarm == :fire(Fire { ..fire, is_silenced: true })
+      @zones[id].alarm == :fire(Fire { ..fire, is_silenced: true, has_press: false })
     }
   }
 
@@ -689,18 +701,26 @@ pub spec fn Panel.covers(self, target: Target, at: Size) -> Bool {
   }
 }
 
-// README.md's rule for DISABLE. It's spelled out, so that it shares no slip with `shuts`.
+// README.md's rule for DISABLE. It's spelled out, so that it shares no slip with `is_in_alarm`.
 pub spec fn Panel.may_disable(self, target: Target) -> Bool {
   (any at in 0..@devices.size { @covers(target, at) }) and every at, device in @devices {
     if @covers(target, at) {
       @wiring.reaches(at) and match device.kind {
-        :call_point(_) | :sounder => false
+        :call_point(_) => false
         :detector(_) => true
+        :sounder => not @is_told_to(at, :alert) and not @is_told_to(at, :evacuate)
         :door => device.disabled_until is not none or not @orders(:release, device.zone)
         :damper => device.disabled_until is not none or not @orders(:close, device.zone)
       }
     }
   }
+}
+
+// The table gives the sounder's zone that sound now, and for a press if the sounder is disabled.
+pub spec fn Panel.is_told_to(self, sounder: Size, sound: Action) -> Bool {
+  device = @devices[sounder]
+  if device.disabled_until is none { return @orders(sound, device.zone) }
+  any zone in @zones { zone.has_press() and zone.calls_for(sound, device.zone) }
 }
 
 // A connected device in that zone, which isn't disabled, is a pressed call point, or has brought in

@@ -19,7 +19,8 @@ spec fn can_sound(panel: Panel, input: Size, sounder: Size) -> Bool {
 
 // ## A call point alarms without delay
 
-// Every sounder that it can sound shows `evacuate` at once, whatever was waiting or silenced.
+// Every sounder that it can sound shows `evacuate` at once, whatever was waiting, silenced or
+// disabled.
 pub fn a_press_sounds_each_sounder(start: Panel, call_point: Size, sounder: Size) -> Bool {
   proved require can_sound(start, call_point, sounder) and start.devices[call_point].is_call_point()
   claim succeeds and result
@@ -47,7 +48,7 @@ pub data Second { time: Int, has_silence: Bool, is_new_hour: Bool }
 
 // Smoke in a zone that isn't silenced shows as `evacuate` within ten seconds, plus the wait and the
 // delay that the table gives. Other zones may be silenced already, and the button may be pressed
-// again in any second until that sounder is due.
+// again in any second until that sounder is due. Neither device is disabled.
 pub fn smoke_sounds_despite_silence(
   start: Panel,
   at: Size,
@@ -55,7 +56,7 @@ pub fn smoke_sounds_despite_silence(
   seconds: [Second],
 ) -> Bool {
   proved require can_sound(start, at, sounder) and is_in_smoke(start, at)
-  proved require not zone_of(start, at).is_silenced()
+  proved require not zone_of(start, at).is_silenced() and not start.devices[sounder].is_disabled()
   proved require seconds.size >= 10 + zone_of(start, at).wait + delay(start, at, sounder)
   claim result
 

@@ -60,6 +60,7 @@ type Model {
   areas: List<Area> = List.filled(2, Area {}),
   cable: List<Text> = List.filled(10, ""),  // Each is "", "break" or "short".
   disabled: Map<Int, Int> = Map(),  // When each disabled device's time is up.
+  presses: Set<Int> = Set(),  // The zones of the presses since the last SILENCE or RESET.
   kept: List<Text> = [],  // The events for the alarms that the last step brought in.
 }
 
@@ -80,6 +81,7 @@ fn Model.listen(edit self) {
     area.state = if may_wait { "waiting" } else { "fire" }
     area.is_manual = area.is_manual or kind == "CALLPOINT"
     area.by = at
+    if kind == "CALLPOINT" { @presses.add(zone) }
   }
 }
 
@@ -139,6 +141,18 @@ fn Model.is_due(self, action: Str, target: Int) -> Bool {
   })
 }
 
+// All that a disabled sounder does.
+fn Model.sound_of_presses(self, target: Int) -> Text {
+  actions = rows.filter(row => @presses.has(row.0) and row.2 == target).map(row => row.1)
+  if actions.has("evacuate") {
+    "evacuate"
+  } else if actions.has("alert") {
+    "alert"
+  } else {
+    "quiet"
+  }
+}
+
 fn joint(at: Int) -> Text {
   if at < 0 { "OUT" } else if at == 9 { "RETURN" } else { wired[at].1 }
 }
@@ -177,6 +191,7 @@ fn Model.device_state(self, at: Int) -> Text {
   state = match kind {
     "DOOR" if @disabled.has(at) and not is_lost => "held"
     "DAMPER" if @disabled.has(at) and not is_lost => "open"
+    "SOUNDER" if @disabled.has(at) and not is_lost => @sound_of_presses(zone)
     "DETECTOR" | "CALLPOINT" if is_lost => "unknown"
     "DETECTOR" => if @inputs[at].is_on { "smoke" } else { "clear" }
     "CALLPOINT" => if @inputs[at].is_on { "pressed" } else { "ready" }
@@ -267,8 +282,9 @@ fn pick_target(edit rng: random.Rng) -> (Text, List<Int>) {
 
 fn Model.disable(edit self, devices: [Int], seconds: Int) -> Bool {
   for at in devices {
-    if wired[at].0 is "CALLPOINT" | "SOUNDER" or not @is_connected(at) { return false }
+    if wired[at].0 == "CALLPOINT" or not @is_connected(at) { return false }
     if @device_state(at) is "released" | "closed" { return false }
+    if @device_state(at).cut(' ').0 is "alert" | "evacuate" { return false }
   }
 
   for at in devices {
@@ -302,6 +318,7 @@ fn Model.silence(edit self) -> Bool {
     if area.state == "fire" { area.state = "silenced" }
   }
 
+  @presses = Set()
   @areas.any(area => area.state == "silenced")
 }
 
@@ -315,6 +332,7 @@ fn Model.reset(edit self) -> Bool {
   }
 
   @areas = List.filled(2, Area {})
+  @presses = Set()
   true
 }
 

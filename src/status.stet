@@ -82,14 +82,14 @@ fn device_status(panel: Panel, at: Size) -> DeviceStatus {
   claim result.is_cut_off == not panel.wiring.reaches(at)
   claim result.disabled_until == panel.devices[at].disabled_until
 
-  // A connected sounder does what it's ordered to, and `evacuate` overrides `alert`.
-  spec zone = panel.devices[at].zone
+  // A connected sounder does what it's told to, and `evacuate` overrides `alert`.
   spec can_sound = panel.devices[at].kind is :sounder and panel.wiring.reaches(at)
-  claim (result.state is :evacuate) == (can_sound and panel.orders(:evacuate, zone))
+  claim (result.state is :evacuate) == (can_sound and panel.is_told_to(at, :evacuate))
   claim (result.state is :alert)
-    == (can_sound and panel.orders(:alert, zone) and not panel.orders(:evacuate, zone))
+    == (can_sound and panel.is_told_to(at, :alert) and not panel.is_told_to(at, :evacuate))
 
   // A connected door or damper follows the table, unless it's disabled.
+  spec zone = panel.devices[at].zone
   spec is_enabled = panel.devices[at].disabled_until is none
   claim if panel.devices[at].kind is :door {
     result.state
@@ -135,8 +135,8 @@ fn device_state(panel: Panel, device: Device) -> DeviceState {
   match device.kind {
     :detector(detector) => if detector.is_tripped { :smoke } else { :clear }
     :call_point(is_pressed) => if is_pressed { :pressed } else { :ready }
-    :sounder if panel.orders(:evacuate, device.zone) => :evacuate
-    :sounder if panel.orders(:alert, device.zone) => :alert
+    :sounder if panel.sounds(device, :evacuate) => :evacuate
+    :sounder if panel.sounds(device, :alert) => :alert
     :sounder => :quiet
     :door => if panel.shuts(device) { :released } else { :held }
     :damper => if panel.shuts(device) { :closed } else { :open }

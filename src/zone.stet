@@ -18,6 +18,7 @@ pub data Fire {
   by: Size,      // The position of the device that raised the alarm most recently.
   stage: Delay,  // The effects with this delay or less are due. It counts the seconds.
   is_silenced: Bool = false,
+  has_press: Bool = false,  // A call point has been heard, and hasn't been silenced since.
 }
 
 // One detector has tripped, and the zone is waiting for a second opinion.
@@ -65,6 +66,8 @@ pub fn Zone.calls_for(self, action: Action, target: ZoneId) -> Bool {
   @delay(action, target) is some(delay) and delay <= fire.stage
 }
 
+pub fn Zone.has_press(self) -> Bool { @alarm is :fire(fire) and fire.has_press }
+
 fn Zone.has_sound_at(self, stage: Delay) -> Bool {
   @delays.value.any(row => row[Int(Action.alert)] == stage or row[Int(Action.evacuate)] == stage)
 }
@@ -72,7 +75,9 @@ fn Zone.has_sound_at(self, stage: Delay) -> Bool {
 // ## The alarm
 
 // A person has seen the fire, so every stage is due at once.
-pub fn Zone.hear_call_point(edit self, by: Size) { @alarm = :fire(Fire { by, stage: max_delay }) }
+pub fn Zone.hear_call_point(edit self, by: Size) {
+  @alarm = :fire(Fire { by, stage: max_delay, has_press: true })
+}
 
 // The second opinion can be the same detector tripping again, or smoke that came and went could
 // outlast every wait.
@@ -87,7 +92,7 @@ pub fn Zone.hear_detector(edit self, by: Size) {
   @alarm = match @alarm {
     :normal if @wait > 0 => :waiting(Wait { by, seconds_left: @wait })
     :normal | :waiting(_) => :fire(Fire { by, stage: 0 })
-    :fire(fire) => :fire(Fire { by, stage: fire.stage })
+    :fire(fire) => :fire(Fire { ..fire, by, is_silenced: false })
   }
 }
 
@@ -120,7 +125,7 @@ pub fn Zone.pass_second(edit self, is_all_clear: Bool) {
     :fire(fire) if fire.stage == max_delay => :fire(fire)
     :fire(fire) => {
       stage = fire.stage + 1
-      :fire(Fire { by: fire.by, stage, is_silenced: fire.is_silenced and not @has_sound_at(stage) })
+      :fire(Fire { ..fire, stage, is_silenced: fire.is_silenced and not @has_sound_at(stage) })
     }
   }
 }
@@ -136,7 +141,10 @@ pub fn Zone.is_settled(self) -> Bool {
 
 // This lasts until the zone's next alarm, or its next stage of sound.
 pub fn Zone.silence(edit self) {
-  if edit @alarm is :fire(fire) { fire.is_silenced = true }
+  if edit @alarm is :fire(fire) {
+    fire.is_silenced = true
+    fire.has_press = false
+  }
 }
 
 pub fn Zone.stop_waiting_on(edit self, detector: Size) {
