@@ -169,6 +169,21 @@ test "whatever order callers disable, enable and skip ahead in, smoke ends in an
   })
 }
 
+test "whatever order callers disable sounders and press in, the press sounds them" with scenarios {
+  with_server(() => {
+    load_venue()
+    lines = ["DISABLE bell 1h\n", "PRESS exit\n", "DISABLE horn 1h\n"]
+    replies = simulate(only: [], () => tasks.map_index(3, i => send("caller-{i}", lines[i])))
+    expect replies[1] == "OK\n"
+    status = send("a", "STATUS\n").lines()
+    for (sounder, reply) in [("bell hall", replies[0]), ("horn foyer", replies[2])] {
+      is_disabled = status.has("sounder {sounder} evacuate disabled-until 3600")
+      expect is_disabled or status.has("sounder {sounder} evacuate")
+      expect reply == if is_disabled { "OK\n" } else { "ERR in-alarm\n" }
+    }
+  })
+}
+
 test "a disablement also ends by the real clock, and its refusals are worded" with scenarios {
   scenarios.run(main, settings: ["--listen", "127.0.0.1:8090"], () => {
     load_venue()

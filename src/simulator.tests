@@ -387,3 +387,29 @@ test "the panel agrees with the model, and so does a monitor that only reads the
     }
   }
 }
+
+// The events after that number, with their times, apart from one sounder's.
+fn events_without(sounder: Str, bench: Bench, after: Int) -> List<Text> {
+  events = bench.simulator.history.page_after(after)
+  events
+    .filter(event => subject(event.text) != "sounder {sounder}")
+    .map(event => { "{event.time} {event.text}" })
+}
+
+// The model only picks the steps here. Its twin is never told to disable that sounder.
+test "disabling a sounder changes no other event, and once it's over the sounder is as ever" {
+  sounder = each("bell", "horn")
+  var rng = random.new(each(0..20)), model = Model {}, bench = Bench(site()), twin = Bench(site())
+  for _ in 0..400 {
+    (line, is_allowed) = model.step(edit rng, may_disable: true)
+    if not is_allowed { continue }
+    (latest, twins_latest) = (bench.simulator.history.latest, twin.simulator.history.latest)
+    bench.run("{line}\nACK")
+    if not line.starts_with("DISABLE {sounder} ") { twin.run("{line}\nACK") }
+    expect events_without(sounder, bench, latest) == events_without(sounder, twin, twins_latest)
+    for at, shown in bench.status()[1..] {
+      is_disabled = subject(shown) == "sounder {sounder}" and shown.contains("disabled-until")
+      expect is_disabled or shown == twin.status()[1 + at]
+    }
+  }
+}

@@ -79,6 +79,27 @@ def every_detector_is_disabled(client):
     client.do(*(f"SMOKE {name} 0" for name in detectors), "ADVANCE 10s", "RESET", "ACK")
 
 
+def every_sounder_is_disabled(client):
+    """A press sounds 498 disabled sounders. Smoke sounds each in the second that its time is up."""
+    call_point, detector, *sounders = NAMES
+    client.do("SITE " + " ".join(ZONES))
+    client.do(f"CALLPOINT {call_point} {ZONES[-1]}", f"DETECTOR {detector} {ZONES[-1]}")
+    client.do(*(f"SOUNDER {name} {ZONES[n % 64]}" for n, name in enumerate(sounders)))
+    client.do("EFFECT * evacuate *", "START")
+    client.do(*(f"DISABLE {name} {86_400 - 173 * n}s" for n, name in enumerate(sounders)))
+    client.do(f"PRESS {call_point}")
+    assert sum(" evacuate disabled-until " in line for line in client.ask("STATUS")) == 498
+    client.do(f"RESTORE {call_point}", "RESET", f"SMOKE {detector} 3000", "ADVANCE 1s", "ACK")
+    status = map(str.split, client.ask("STATUS"))
+    ends = sorted((int(words[5]), words[1]) for words in status if words[3:4] == ["quiet"])
+    before = client.latest_event()
+    client.do("ADVANCE 30d")
+    events = map(str.split, client.ask(f"HISTORY {before}"))
+    sounded = [(int(words[1]), words[3], words[5:]) for words in events]
+    assert len(ends) == 498 and sounded == [(end, name, ["evacuate"]) for end, name in ends]
+    client.do(f"SMOKE {detector} 0", "ADVANCE 10s", "RESET")
+
+
 def load(client):
     client.do("SITE " + " ".join(ZONES), *(" ".join(device) for device in DEVICES))
     for action in ["alert", "evacuate", "release", "close"]:
@@ -161,6 +182,7 @@ try:
     for step in [
         every_input_keeps_an_alarm,
         every_detector_is_disabled,
+        every_sounder_is_disabled,
         load,
         real_time_passes,
         a_month_of_fires,
