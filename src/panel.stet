@@ -149,8 +149,9 @@ pub fn Panel.shuts(self, device: Device) -> Bool {
 }
 
 // Whether it's a sounder that has to make that sound. A disabled one ignores smoke, but not a call
-// point, or a press could go unheard.
-pub fn Panel.sounds(self, device: Device, sound: Action) -> Bool {
+// point, or a press could go unheard. It's inline, since every second's status asks it of each
+// sounder.
+pub inline fn Panel.sounds(self, device: Device, sound: Action) -> Bool {
   if device.kind is not :sounder { return false }
   if not device.is_disabled() { return @orders(sound, device.zone) }
   @zones.any(zone => zone.has_press() and zone.calls_for(sound, device.zone))
