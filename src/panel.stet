@@ -27,6 +27,14 @@ pub type Panel {
   claim every method except [reset] { keeps_fires(old @zones, @zones) }
   // Only the button silences a zone.
   claim every method except [silence] { silences_nothing(old @zones, @zones) }
+  // Only SILENCE and RESET end a press's alarm, whatever smoke comes after it.
+  claim every method except [silence, reset] {
+    @zones.size == old @zones.size and every id, zone in old @zones {
+      if zone.is_in_full_alarm() { @zones[id].is_in_full_alarm() }
+    }
+  }
+  // Smoke never passes for a press.
+  claim every method except [press, set_cable] { adds_no_press(old @zones, @zones) }
   // An alarm goes unheard only while its device is cut off.
   claim every at, device in @devices {
     if device.has_unheard_alarm { device.is_input() and not @wiring.reaches(at) }
@@ -178,6 +186,9 @@ pub fn Panel.press(edit self, at: Size) {
   // Its zone is in full alarm, or if it's cut off, the press is kept for `set_cable`.
   claim if succeeds { @has_taken_alarm(at) }
 
+  // No other zone changes.
+  claim every id, other in old @zones { id == zone or identical(@zones[id], other) }
+
   edit device = @devices[at]
   if not device.is_call_point() { fail Refusal.not_a_call_point }
   device.kind = :call_point(true)
@@ -210,6 +221,18 @@ pub fn Panel.set_cable(edit self, segment: Size, condition: Condition) {
   claim every at, device in old @devices {
     if device.is_call_point() and device.has_unheard_alarm and @wiring.reaches(at) {
       device.zone < @zones.size and @zones[device.zone].is_in_full_alarm()
+    }
+  }
+
+  // Nothing else that it brings in passes for a press.
+  claim every id, zone in old @zones {
+    if @zones[id].has_press() and not zone.has_press() {
+      any at, device in old @devices {
+        device.zone == id
+          and device.is_call_point()
+          and device.has_unheard_alarm
+          and @wiring.reaches(at)
+      }
     }
   }
 
@@ -547,6 +570,10 @@ pub fn Panel.enable(edit self, target: Target) {
     if @devices[at].is_alarming() and not device.is_alarming() { @has_taken_alarm(at) }
   }
 
+  // Without such smoke, no zone changes.
+  claim identical(@zones, old @zones)
+    or any at, device in old @devices { (old self).covers(target, at) and device.kind.is_active() }
+
   chosen = @select(target)
   for done, at in chosen {
     invariant every other, device in old @devices {
@@ -796,6 +823,12 @@ pub spec fn keeps_fires(before: [Zone], after: [Zone]) -> Bool {
 pub spec fn silences_nothing(before: [Zone], after: [Zone]) -> Bool {
   before.size == after.size and every id in 0..after.size {
     if after[id].is_silenced() { before[id].is_silenced() }
+  }
+}
+
+spec fn adds_no_press(before: [Zone], after: [Zone]) -> Bool {
+  before.size == after.size and every id in 0..after.size {
+    if after[id].has_press() { before[id].has_press() }
   }
 }
 

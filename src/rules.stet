@@ -8,6 +8,10 @@ fn is_evacuating(panel: Panel, sounder: Size) -> Bool {
   Status(panel).devices[sounder].state is :evacuate
 }
 
+spec fn is_sounder(panel: Panel, at: Size) -> Bool {
+  panel.devices.get(at) is some(device) and device.kind is :sounder
+}
+
 // Whether the table has that input evacuate that sounder, and both are connected.
 spec fn can_sound(panel: Panel, input: Size, sounder: Size) -> Bool {
   panel.devices.get(input) is some(cause)
@@ -27,6 +31,16 @@ pub fn a_press_sounds_each_sounder(start: Panel, call_point: Size, sounder: Size
 
   var panel = start
   panel.press(call_point)
+  is_evacuating(panel, sounder)
+}
+
+// They go on showing it for as long as the press's alarm lasts, and so they do for a kept press.
+pub fn a_full_alarm_sounds_each_sounder(panel: Panel, zone: Size, sounder: Size) -> Bool {
+  proved require panel.zones.get(zone) is some(cause) and cause.is_in_full_alarm()
+  proved require is_sounder(panel, sounder) and panel.wiring.reaches(sounder)
+  proved require panel.devices[sounder].is_evacuated_by(panel.zones[zone])
+  claim result
+
   is_evacuating(panel, sounder)
 }
 
@@ -65,6 +79,7 @@ pub fn smoke_sounds_despite_silence(
   for elapsed, second in seconds {
     // The seconds that are left are always enough.
     invariant is_due_within(panel, at, stage, seconds.size - elapsed)
+    invariant not panel.devices[sounder].is_disabled()
 
     is_due = zone_of(panel, at).alarm is :fire(fire) and fire.stage >= stage
     if second.has_silence and not is_due {
@@ -84,6 +99,7 @@ fn count_down(edit panel: Panel, at: Size, sounder: Size, seconds: Size, time: I
   proved require is_due_within(panel, at, delay(panel, at, sounder), seconds)
   claim panel.has_same_site(old panel) and identical(panel.wiring, old panel.wiring)
   claim is_in_smoke(panel, at)
+  claim (old panel).devices[sounder].is_disabled() or not panel.devices[sounder].is_disabled()
   claim is_due_within(panel, at, delay(old panel, at, sounder), seconds - 1)
 
   panel.pass_second(time)
@@ -144,5 +160,66 @@ pub fn smoke_is_heard_at_the_end(start: Panel, at: Size, end: Int) -> Bool {
     :normal => false
     :waiting(wait) => wait.by == at
     :fire(fire) => not fire.is_silenced
+  }
+}
+
+// ## A disabled sounder ignores smoke, and changes nothing else
+
+pub fn only_a_press_sounds_a_disabled_sounder(panel: Panel, sounder: Size) -> Bool {
+  proved require is_sounder(panel, sounder) and panel.devices[sounder].is_disabled()
+  proved require every zone in panel.zones { not zone.has_press() }
+  claim result
+
+  Status(panel).devices[sounder].state is :quiet
+}
+
+// No other device shows anything else, no zone's alarm changes, and the buzzer isn't sounded.
+spec fn leaves_the_rest(before: Panel, after: Panel, sounder: Size) -> Bool {
+  after.has_same_site(before)
+    and (every id, zone in before.zones { after.zones[id].alarm == zone.alarm })
+    and (every at in 0..before.devices.size {
+      at == sounder or Status(after).devices[at] == Status(before).devices[at]
+    })
+    and not status.sounds_buzzer(before, after)
+}
+
+pub fn disabling_a_sounder_leaves_the_rest(
+  start: Panel,
+  sounder: Size,
+  end: Int,
+) -> ProofOnly<Bool> {
+  proved require is_sounder(start, sounder)
+  claim if succeeds { result }
+
+  var panel = start
+  panel.disable(:device(start.devices[sounder].name), end)
+  proof_only(leaves_the_rest(start, panel, sounder))
+}
+
+pub fn enabling_a_sounder_leaves_the_rest(start: Panel, sounder: Size) -> ProofOnly<Bool> {
+  proved require is_sounder(start, sounder)
+  claim succeeds and result
+
+  var panel = start
+  panel.enable(:device(start.devices[sounder].name))
+  proof_only(leaves_the_rest(start, panel, sounder))
+}
+
+// ## A fire that outlasts a sounder's disablement sounds it
+
+// In the very second that it ends, for any fire that isn't silenced and has reached that stage.
+pub fn a_sounder_joins_in_at_the_end(start: Panel, zone: Size, sounder: Size, end: Int) -> Bool {
+  proved require is_sounder(start, sounder) and start.wiring.reaches(sounder)
+  proved require start.devices[sounder].disabled_until == end and zone < start.zones.size
+  claim result
+
+  var panel = start
+  panel.pass_second(end)
+  cause = start.zones[zone]
+  target = start.devices[sounder].zone
+  match Status(panel).devices[sounder].state {
+    :evacuate => true
+    :alert => not cause.calls_for(:evacuate, target)
+    else => not cause.calls_for(:evacuate, target) and not cause.calls_for(:alert, target)
   }
 }

@@ -169,9 +169,9 @@ pub spec fn Zone.is_about_to_sound(self) -> Bool {
   }
 }
 
-// The zone is in fire, with nothing silenced and no stage still to come.
+// The zone is in fire for a press, with nothing silenced and no stage still to come.
 pub spec fn Zone.is_in_full_alarm(self) -> Bool {
-  @alarm is :fire(fire) and not fire.is_silenced and fire.stage == max_delay
+  @alarm is :fire(fire) and fire.has_press and not fire.is_silenced and fire.stage == max_delay
 }
 
 // The zone is in fire and isn't silenced, or is at the start of a wait that its table allows.
