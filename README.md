@@ -55,7 +55,7 @@ A name is 1 to 32 of `a-z`, `0-9` and `-`. A time is written `90s`, `5m`, `2h` o
 | `ACK` | Stops the panel's buzzer, which sounds for each new alarm or fault. |
 | `SILENCE` | Stops the sounders for the zones that are in fire now. |
 | `RESET` | Ends every alarm and puts the outputs back, or names the devices that prevent it. |
-| `DISABLE device time` | Disables a detector, door or damper for 1s to 24h. Disabling it again replaces its end, whether sooner or later. |
+| `DISABLE device time` | Disables a detector, sounder, door or damper for 1s to 24h. Disabling it again replaces its end, whether sooner or later. |
 | `DISABLE ZONE zone time` | Does that to each detector in the zone, and to nothing else. |
 | `ENABLE device`, `ENABLE ZONE zone` | Ends those disablements now, however they were begun. Enabling what isn't disabled changes nothing. |
 | `STATUS` | Lists `panel time T event N buzzer on\|off`, and then the status lines below. |
@@ -69,7 +69,7 @@ The status lines are:
     zone NAME waiting|fire|silenced DEVICE           DEVICE's alarm was heard most recently.
     detector NAME ZONE clear|smoke|unknown [dirty] [disabled-until T] [cut-off]
     callpoint NAME ZONE ready|pressed|unknown [cut-off]
-    sounder NAME ZONE quiet|alert|evacuate [cut-off]
+    sounder NAME ZONE quiet|alert|evacuate [disabled-until T] [cut-off]
     door NAME ZONE held|released [disabled-until T] [cut-off]
     damper NAME ZONE open|closed [disabled-until T] [cut-off]
 
@@ -93,9 +93,9 @@ While it's quiet, it allows for dust by up to 5 more each hour. At 500 it's repo
 To rehearse a first dance with fog, send `DISABLE ZONE ballroom 20m` beforehand. Each disabled device's line then has `disabled-until T`, where T is its end in the history's seconds. Those changed lines are the only events that tell of it.
 
 After the usual checks of its words and names, DISABLE is refused whole with the first of these that applies:
-1. `ERR cannot-disable NAME`, for a call point, a sounder, or a zone with no detector.
+1. `ERR cannot-disable NAME`, for a call point, or a zone with no detector.
 2. `ERR cut-off DEVICE…`, naming each of its devices that's cut off, in the loop's order.
-3. `ERR in-alarm`, for a door that's released or a damper that's closed.
+3. `ERR in-alarm`, for a sounder that shows `alert` or `evacuate`, a door that's released or a damper that's closed.
 
 A disabled detector weighs smoke and dust as ever, and shows `smoke` or `clear`, so staff can see when it's safe to enable. Its `dirty` still sounds the buzzer. Disabling never ends or silences a fire. RESET and wiring faults leave disablements alone, and START clears them all.
 
@@ -104,22 +104,43 @@ A disabled detector weighs smoke and dust as ever, and shows `smoke` or `clear`,
 - *That smoke sounds the buzzer.* Its smoke never does, even at a repair.
 - *That a wait ends in a fire if the smoke stays.* Disabling the detector that a zone is waiting on returns the zone to normal at once.
 - *That a cause holds off RESET and START.* It holds off RESET only while its own zone has an alarm, and never holds off START.
-- *That outputs follow the table,* even for a call point. A door stays held and a damper open. If it's cut off, it's still released or closed.
+- *That smoke sounds the sounders.* A sounder shows `quiet` in place of `alert` or `evacuate`, and no other stands in. So with all of them disabled, a real fire sounds nothing but the buzzer, until a disablement ends or someone presses a call point.
+- *That doors and dampers follow the table,* even for a call point. A door stays held and a damper open. If it's cut off, it's still released or closed.
 
-A disablement ends at ENABLE, or by itself in second T, just after that second's samples, even if the device is cut off. A door or damper follows the table again at once. A detector that's tripped then counts as tripping anew, so it begins a wait or a fire, gives a second opinion or ends a silence. It sounds the buzzer, even if its zone's line doesn't change. Several are heard in the loop's order, and one that's cut off keeps the alarm for its repair. Nothing else about disabling or enabling sounds the buzzer.
+A disablement ends at ENABLE, or by itself in second T, just after that second's samples, even if the device is cut off. A sounder, door or damper follows the table again at once. A detector that's tripped then counts as tripping anew, so it begins a wait or a fire, gives a second opinion or ends a silence. It sounds the buzzer, even if its zone's line doesn't change. Several are heard in the loop's order, and one that's cut off keeps the alarm for its repair. Nothing else about disabling or enabling sounds the buzzer.
+
+### Trying a detector quietly
+Disable the sounders, and leave the detector enabled. On a fresh server with the sample site:
+
+    printf '%s\n' 'DISABLE foyer-bell 1h' 'DISABLE ballroom-horn 1h' 'DISABLE kitchen-bell 1h' >&3
+    printf '%s\n' WATCH 'SMOKE range 6000' 'ADVANCE 5m' >&3
+    timeout 1 cat <&3 | grep -v '^OK'
+
+The zone goes to fire and the doors shut, but only the panel's buzzer sounds:
+
+    EVENT 21 1 detector range kitchen smoke
+    EVENT 22 1 zone kitchen fire range
+    EVENT 23 1 door ballroom-doors ballroom released
+    EVENT 24 1 door servery kitchen released
+    EVENT 25 1 damper extract kitchen closed
+    EVENT 26 1 buzzer on
+
+Then send `SMOKE range 0`, `ADVANCE 10s`, `RESET` and `ACK`, and go on to the next detector. When you've finished, `ENABLE` each sounder. Reset first, since a fire that's still there sounds a sounder as soon as its disablement ends.
+
+**A call point still sounds a disabled sounder,** so that a person can always raise the alarm. The sounder does what the table gives for the press's zone, as in `sounder foyer-bell foyer evacuate disabled-until 3600`, until SILENCE or RESET. After that it ignores smoke as before.
 
 ## What's proved
 These hold for every site and state. The proofs begin after a request has been parsed, and end at the status and at the events that are added to the history. `stet prove --list-claims` lists them.
 
 **A call point alarms without delay.**
-- Pressing a connected call point at once orders every effect that the table gives its zone, though a disabled door or damper ignores the order. Each connected sounder that it evacuates then shows `evacuate`, whatever was waiting or silenced.
+- Pressing a connected call point at once orders every effect that the table gives its zone, though a disabled door or damper ignores the order. Each connected sounder that it evacuates then shows `evacuate`, whatever was waiting or silenced, and even if the sounder is disabled. It goes on doing so while it's connected, until SILENCE or RESET.
 - Every call point and detector of a running site has a sounder to evacuate. So with one wiring fault at most, a press always sounds one. Two faults can cut off the call point, or all of its sounders.
 - A press, or an enabled detector's trip, that's cut off is kept by every change to the panel, including RESTORE, RESET and passing time, and START is refused meanwhile. It reaches its zone with the repair that connects it.
 
 **Silencing never suppresses a later alarm from another zone.**
 - Silencing only marks the zones that are in fire, and no other command or passing second silences one. A fire that isn't silenced orders each effect that's due, and a silenced one sounds again at its next stage of sound.
 - A connected, enabled detector's trip reaches its zone in the same second. While a connected, enabled device is tripped or pressed, its zone is in fire, or is waiting on that very detector.
-- If a connected, enabled detector sees smoke, in a zone that isn't silenced, each connected sounder that it evacuates shows `evacuate` within ten seconds plus the table's wait and delay. Other zones may be silenced already, and SILENCE may come in any second until that sounder is due. This proof has no other command arrive meanwhile.
+- If a connected, enabled detector sees smoke, in a zone that isn't silenced, each connected, enabled sounder that it evacuates shows `evacuate` within ten seconds plus the table's wait and delay. Other zones may be silenced already, and SILENCE may come in any second until that sounder is due. This proof has no other command arrive meanwhile.
 
 **Reset is refused while the cause remains.**
 - It's refused exactly when a connected call point is pressed, a connected detector is tripped or sees smoke, or either kind is cut off in a zone with an alarm. A disabled detector only counts in a zone with an alarm. The refusal names each such device, and leaves the panel as it was.
@@ -148,14 +169,19 @@ These hold for every site and state. The proofs begin after a request has been p
 - Only ACK stops it.
 
 **Nothing stays disabled past its time, and smoke that's still there then raises the alarm.**
-- DISABLE is refused exactly when it names nothing that can be disabled, or something that's cut off, released or closed. Otherwise it sets the end that was asked for, on just the devices that it names.
+- DISABLE is refused exactly when it names nothing that can be disabled, or something that's cut off, sounding, released or closed. Otherwise it sets the end that was asked for, on just the devices that it names.
 - Each disablement's end is later than the panel's time. It ends in that very second, or at an ENABLE that names it, even if it's cut off. Nothing else changes it but another DISABLE or a new site.
 - A detector that's tripped at its end reaches its zone and sounds the buzzer, or keeps the alarm if it's cut off.
 
 **A disabled detector never begins or confirms an alarm, and disabling never ends a fire.**
 - A zone only begins a wait or a fire, or ends a silence to sound again, for a new alarm from an enabled device, for a wait that runs out on its own detector, or for a later stage of sound. No zone waits on a disabled detector, and a disabled detector keeps no alarm.
-- DISABLE ends the wait of a detector that it disables, and changes no other alarm. Call points and sounders are never disabled.
+- DISABLE ends the wait of a detector that it disables, and changes no other alarm. Call points are never disabled.
 - A door or damper shows `released` or `closed` exactly when it's cut off, or it's enabled and the table has ordered that.
+
+**A disabled sounder ignores smoke, until its time is up.**
+- It's quiet unless a call point has been pressed, or a repair has brought in a kept press, since the last SILENCE or RESET.
+- The DISABLE or ENABLE of a sounder changes no zone's alarm and no other device's status, and doesn't sound the buzzer. That the rest of the panel then goes on just as it would have is only tested.
+- In the second that its time is up, a connected sounder sounds for any fire that calls for it, and shows `evacuate` if the fire calls for that. A connected, enabled sounder always shows just what the table has ordered.
 
 **The panel always shows what's disabled, and until when.**
 - A disabled device's status line has its name, and `disabled-until` with its end, even if it's cut off.
@@ -166,6 +192,7 @@ Everything else, which includes:
 - carrying SMOKE, DUST, RESTORE and SILENCE to the panel, and the refusals for a wrong name or pair
 - which refusal a DISABLE gets, that START clears disablements, and that an enabled device's line has no `disabled-until`
 - the order in which several endings are heard
+- that a sounder's disablement makes no later difference to a zone, another device or the buzzer, even when its time is up
 - exactly how little smoke a detector sees, when it clears, and when it becomes dirty
 - that an output doesn't operate before its delay or outside its row of the table, and that SILENCE quiets the sounders
 - what inputs and zones show, and the rest of the status lines' wording
@@ -176,7 +203,7 @@ Everything else, which includes:
 - cutting an ADVANCE into hours, and following the real clock
 - that a refused command leaves no event, and all that's to do with connections and several callers at once
 
-Random runs are compared with a slow model that lives through every second, and test/largest.py runs the largest site on real sockets.
+Random runs are compared with a slow model that lives through every second, and with a twin panel on which one sounder is never disabled. test/largest.py runs the largest site on real sockets.
 
 ## What's checked at run time
 The server isn't proved never to panic. Its indexes, sums and `require` lines are checked as it runs, such as that a device isn't pressed or tripped when it's loaded. A request that failed one would lose its connection, and the change that it was making would be dropped.
