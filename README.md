@@ -132,15 +132,20 @@ Then send `SMOKE range 0`, `ADVANCE 10s`, `RESET` and `ACK`, and go on to the ne
 ## What's proved
 These hold for every site and state. The proofs begin after a request has been parsed, and end at the status and at the events that are added to the history. `stet prove --list-claims` lists them.
 
+Below, a device is *connected* unless wiring faults have cut it off, and *working* if it's also enabled. A sounder, door or damper is an *output*. It's *due* once a fire has lasted for the delay that the table gives it, or at once for a press.
+
+**It's proved that working outputs operate when they're due, and never without a fire.** That they wait for their delay, that they ignore a fire for which the table gives them nothing, and that SILENCE quiets an enabled sounder are only tested.
+
 **A call point alarms without delay.**
-- Pressing a connected call point at once orders every effect that the table gives its zone, though a disabled door or damper ignores the order. Each connected sounder that it evacuates then shows `evacuate`, whatever was waiting or silenced, and even if the sounder is disabled. It goes on doing so while it's connected, until SILENCE or RESET.
+- Pressing a connected call point at once operates every working output that the table gives for its zone, whatever was waiting or silenced.
+- Each connected sounder that the table evacuates for that zone shows `evacuate`, even if it's disabled, until SILENCE or RESET.
 - Every call point and detector of a running site has a sounder to evacuate. So with one wiring fault at most, a press always sounds one. Two faults can cut off the call point, or all of its sounders.
-- A press, or an enabled detector's trip, that's cut off is kept by every change to the panel, including RESTORE, RESET and passing time, and START is refused meanwhile. It reaches its zone with the repair that connects it.
+- If a call point is pressed or an enabled detector trips while it's cut off, its alarm is kept, and the repair that connects it raises that alarm. Nothing loses it meanwhile, not even RESTORE or RESET, and START is refused.
 
 **Silencing never suppresses a later alarm from another zone.**
-- Silencing only marks the zones that are in fire, and no other command or passing second silences one. A fire that isn't silenced orders each effect that's due, and a silenced one sounds again at its next stage of sound.
-- A connected, enabled detector's trip reaches its zone in the same second. While a connected, enabled device is tripped or pressed, its zone is in fire, or is waiting on that very detector.
-- If a connected, enabled detector sees smoke, in a zone that isn't silenced, each connected, enabled sounder that it evacuates shows `evacuate` within ten seconds plus the table's wait and delay. Other zones may be silenced already, and SILENCE may come in any second until that sounder is due. This proof has no other command arrive meanwhile.
+- Only SILENCE silences a zone, and only one that's already in fire. Every fire that isn't silenced operates each working output that's due, and a silenced one sounds again when its next `alert` or `evacuate` comes due.
+- A working detector's trip is heard in the same second. While a working device is tripped or pressed, its zone is in fire, or is waiting on that very detector.
+- Say that a working detector sees smoke, in a zone that isn't silenced. Each working sounder that the table evacuates for it shows `evacuate` within ten seconds, plus the table's wait and delay. That's proved when the only command meanwhile is SILENCE, at any time before the sounder is due.
 
 **Reset is refused while the cause remains.**
 - It's refused exactly when a connected call point is pressed, a connected detector is tripped or sees smoke, or either kind is cut off in a zone with an alarm. A disabled detector only counts in a zone with an alarm. The refusal names each such device, and leaves the panel as it was.
@@ -149,13 +154,13 @@ These hold for every site and state. The proofs begin after a request has been p
 **One break loses no device, and is reported between the right two.**
 - Any two neighbors are accepted, in either order, and only the cable between them changes.
 - After one break in an intact loop, no device is cut off, and the status line is `loop break a b`, with those two names in the loop's order.
-- With any faults, a device is cut off exactly when it has no sound cable to either terminal.
+- With any faults, a device is cut off exactly when there's a fault on both of its ways to the panel.
 
 **Dust doesn't hide sudden or thick smoke, and a wait ends.**
 - However dirty a detector is, it sees smoke that jumps by its threshold, or that reaches 500 over it. Ten samples of smoke that it sees leave it tripped. Thinner smoke that creeps up can pass for dust.
 - A wait is no longer than the table allows. A zone that goes on waiting has less time left each second, whatever its detectors do.
-- Unless it's reset or its detector is disabled, a wait ends in a fire if that detector hasn't cleared or is cut off, or as soon as a connected, enabled detector in its zone trips.
-- No passing second begins a fire unless a connected, enabled detector in that zone is tripped, or a wait's own detector is cut off.
+- Unless it's reset or its detector is disabled, a wait ends in a fire if that detector hasn't cleared or is cut off, or as soon as a working detector in its zone trips.
+- Time alone never begins a fire, unless a working detector in that zone is tripped, or the detector that it was waiting on is cut off.
 
 **The history has every change, in order.**
 - Events are only added, with consecutive numbers and times that never go back.
@@ -164,24 +169,26 @@ These hold for every site and state. The proofs begin after a request has been p
 - Skipping ahead leaves the panel just as living through every second would, and adds each change with the second in which it would have come. This covers each hour-long piece of an ADVANCE.
 
 **The buzzer sounds for new alarms and faults, whatever was acknowledged.**
-- A command or a second leaves it on if a zone begins a wait or a fire, a silenced fire sounds again, a connected device becomes pressed or dirty, trips while enabled or is enabled while tripped, or the loop shows a fault that it didn't just before.
+- It sounds when a zone begins a wait or a fire, a silenced fire sounds again, or the loop shows a fault that it didn't just before.
+- It sounds when a connected device becomes pressed or dirty, trips while enabled, or is enabled while tripped.
 - A repair sounds it exactly when the loop shows such a fault, or a device comes back that has kept an alarm, or is pressed or dirty, or is tripped and enabled.
 - Only ACK stops it.
 
 **Nothing stays disabled past its time, and smoke that's still there then raises the alarm.**
 - DISABLE is refused exactly when it names nothing that can be disabled, or something that's cut off, sounding, released or closed. Otherwise it sets the end that was asked for, on just the devices that it names.
 - Each disablement's end is later than the panel's time. It ends in that very second, or at an ENABLE that names it, even if it's cut off. Nothing else changes it but another DISABLE or a new site.
-- A detector that's tripped at its end reaches its zone and sounds the buzzer, or keeps the alarm if it's cut off.
+- A detector that's tripped when its disablement ends raises the alarm and sounds the buzzer, or keeps the alarm if it's cut off.
 
 **A disabled detector never begins or confirms an alarm, and disabling never ends a fire.**
-- A zone only begins a wait or a fire, or ends a silence to sound again, for a new alarm from an enabled device, for a wait that runs out on its own detector, or for a later stage of sound. No zone waits on a disabled detector, and a disabled detector keeps no alarm.
+- Only three things begin a wait or a fire, or make a silenced zone sound again: a new alarm from an enabled device, a wait that runs out, and a later `alert` or `evacuate` coming due.
+- No zone waits on a disabled detector, and a disabled detector keeps no alarm.
 - DISABLE ends the wait of a detector that it disables, and changes no other alarm. Call points are never disabled.
-- A door or damper shows `released` or `closed` exactly when it's cut off, or it's enabled and the table has ordered that.
+- A disabled door stays `held` and a disabled damper `open`. But any that's cut off, disabled or not, is `released` or `closed`.
 
 **A disabled sounder ignores smoke, until its time is up.**
 - It's quiet unless a call point has been pressed, or a repair has brought in a kept press, since the last SILENCE or RESET.
 - The DISABLE or ENABLE of a sounder changes no zone's alarm and no other device's status, and doesn't sound the buzzer. That the rest of the panel then goes on just as it would have is only tested.
-- In the second that its time is up, a connected sounder sounds for any fire that calls for it, and shows `evacuate` if the fire calls for that. A connected, enabled sounder always shows just what the table has ordered.
+- In the second that its time is up, a connected sounder sounds for any fire that calls for it, and shows `evacuate` if the fire calls for that.
 
 **The panel always shows what's disabled, and until when.**
 - A disabled device's status line has its name, and `disabled-until` with its end, even if it's cut off.
