@@ -20,3 +20,40 @@ Each of these follows from README.md or NOTES.md, but could hurt a user. They us
 8. **A monitor may not notice a restart.** Event numbers begin again at 1, and an old number is refused only while it's higher than the latest. A monitor that had read up to 25 sent `HISTORY 25` to a restarted server. It got the new run's events from 26, and missed the press before them. Should STATUS name the run?
 
 Call points can't be tried quietly, since a press sounds disabled sounders. That's NOTES.md's first open question, and it works as described there.
+
+## 2027-01-09, of a7aa574
+**One bug was found.** The code hasn't changed since the review above, so this one tried other things on the built server. These behaved as documented:
+- The time limits, waited out. Silent callers were closed at 15 minutes and a watcher wasn't. Half a line was closed at a minute, even while events were being sent. A watcher that didn't read for 50 s lost none of 80,000 events, and one that didn't for 90 s was dropped.
+- Sixteen minutes on the real clock, in which two disablements, a wait and a delay each ended in its own second.
+- The sample site cut short at every byte, alone and with the whole file after it. No part of a site was ever started.
+- A loop with no devices, names such as `zone`, `out` and `cut-off`, first lines sent a byte at a time, 86,400 commands in one burst, and a disablement after 70 simulated years.
+
+### Bug: a caller that hangs up without reading loses commands, with no warning
+With the manual clock and the sample site running, send a site of 251 devices:
+
+    { printf '%s\n' 'SITE ballroom' 'SOUNDER horn ballroom'
+      seq -f 'DETECTOR ballroom-ceiling-%g ballroom' 250
+      printf '%s\n' 'EFFECT * evacuate *' START; } > site.txt
+    cat site.txt > /dev/tcp/127.0.0.1/9000
+
+**It should load.** The sample site says "Send this file to the panel to load it", and does load this way. NOTES.md says that a line counts at its newline, and only drops a caller for not reading after a minute.
+
+**The old site went on running,** in 10 tries of 10. `cat` exited with 0, and there was no event and nothing in the server's log. With 211 detectors (8,183 bytes) it always loaded, and with 212 (8,222 bytes) never. It does load if the caller reads the replies. The bytes aren't lost on the way: a paused server had all of a 19 KB site in its socket, and still didn't load it when resumed.
+
+Other commands are lost too, so a scenario can stop halfway. Each of these was sent by `> /dev/tcp/…`, to the sample site:
+- A file with 3,600 lines of `ADVANCE 1s` and then `PRESS front-door` should end in an alarm at time 3600. It stopped at time 744, with no alarm, in 10 tries of 10.
+- `{ echo ACK; sleep .1; echo ACK; echo 'ADVANCE 30d'; echo 'PRESS front-door'; }` left the time at 0, with no alarm, in 20 of 20. So the input needn't be large.
+- The `printf` of README.md's first example broke the loop but never advanced, in 4 of 20.
+
+In those last two, the caller's own system may reset the connection over its unread replies, and I didn't check that every byte arrived. If callers have to read their replies, README.md should say so.
+
+### For the owner to decide
+These follow on from the eight above, and also use the sample site unless they say otherwise.
+
+9. **A kept trip begins a whole new wait, however long the smoke has lasted.** Send `BREAK dance-floor stage`, `BREAK stage ballroom-horn`, `SMOKE stage 6000`, `ADVANCE 1h`, and let `stage` clear and trip again. `REPAIR dance-floor stage` gives `zone ballroom waiting stage`, and no sounder sounds for two more minutes. Had it been connected, the hour alone would have made a fire. Should that time count, or the second trip?
+10. **START accepts a table that leaves the burning zone quiet.** Give zones a and b a sounder each, and make `EFFECT a evacuate b` the only row that sounds one. A press in a evacuates b, while a's own sounder stays `quiet`. `EFFECT a close a` is accepted too where a has a door and no damper, and the door stays `held`. Should START refuse such tables?
+11. **A general row silently replaces an earlier exception.** `EFFECT a evacuate a` and then `EFFECT * evacuate * 10m` leave zone a quiet for ten minutes of its own detector's fire. No command reads the table back. Should the named row win, or the shorter delay?
+12. **Smoke that wavers at the threshold needn't trip.** Give `stage` 330 for 9 s and then 299 for 10 s, over and over. It stays `clear`, since 299 drains the evidence as fast as clean air does. Should it drain more slowly near the threshold?
+13. **START can be `ERR in-alarm` with no alarm shown.** After the press in 6 above and `RESTORE front-door`, every zone is `normal` and RESET is `OK`, but START is refused and names no device. It takes a repair, which evacuates the building, and then a RESET. Should the refusal name the device?
+
+Two things come from the server library, so they aren't counted as bugs. A site file that begins with a comment shaped like an HTTP request, such as `# not HTTP/1.1`, is closed with no reply and isn't loaded. And a shutdown during a long run of ADVANCEs answers one with `ERR stopping`, and drops the commands behind it.
