@@ -195,6 +195,19 @@ test "a disablement also ends by the real clock, and its refusals are worded" wi
   })
 }
 
+test "a caller that isn't reading has its commands carried out, unless it stalls for a minute"
+    with scenarios {
+  (stall, time) = each((59s, 1), (70s, 0))
+  with_server(() => {
+    load_venue()
+    _ = write_bytes("a", "{"HISTORY\n".repeat(2000)}ADVANCE 1s\n", 0s)
+    wait(stall)
+    scenarios.close("a")
+    wait(1s)
+    expect send("b", "STATUS\n").contains("panel time {time} ")
+  })
+}
+
 test "a shutdown doesn't wait for an idle client" with scenarios {
   with_server(() => {
     expect send("a", "HISTORY 1\n") == "OK 0\n"
