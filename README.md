@@ -31,6 +31,8 @@ That prints:
 ## The protocol
 A request is one line. The reply is `OK`, `ERR reason …` (src/refusal.stet lists them), or `OK n` followed by n lines. A refused request doesn't change the panel. Blank lines and lines that begin with `#` get no reply, and an unknown command closes the connection.
 
+Every whole line that reaches the panel is carried out, in order, even if its caller has hung up. An unknown command, an overlong line, a time limit or a shutdown ends that. But a caller's own system may discard lines when it hangs up with replies unread, as `cat site.txt > /dev/tcp/…` does. **So only a reply tells you that a request was carried out.**
+
 A name is 1 to 32 of `a-z`, `0-9` and `-`. A time is written `90s`, `5m`, `2h` or `3d`. A level is 0 to 10000, in hundredths of a percent of light lost per meter.
 
 | To load a site | |
@@ -210,7 +212,7 @@ Everything else, which includes:
 - cutting an ADVANCE into hours, and following the real clock
 - that a refused command leaves no event, and all that's to do with connections and several callers at once
 
-Random runs are compared with a slow model that lives through every second, and with a twin panel on which one sounder is never disabled. test/largest.py runs the largest site on real sockets.
+Random runs are compared with a slow model that lives through every second, and with a twin panel on which one sounder is never disabled. test/largest.py runs the largest site on real sockets, and test/hang_up.py compares callers that hang up with one that reads its replies.
 
 ## What's checked at run time
 The server isn't proved never to panic. Its indexes, sums and `require` lines are checked as it runs, such as that a device isn't pressed or tripped when it's loaded. A request that failed one would lose its connection, and the change that it was making would be dropped.

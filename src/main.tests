@@ -27,6 +27,9 @@ test "a bad argument is refused, and a line that isn't a command ends the sessio
 
     long = write_bytes("b", "HISTORY {"0".repeat(5000)}\n", 1s)
     expect long.bytes() == "ERR line-too-long\n" and long.is_closed()
+
+    late = write_bytes("c", "ACK\nACK{" ".repeat(4094)}\nACK\n", 1s)
+    expect late.bytes() == "OK\nERR line-too-long\n" and late.is_closed()
   })
 }
 
@@ -195,12 +198,14 @@ test "a disablement also ends by the real clock, and its refusals are worded" wi
   })
 }
 
+// The simulated network drops what the server hasn't read when a caller hangs up, so these requests
+// fit in one read. test/hang_up.py sends more.
 test "a caller that isn't reading has its commands carried out, unless it stalls for a minute"
     with scenarios {
   (stall, time) = each((59s, 1), (70s, 0))
   with_server(() => {
     load_venue()
-    _ = write_bytes("a", "{"HISTORY\n".repeat(2000)}ADVANCE 1s\n", 0s)
+    _ = write_bytes("a", "{"HISTORY\n".repeat(500)}ADVANCE 1s\n", 0s)
     wait(stall)
     scenarios.close("a")
     wait(1s)

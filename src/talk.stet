@@ -11,6 +11,7 @@ import ./simulator { Shared, event_added }
 import ./site { Site }
 
 const max_line_size = 4096
+const max_unsent_size = 64 << 10
 
 pub const options: listener.Options = listener.Options {
   idle_timeout: 15m,
@@ -28,6 +29,8 @@ type Session {
   // If it's watching, the last event that it was sent. It follows the history at its own pace, so a
   // slow watcher costs no memory and holds up nobody.
   watched: Int? = none,
+
+  unsent: Text = "",  // The replies to a burst of requests are sent together.
 }
 
 pub fn handle_connection(edit connection: listener.Connection) {
@@ -38,14 +41,14 @@ pub fn handle_connection(edit connection: listener.Connection) {
       // A file that's piped in carries on past a bad line, and mustn't start with that line
       // missing.
       session.draft = none
-      connection.send("ERR {refusal.message()}\n")
+      session.unsent.add("ERR {refusal.message()}\n")
 
       // The client may be speaking some other protocol.
-      if refusal is :unknown_command { return }
+      if refusal is :unknown_command { return connection.send(session.unsent) }
       continue
     }
 
-    connection.send(reply)
+    session.unsent.add(reply)
   }
 }
 
@@ -57,15 +60,35 @@ fn Session.next_line(edit self, edit connection: listener.Connection) -> List<u8
     }
 
     if events.last() is some(last) { watched = last.number }
-    connection.send(events.map(event => "EVENT {event.line()}\n").join(""))
+    for event in events { @unsent.add("EVENT {event.line()}\n") }
     connection.idle_timeout = forever  // It may only listen. TCP keepalive drops a dead one.
   }
 
+  @send_replies(edit connection)
   connection.mark_idle()  // A shutdown doesn't wait for a connection that is between requests.
   connection.read_line_or(max_line_size, event_added, () => @has_news()) catch :closed {
     // A watcher that has ended its input may still be reading, so it's brought up to date first.
     if not @has_news() { fail listener.EndReason.closed }
     none
+  }
+}
+
+// Sends what's unsent, unless it can go with the reply to a request that has already arrived.
+fn Session.send_replies(edit self, edit connection: listener.Connection) {
+  // A shutdown may cancel this task, and then only the listener can send its last replies.
+  if listener.is_draining() { return connection.send(replace(edit @unsent, "")) }
+
+  has_next_line = connection.buffered().find('\n') is some(size) and size <= max_line_size
+  if @unsent.is_empty() or (has_next_line and @unsent.size < max_unsent_size) { return }
+
+  // This bypasses `connection.send`. Once that finds that the caller has gone, the connection reads
+  // no more, which would lose the requests that have already arrived.
+  replies = replace(edit @unsent, "")
+  outcome =
+    tasks.idle_write_timeout(options.write_timeout, () => Net.write(connection.socket, replies))
+  match outcome {
+    :sent | :closed => {}
+    :timed_out | :canceled | :malformed => fail listener.EndReason.aborted
   }
 }
 
