@@ -1,4 +1,4 @@
-import ./helpers { Bench }
+import ./helpers { Bench, sample_site }
 
 test "a loaded site is shown in the order that it's wired" {
   bench = Bench("SITE hall foyer\nDOOR main foyer\nSOUNDER bell hall\nDAMPER duct hall")
@@ -72,4 +72,30 @@ test "each delay and wait comes from the last row that covers it" (
       }
     }
   }
+}
+
+// ## Exceptions
+
+test "a general row doesn't undo an exception that came before it" {
+  general = "EFFECT * evacuate * 3m\n"
+  var bench = Bench(sample_site.replace(general, "").replace("\nSTART", "\n{general}CONFIRM * 0s"))
+  bench.run("SMOKE range 6000\nSMOKE stage 6000\nADVANCE 1s")
+  expect bench.status().has("zone ballroom waiting stage")
+  expect bench.status().filter(line => line.starts_with("sounder")) == [
+    "sounder foyer-bell foyer alert",
+    "sounder ballroom-horn ballroom alert",
+    "sounder kitchen-bell kitchen evacuate",
+  ]
+}
+
+test "of two rows with one * each, the later wins" {
+  (rows, foyer_time) = each(
+    ("EFFECT kitchen evacuate * 1m\nEFFECT * evacuate foyer 2m", 121),
+    ("EFFECT * evacuate foyer 2m\nEFFECT kitchen evacuate * 1m", 61),
+  )
+  var bench = Bench(sample_site.replace("\nSTART", "\n{rows}"))
+  events = bench.added_by("SMOKE range 6000\nADVANCE 5m")
+  expect events.has("1 sounder kitchen-bell kitchen evacuate")
+  expect events.has("61 sounder ballroom-horn ballroom evacuate")
+  expect events.has("{foyer_time} sounder foyer-bell foyer evacuate")
 }
