@@ -49,7 +49,9 @@ fn word(pick: Pick) -> Text {
   if pick == 3 { "*" } else { "z{pick}" }
 }
 
-test "each delay and wait comes from the last row that covers it" (
+fn stars(picks: [Pick]) -> Int { picks.count(pick => pick == 3) }
+
+test "each delay and wait comes from the last of the rows that cover it with fewest *" (
   effects: List<(Pick, Action, Pick, Delay)>,
   confirms: List<(Pick, Delay)>,
 ) {
@@ -61,14 +63,15 @@ test "each delay and wait comes from the last row that covers it" (
   for (zone, wait) in confirms { lines.add("\nCONFIRM {word(zone)} {wait}s") }
   bench = Bench(lines)
   for id, zone in bench.simulator.panel.zones {
-    expect zone.wait
-      == (confirms.last_where(row => row.0 == id or row.0 == 3).map(row => row.1) else 0)
+    waits = confirms.filter(row => row.0 == id or row.0 == 3).sorted_by(row => -stars([row.0]))
+    expect zone.wait == (waits.last().map(row => row.1) else 0)
     for action in Action.all {
       for target in 0..3 {
         rows = effects.filter(
           row => (row.0 == id or row.0 == 3) and row.1 == action and (row.2 == target or row.2 == 3)
         )
-        expect zone.delay(action, target) == rows.last().map(row => row.3)
+        winner = rows.sorted_by(row => -stars([row.0, row.2])).last()
+        expect zone.delay(action, target) == winner.map(row => row.3)
       }
     }
   }
