@@ -19,6 +19,7 @@
 12. Disabling a sounder never changes what a zone, a door, a damper or another sounder does.
 13. No sounder stays disabled past its time, and a fire that still calls for it then sounds it.
 14. Hanging up never loses a whole command that has reached the panel.
+15. A row that names its zones is never undone by one with `*`.
 
 ## Other rules
 - A call point that two faults have cut off is reported so. It keeps a press, and alarms the moment that it's connected again, even if it was restored meanwhile. A detector does the same.

@@ -40,9 +40,11 @@ A name is 1 to 32 of `a-z`, `0-9` and `-`. A time is written `90s`, `5m`, `2h` o
 | `SITE zone…` | Begins a draft, with up to 64 zones. Any `ERR` on this connection drops the draft. |
 | `DETECTOR name zone [threshold]` | Adds the next of up to 500 devices on the loop. The threshold is 100 to 1000, and 300 by default. |
 | `CALLPOINT`, `SOUNDER`, `DOOR` or `DAMPER` `name zone` | The same, for the other devices. |
-| `EFFECT cause action target [delay]` | A fire in the cause zone makes the target zone's sounders `alert` or `evacuate`, its doors `release` or its dampers `close`, after up to 10m. `*` is every zone. A later row replaces one with the same cause, action and target. |
+| `EFFECT cause action target [delay]` | A fire in the cause zone makes the target zone's sounders `alert` or `evacuate`, its doors `release` or its dampers `close`, after up to 10m. `*` is every zone. |
 | `CONFIRM zone wait` | Lets a lone detector in that zone, or in `*`, wait up to 10m for a second opinion. |
 | `START` | Replaces the running site. It's refused while that has an alarm or a cause for one, other than a disabled detector's, or if a zone with a detector or call point would evacuate no sounder. |
+
+Where EFFECT rows cover the same cause, action and target, the one with fewest `*` wins, wherever it stands and whatever its delay. Among equals, the later wins. CONFIRM follows the same rule.
 
 | To make things happen | |
 |-|-|

@@ -9,10 +9,24 @@ const max_devices = 500
 
 pub type Zones = one(Name) | all
 
+// How many `*` a row of the table has. Where rows overlap, the one with fewest wins, so that an
+// exception stands wherever it's written. Among equals, the later wins.
+type Stars = u8 where it <= 2
+
+fn Zones.stars(self) -> Stars {
+  if self is :all { 1 } else { 0 }
+}
+
+// The stars of the rows that gave a zone its wait, and its delay for each target and action. Any
+// row can replace what it begins with.
+data Winners { wait: Stars = 2, delays: [[Stars; 4]; max_zones] = [[2; 4]; max_zones] }
+
 pub type Site {
   pub readonly zones: List<Zone> = [],
   pub readonly devices: List<Device> = [],  // In the order that they're wired.
+  winners: List<Winners>,                   // One for each zone.
 }
+  claim @winners.size == @zones.size
   claim every device in @devices { device.zone < @zones.size }
   claim every device in @devices { not device.kind.is_active() and not device.has_unheard_alarm }
   claim every device in @devices { not device.is_disabled() }
@@ -27,7 +41,7 @@ pub fn Site.new(zone_names: [Name]) -> Site {
     zones.push(Zone(name))
   }
 
-  Site { zones }
+  Site { zones, winners: List.filled(zones.size, Winners {}) }
 }
 
 fn Site.find_zone(self, name: Name) -> ZoneId {
@@ -51,17 +65,26 @@ fn Site.select(self, zones: Zones) -> List<ZoneId> {
   }
 }
 
-// A later row replaces an earlier one, so a table can give a general rule and then its exceptions.
 pub fn Site.add_effect(edit self, causes: Zones, action: Action, targets: Zones, delay: Delay) {
   cause_ids = @select(causes)
   target_ids = @select(targets)
+  stars = causes.stars() + targets.stars()
   for cause in cause_ids {
-    for target in target_ids { @zones[cause].set_effect(action, target, delay) }
+    for target in target_ids {
+      edit fewest = @winners[cause].delays[target][Int(action)]
+      if stars > fewest { continue }
+      fewest = stars
+      @zones[cause].set_effect(action, target, delay)
+    }
   }
 }
 
 pub fn Site.allow_wait(edit self, zones: Zones, wait: Delay) {
-  for id in @select(zones) { @zones[id].set_wait(wait) }
+  for id in @select(zones) {
+    if zones.stars() > @winners[id].wait { continue }
+    @winners[id].wait = zones.stars()
+    @zones[id].set_wait(wait)
+  }
 }
 
 // Refuses a table under which some call point or detector could raise an alarm that nobody hears.
