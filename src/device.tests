@@ -305,6 +305,27 @@ test "a zone doesn't cover its sounders, and START enables them" {
   expect bench.status().has("sounder foyer-bell foyer quiet")
 }
 
+// ## No output is disabled during an alarm
+
+test "a silenced fire doesn't let an output be disabled, so a later alarm still operates it" {
+  var bench = sample_after("PRESS front-door\nSILENCE")
+  expect bench.run("DISABLE kitchen-bell 1h") fails :in_alarm
+  expect bench.run("DISABLE extract 1h") fails :in_alarm
+  expect bench.news().is_empty()
+  bench.run("DISABLE stage 1h\n{kitchen_fire}")
+  expect bench.status().has("sounder kitchen-bell kitchen evacuate")
+  expect bench.status().has("damper extract kitchen closed")
+}
+
+test "a wait stops a door from being disabled for longer, until its zone is normal again" {
+  var bench = sample_after("DISABLE ballroom-doors 1h\nSMOKE stage 6000\nADVANCE 1s")
+  expect bench.run("DISABLE ballroom-doors 24h") fails :in_alarm
+  expect bench.status().has("door ballroom-doors ballroom held disabled-until 3600")
+  expect bench.after("DISABLE stage 1h").has("zone ballroom normal")
+  expect bench.added_by("DISABLE ballroom-doors 24h")
+    == ["1 door ballroom-doors ballroom held disabled-until 86401"]
+}
+
 // ## A call point still sounds a disabled sounder
 
 // What each sounder shows, in the loop's order.
