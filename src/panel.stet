@@ -84,6 +84,16 @@ pub type Panel {
       device.disabled_until == (old @devices)[at].disabled_until
     }
   }
+  // While any zone has an alarm, an output's disablement can only run on or end.
+  claim every method {
+    if any zone in old @zones { zone.alarm is not :normal } {
+      @devices.size == old @devices.size and every at, device in @devices {
+        device.is_input()
+          or device.disabled_until is none
+          or device.disabled_until == (old @devices)[at].disabled_until
+      }
+    }
+  }
   // Nothing changes what was installed.
   claim every method { @has_same_site(old self) }
 

@@ -283,8 +283,7 @@ fn pick_target(edit rng: random.Rng) -> (Text, List<Int>) {
 fn Model.disable(edit self, devices: [Int], seconds: Int) -> Bool {
   for at in devices {
     if wired[at].0 == "CALLPOINT" or not @is_connected(at) { return false }
-    if @device_state(at) is "released" | "closed" { return false }
-    if @device_state(at).cut(' ').0 is "alert" | "evacuate" { return false }
+    if wired[at].0 != "DETECTOR" and @areas.any(area => area.state != "normal") { return false }
   }
 
   for at in devices {
