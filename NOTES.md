@@ -20,6 +20,7 @@
 13. No sounder stays disabled past its time, and a fire that still calls for it then sounds it.
 14. Hanging up never loses a whole command that has reached the panel.
 15. A row that names its zones is never undone by one with `*`.
+16. No sounder, door or damper can be disabled while any zone has an alarm.
 
 ## Other rules
 - A call point that two faults have cut off is reported so. It keeps a press, and alarms the moment that it's connected again, even if it was restored meanwhile. A detector does the same.
@@ -40,9 +41,8 @@
 - SMOKE cuts a detector's allowance at once to no more than its smoke and dust together, and DUST to no more than its dust. So DUST can reveal smoke that had passed for dust.
 - Dust that settles faster than it's allowed for can raise a false alarm before the detector is reported dirty.
 - The rules above on trips, waits and outputs are for devices that aren't disabled. README.md lists what a disablement suspends.
-- A disabled door or damper isn't in alarm, even during a fire, so it can be disabled again for longer.
 - A disabled sounder ignores smoke, but does what the table gives for a press, even a kept one, until SILENCE or RESET. Smoke meanwhile neither stops it nor turns its `alert` into `evacuate`.
-- A sounder is in alarm just while it shows `alert` or `evacuate`. So it can be disabled in a fire that's silenced or hasn't reached it yet, and disabled again for longer unless a press is sounding it.
+- An alarm that a cut-off device is keeping doesn't stop an output from being disabled, since no zone has it yet.
 - The end of a sounder's disablement neither sounds the buzzer nor ends a silence.
 - `DISABLE ZONE` and `ENABLE ZONE` cover only the zone's detectors, and never its sounders, doors or dampers.
 - A trip and an ending in the same second are heard in the loop's order, like any two trips. That only decides which of them the zone's line names.

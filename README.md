@@ -99,7 +99,7 @@ To rehearse a first dance with fog, send `DISABLE ZONE ballroom 20m` beforehand.
 After the usual checks of its words and names, DISABLE is refused whole with the first of these that applies:
 1. `ERR cannot-disable NAME`, for a call point, or a zone with no detector.
 2. `ERR cut-off DEVICE…`, naming each of its devices that's cut off, in the loop's order.
-3. `ERR in-alarm`, for a sounder that shows `alert` or `evacuate`, a door that's released or a damper that's closed.
+3. `ERR in-alarm`, for a sounder, door or damper while any zone is waiting, in fire or silenced, even if the device is already disabled. Disablements that began earlier run on.
 
 A disabled detector weighs smoke and dust as ever, and shows `smoke` or `clear`, so staff can see when it's safe to enable. Its `dirty` still sounds the buzzer. Disabling never ends or silences a fire. RESET and wiring faults leave disablements alone, and START clears them all.
 
@@ -179,7 +179,8 @@ Below, a device is *connected* unless wiring faults have cut it off, and *workin
 - Only ACK stops it.
 
 **Nothing stays disabled past its time, and smoke that's still there then raises the alarm.**
-- DISABLE is refused exactly when it names nothing that can be disabled, or something that's cut off, sounding, released or closed. Otherwise it sets the end that was asked for, on just the devices that it names.
+- DISABLE is refused exactly when it names nothing that can be disabled, something that's cut off, or an output while any zone has an alarm. Otherwise it sets the end that was asked for, on just the devices that it names.
+- While any zone has an alarm, no output's disablement begins or is given another end.
 - Each disablement's end is later than the panel's time. It ends in that very second, or at an ENABLE that names it, even if it's cut off. Nothing else changes it but another DISABLE or a new site.
 - A detector that's tripped when its disablement ends raises the alarm and sounds the buzzer, or keeps the alarm if it's cut off.
 

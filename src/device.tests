@@ -16,9 +16,9 @@ test "a disabled damper stays open in a fire, and closes when its time is up" {
   expect bench.run("DISABLE extract 1m") fails :in_alarm
 }
 
-test "a disabled door can be held for longer in a fire, and ENABLE releases it without the buzzer" {
+test "a door can't be held for longer in a fire, and ENABLE releases it without the buzzer" {
   var bench = sample_after("DISABLE servery 1m\n{kitchen_fire}\nACK")
-  expect bench.added_by("DISABLE servery 1h") == ["1 door servery kitchen held disabled-until 3601"]
+  expect bench.run("DISABLE servery 1h") fails :in_alarm
   expect bench.added_by("ENABLE servery") == ["1 door servery kitchen released"]
   expect bench.added_by("ENABLE servery").is_empty()
 }
@@ -29,7 +29,7 @@ test "a disabled door that's cut off is released, and its time still runs out" {
   expect bench.run("DISABLE servery 1h") fails :cut_off(["servery"])
   expect bench.added_by("ADVANCE 1h") == ["60 door servery kitchen released cut-off"]
 
-  // Being cut off comes before being released.
+  // Being cut off comes before the alarm.
   expect bench.run("PRESS front-door\nDISABLE servery 1h") fails :cut_off(["servery"])
 }
 
@@ -43,8 +43,8 @@ test "each disablement ends in its own second, which is the last one that it was
   ]
 }
 
-test "a call point can't be disabled, whether or not it's cut off" {
-  var bench = sample_after(each("", "BREAK OUT front-door\nBREAK range extract"))
+test "a call point can't be disabled, even if it's cut off or there's an alarm" {
+  var bench = sample_after(each("", "BREAK OUT front-door\nBREAK range extract", kitchen_fire))
   expect bench.run("DISABLE front-door 1m") fails :cannot_disable("front-door")
   expect bench.added_by("ENABLE front-door").is_empty()
 }
@@ -257,14 +257,13 @@ test "a detector can be tried quietly, and a reset leaves the sounders disabled"
   ]
 }
 
-test "a sounder that's sounding can't be disabled, but a disabled one can be for longer" {
+test "a sounder's disablement runs on in a fire, but none can be begun or moved" {
   var bench = sample_after("DISABLE kitchen-bell 1m\n{kitchen_fire}")
   expect bench.status().has("sounder foyer-bell foyer alert")
   expect bench.status().has("sounder kitchen-bell kitchen quiet disabled-until 60")
   expect bench.run("DISABLE foyer-bell 1m") fails :in_alarm
-  expect bench.added_by("DISABLE kitchen-bell 2m")
-    == ["1 sounder kitchen-bell kitchen quiet disabled-until 121"]
-  expect bench.added_by("ADVANCE 2m") == ["121 sounder kitchen-bell kitchen evacuate"]
+  expect bench.run("DISABLE kitchen-bell {each("1s", "2m")}") fails :in_alarm
+  expect bench.added_by("ADVANCE 2m") == ["60 sounder kitchen-bell kitchen evacuate"]
   expect bench.run("DISABLE kitchen-bell 1m") fails :in_alarm
 }
 
@@ -279,13 +278,13 @@ test "a sounder's ending ends no silence" {
   expect bench.added_by("ADVANCE 1m") == ["60 sounder kitchen-bell kitchen quiet"]
 }
 
-test "a silenced sounder can be disabled, and then sits out the next stage" {
-  var bench = sample_after("{kitchen_fire}\nSILENCE\nDISABLE foyer-bell 1h")
+test "a disabled sounder sits out the stage that ends a silence" {
+  var bench = sample_after("DISABLE foyer-bell 1h\n{kitchen_fire}\nSILENCE")
   expect bench.added_by("ADVANCE 2h") == [
     "181 zone kitchen fire range",
     "181 sounder ballroom-horn ballroom evacuate",
     "181 sounder kitchen-bell kitchen evacuate",
-    "3601 sounder foyer-bell foyer evacuate",
+    "3600 sounder foyer-bell foyer evacuate",
   ]
 }
 
@@ -387,6 +386,7 @@ test "a disabled sounder does only what the press's own row of the table gives i
   bench.run("DISABLE horn 1h\nDISABLE gong 1h\nSMOKE bar 3000\nADVANCE 1s\nPRESS exit")
   expect sounds(bench) == "evacuate alert quiet"
   expect bench.run("DISABLE horn 2h") fails :in_alarm
-  bench.run("DISABLE gong 2h\nENABLE horn")
+  expect bench.run("DISABLE gong 2h") fails :in_alarm
+  bench.run("ENABLE horn")
   expect sounds(bench) == "evacuate evacuate quiet"
 }

@@ -175,9 +175,7 @@ pub inline fn Panel.sounds(self, device: Device, sound: Action) -> Bool {
   @zones.any(zone => zone.has_press() and zone.calls_for(sound, device.zone))
 }
 
-fn Panel.is_in_alarm(self, device: Device) -> Bool {
-  @shuts(device) or @sounds(device, :alert) or @sounds(device, :evacuate)
-}
+fn Panel.has_alarm(self) -> Bool { @zones.any(zone => zone.alarm is not :normal) }
 
 // ## What happens in the building
 
@@ -505,7 +503,8 @@ pub fn Panel.next_ending(self, limit: Int) -> Int {
 // ## Disablements
 
 pub fn Panel.disable(edit self, target: Target, end: Int) {
-  // It's refused if there's nothing to disable, or any of it is cut off, shut or sounding.
+  // It's refused if there's nothing to disable, or any of it is cut off, or it's an output and
+  // some zone has an alarm.
   claim succeeds == (old self).may_disable(target)
 
   // It gives that end to each of the target's devices, and changes no other.
@@ -544,8 +543,8 @@ pub fn Panel.disable(edit self, target: Target, end: Int) {
     fail Refusal.cut_off(cut_off.map(at => Text(@devices[at].name)))
   }
 
-  // Otherwise disabling would be a way to open a door on a fire, or to stop its sounders.
-  if chosen.any(at => @is_in_alarm(@devices[at])) { fail Refusal.in_alarm }
+  // Even an output that's idle now may be needed by a later stage, or by another zone's alarm.
+  if @has_alarm() and chosen.any(at => not @devices[at].is_input()) { fail Refusal.in_alarm }
   for done, at in chosen {
     invariant every other, device in old @devices {
       @devices[other]
@@ -739,16 +738,14 @@ pub spec fn Panel.covers(self, target: Target, at: Size) -> Bool {
   }
 }
 
-// README.md's rule for DISABLE. It's spelled out, so that it shares no slip with `is_in_alarm`.
+// README.md's rule for DISABLE. It's spelled out, so that it shares no slip with `has_alarm`.
 pub spec fn Panel.may_disable(self, target: Target) -> Bool {
   (any at in 0..@devices.size { @covers(target, at) }) and every at, device in @devices {
     if @covers(target, at) {
       @wiring.reaches(at) and match device.kind {
         :call_point(_) => false
         :detector(_) => true
-        :sounder => not @is_told_to(at, :alert) and not @is_told_to(at, :evacuate)
-        :door => device.disabled_until is not none or not @orders(:release, device.zone)
-        :damper => device.disabled_until is not none or not @orders(:close, device.zone)
+        :sounder | :door | :damper => every zone in @zones { zone.alarm is :normal }
       }
     }
   }
