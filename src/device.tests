@@ -390,3 +390,24 @@ test "a disabled sounder does only what the press's own row of the table gives i
   bench.run("ENABLE horn")
   expect sounds(bench) == "evacuate evacuate quiet"
 }
+
+test "a disabled sounder that a press is sounding tells a burning zone to leave, until SILENCE" {
+  var bench = Bench("""
+    SITE a b
+    CALLPOINT pa a
+    SOUNDER sa a
+    DETECTOR db b
+    SOUNDER sb b
+    EFFECT * alert *
+    EFFECT a evacuate a
+    EFFECT b evacuate b
+    """)
+  _ = bench.after("DISABLE sb 1h\nPRESS pa")
+  expect bench.status().has("sounder sb b alert disabled-until 3600")
+  expect bench.added_by("SMOKE db 6000\nADVANCE 1s")
+    == ["1 detector db b smoke", "1 zone b fire db", "1 sounder sb b evacuate disabled-until 3600"]
+  bench.run("SILENCE\nSMOKE db 0\nADVANCE 10s\nSMOKE db 6000\nADVANCE 1s")
+  expect bench.status().has("zone b fire db")
+  expect bench.status().has("sounder sa a alert")
+  expect bench.status().has("sounder sb b quiet disabled-until 3600")
+}
