@@ -411,3 +411,43 @@ test "a disabled sounder that a press is sounding tells a burning zone to leave,
   expect bench.status().has("sounder sa a alert")
   expect bench.status().has("sounder sb b quiet disabled-until 3600")
 }
+
+type Side = a | b | c
+type Sound = alert | evacuate
+type Step = press(Side) | smoke(Side) | silence | wait
+
+// The model's walks seldom have a press and a fire in different zones while a sounder is disabled.
+test "whatever the table, a disabled sounder is as an enabled one for a press, and else quiet" (
+  rows: List<(Side, Sound, Side, Bool)>,
+  steps: List<Step>,
+) {
+  var site: Text = "SITE a b c"
+  for zone in Side.all.map(side => side.name) {
+    site.add("\nCALLPOINT p{zone} {zone}\nDETECTOR d{zone} {zone}\nSOUNDER s{zone} {zone}")
+    site.add("\nEFFECT {zone} evacuate {zone}")
+  }
+
+  for (cause, sound, target, is_late) in rows {
+    site.add("\nEFFECT {cause.name} {sound.name} {target.name} {if is_late { "1m" } else { "0s" }}")
+  }
+
+  var bench = Bench(site), twin = Bench(site), presses = Set<Side>()
+  bench.run("DISABLE sa 24h\nDISABLE sb 24h\nDISABLE sc 24h")
+  for step in steps {
+    lines: Text = match step {
+      :press(side) => "PRESS p{side.name}"
+      :smoke(side) => "SMOKE d{side.name} 3000\nADVANCE 1s\nSMOKE d{side.name} 0\nADVANCE 10s"
+      :silence => "PRESS pa\nSILENCE"  // It's refused without a fire.
+      :wait => "ADVANCE 1m"
+    }
+
+    bench.run(lines)
+    twin.run(lines)
+    if step is :press(side) { presses.add(side) } else if step is :silence { presses = Set() }
+    for at, side in Side.all {
+      is_pressed_for = presses.has(side) or rows.any(row => presses.has(row.0) and row.2 == side)
+      expect sounds(bench).words().get(at)
+        == if is_pressed_for { sounds(twin).words().get(at) } else { "quiet" }
+    }
+  }
+}

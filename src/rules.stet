@@ -173,6 +173,24 @@ pub fn only_a_press_sounds_a_disabled_sounder(panel: Panel, sounder: Size) -> Bo
   Status(panel).devices[sounder].state is :quiet
 }
 
+// It's never a different message from the one that the building is getting: it's what ENABLE would
+// make it show if a press calls for any sound there, and otherwise quiet.
+pub fn a_disabled_sounder_is_right_or_quiet(start: Panel, sounder: Size) -> ProofOnly<Bool> {
+  proved require is_sounder(start, sounder) and start.devices[sounder].is_disabled()
+  claim succeeds and result
+
+  var enabled = start
+  enabled.enable(:device(start.devices[sounder].name))
+  target = start.devices[sounder].zone
+  spec is_pressed_for = any zone in start.zones {
+    zone.has_press() and (zone.calls_for(:alert, target) or zone.calls_for(:evacuate, target))
+  }
+
+  shown = Status(start).devices[sounder].state
+  if_enabled = Status(enabled).devices[sounder].state
+  proof_only(if is_pressed_for { shown == if_enabled } else { shown is :quiet })
+}
+
 // No other device shows anything else, no zone's alarm changes, and the buzzer isn't sounded.
 spec fn leaves_the_rest(before: Panel, after: Panel, sounder: Size) -> Bool {
   after.has_same_site(before)

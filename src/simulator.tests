@@ -141,16 +141,8 @@ fn Model.is_due(self, action: Str, target: Int) -> Bool {
   })
 }
 
-// All that a disabled sounder does.
-fn Model.sound_of_presses(self, target: Int) -> Text {
-  actions = rows.filter(row => @presses.has(row.0) and row.2 == target).map(row => row.1)
-  if actions.has("evacuate") {
-    "evacuate"
-  } else if actions.has("alert") {
-    "alert"
-  } else {
-    "quiet"
-  }
+fn Model.is_sounded_by_press(self, target: Int) -> Bool {
+  rows.any(row => @presses.has(row.0) and row.1 is "alert" | "evacuate" and row.2 == target)
 }
 
 fn joint(at: Int) -> Text {
@@ -191,7 +183,7 @@ fn Model.device_state(self, at: Int) -> Text {
   state = match kind {
     "DOOR" if @disabled.has(at) and not is_lost => "held"
     "DAMPER" if @disabled.has(at) and not is_lost => "open"
-    "SOUNDER" if @disabled.has(at) and not is_lost => @sound_of_presses(zone)
+    "SOUNDER" if @disabled.has(at) and not @is_sounded_by_press(zone) => "quiet"
     "DETECTOR" | "CALLPOINT" if is_lost => "unknown"
     "DETECTOR" => if @inputs[at].is_on { "smoke" } else { "clear" }
     "CALLPOINT" => if @inputs[at].is_on { "pressed" } else { "ready" }
