@@ -1,8 +1,7 @@
 # Notes
 
 ## Open questions
-- **Should a call point sound a disabled sounder?** Taken as yes. The ticket says that one shows `quiet` in place of `alert` or `evacuate`, but it only speaks of smoke, and rule 1 outranks it. Otherwise a press during a quiet try could sound nothing at all. So call points can't be tried quietly.
-- **If a press is silenced, and smoke then sounds its zone again, do the disabled sounders join in?** Taken as no, since it's smoke that would sound them. Another press does.
+None.
 
 ## Rules that must always hold
 1. When I press a call point, the alarm sounds at once, whatever the panel was waiting for or had silenced.
@@ -41,7 +40,8 @@
 - SMOKE cuts a detector's allowance at once to no more than its smoke and dust together, and DUST to no more than its dust. So DUST can reveal smoke that had passed for dust.
 - Dust that settles faster than it's allowed for can raise a false alarm before the detector is reported dirty.
 - The rules above on trips, waits and outputs are for devices that aren't disabled. README.md lists what a disablement suspends.
-- A disabled sounder ignores smoke, but does what the table gives for a press, even a kept one, until SILENCE or RESET. Smoke meanwhile neither stops it nor turns its `alert` into `evacuate`.
+- A call point sounds a disabled sounder, even by a kept press, so call points can't be tried quietly.
+- Once that press is silenced, smoke doesn't sound the disabled sounder again, even if it sounds the press's zone again. Another press does.
 - An alarm that a cut-off device is keeping doesn't stop an output from being disabled, since no zone has it yet.
 - The end of a sounder's disablement neither sounds the buzzer nor ends a silence.
 - `DISABLE ZONE` and `ENABLE ZONE` cover only the zone's detectors, and never its sounders, doors or dampers.

@@ -131,7 +131,7 @@ The zone goes to fire and the doors shut, but only the panel's buzzer sounds:
 
 Then send `SMOKE range 0`, `ADVANCE 10s`, `RESET` and `ACK`, and go on to the next detector. When you've finished, `ENABLE` each sounder. Reset first, since a fire that's still there sounds a sounder as soon as its disablement ends.
 
-**A call point still sounds a disabled sounder,** so that a person can always raise the alarm. The sounder does what the table gives for the press's zone, as in `sounder foyer-bell foyer evacuate disabled-until 3600`, until SILENCE or RESET. After that it ignores smoke as before.
+**A call point still sounds a disabled sounder,** so that a person can always raise the alarm. If the table gives it `alert` or `evacuate` for the press's zone, it shows just what it would if it were enabled, as in `sounder foyer-bell foyer evacuate disabled-until 3600`. So smoke can then turn its `alert` into `evacuate`. That lasts until SILENCE or RESET, and after that it ignores smoke as before.
 
 ## What's proved
 These hold for every site and state. The proofs begin after a request has been parsed, and end at the status and at the events that are added to the history. `stet prove --list-claims` lists them.
@@ -192,6 +192,7 @@ Below, a device is *connected* unless wiring faults have cut it off, and *workin
 
 **A disabled sounder ignores smoke, until its time is up.**
 - It's quiet unless a call point has been pressed, or a repair has brought in a kept press, since the last SILENCE or RESET.
+- While such a press calls for a sound in its zone, it shows just what ENABLE would make it show. Otherwise it's quiet.
 - The DISABLE or ENABLE of a sounder changes no zone's alarm and no other device's status, and doesn't sound the buzzer. That the rest of the panel then goes on just as it would have is only tested.
 - In the second that its time is up, a connected sounder sounds for any fire that calls for it, and shows `evacuate` if the fire calls for that.
 

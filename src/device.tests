@@ -371,7 +371,7 @@ test "a kept press sounds them at its repair, though a kept trip is heard after 
     == ["zone hall fire bar", "sounder bell hall evacuate disabled-until 3600"]
 }
 
-test "a disabled sounder does only what the press's own row of the table gives it" {
+test "a press sounds only the disabled sounders in its own row of the table" {
   var bench = Bench("""
     SITE hall annex shed
     CALLPOINT exit hall
@@ -384,7 +384,7 @@ test "a disabled sounder does only what the press's own row of the table gives i
     EFFECT annex evacuate *
     """)
   bench.run("DISABLE horn 1h\nDISABLE gong 1h\nSMOKE bar 3000\nADVANCE 1s\nPRESS exit")
-  expect sounds(bench) == "evacuate alert quiet"
+  expect sounds(bench) == "evacuate evacuate quiet"
   expect bench.run("DISABLE horn 2h") fails :in_alarm
   expect bench.run("DISABLE gong 2h") fails :in_alarm
   bench.run("ENABLE horn")

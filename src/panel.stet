@@ -166,13 +166,15 @@ pub fn Panel.shuts(self, device: Device) -> Bool {
   }
 }
 
-// Whether it's a sounder that has to make that sound. A disabled one ignores smoke, but not a call
-// point, or a press could go unheard. It's inline, since every second's status asks it of each
-// sounder.
+// Whether it's a sounder that has to make that sound. A call point overrides a disablement, or a
+// press could go unheard. It's inline, since every second's status asks it of each sounder.
 pub inline fn Panel.sounds(self, device: Device, sound: Action) -> Bool {
   if device.kind is not :sounder { return false }
-  if not device.is_disabled() { return @orders(sound, device.zone) }
-  @zones.any(zone => zone.has_press() and zone.calls_for(sound, device.zone))
+  if device.is_disabled() and not @zones.any(zone => zone.sounds_for_press(device.zone)) {
+    return false
+  }
+
+  @orders(sound, device.zone)
 }
 
 fn Panel.has_alarm(self) -> Bool { @zones.any(zone => zone.alarm is not :normal) }
@@ -751,11 +753,15 @@ pub spec fn Panel.may_disable(self, target: Target) -> Bool {
   }
 }
 
-// The table gives the sounder's zone that sound now, and for a press if the sounder is disabled.
+// The table gives the sounder's zone that sound now, and if the sounder is disabled, a press calls
+// for some sound there.
 pub spec fn Panel.is_told_to(self, sounder: Size, sound: Action) -> Bool {
   device = @devices[sounder]
-  if device.disabled_until is none { return @orders(sound, device.zone) }
-  any zone in @zones { zone.has_press() and zone.calls_for(sound, device.zone) }
+  @orders(sound, device.zone)
+    and (device.disabled_until is none or any zone in @zones {
+      zone.has_press()
+        and (zone.calls_for(:alert, device.zone) or zone.calls_for(:evacuate, device.zone))
+    })
 }
 
 // A connected device in that zone, which isn't disabled, is a pressed call point, or has brought in

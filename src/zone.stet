@@ -68,6 +68,10 @@ pub fn Zone.calls_for(self, action: Action, target: ZoneId) -> Bool {
 
 pub fn Zone.has_press(self) -> Bool { @alarm is :fire(fire) and fire.has_press }
 
+pub fn Zone.sounds_for_press(self, target: ZoneId) -> Bool {
+  @has_press() and (@calls_for(:alert, target) or @calls_for(:evacuate, target))
+}
+
 fn Zone.has_sound_at(self, stage: Delay) -> Bool {
   @delays.value.any(row => row[Int(Action.alert)] == stage or row[Int(Action.evacuate)] == stage)
 }
