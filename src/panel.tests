@@ -1,4 +1,4 @@
-import ./helpers { Bench }
+import ./helpers { Bench, sample_after, sample_site }
 
 const venue = """
   SITE hall kitchen
@@ -53,6 +53,23 @@ test "loading a site isn't a way to end an alarm" {
   expect bench.run("PRESS exit\nRESTORE exit\nSITE attic\nSTART") fails :in_alarm
   expect bench.after("RESET\nSITE attic\nSTART").last_items(3)
     == ["loaded", "loop intact", "zone attic normal"]
+}
+
+test "START names the devices that hold it off, unless a zone shows an alarm" {
+  var bench = sample_after("BREAK OUT front-door\nBREAK front-door foyer-bell")
+  bench.run("PRESS front-door\nRESTORE front-door\nSMOKE range 6000")
+  expect bench.run(sample_site) fails :cause_remains(["front-door", "range"])
+  expect bench.run("SITE attic\nCALLPOINT hatch attic\nSTART") fails :never_sounds("attic")
+  bench.run("ADVANCE 1s")
+  expect bench.run(sample_site) fails :in_alarm
+}
+
+test "a kept alarm holds off START until a repair and then a reset" {
+  var bench = sample_after("BREAK OUT front-door\nBREAK front-door foyer-bell")
+  bench.run("PRESS front-door\nRESTORE front-door\nRESET")
+  expect bench.run(sample_site) fails :cause_remains(["front-door"])
+  expect bench.run("REPAIR OUT front-door\n{sample_site}") fails :in_alarm
+  expect bench.after("RESET\n{sample_site}").has("loaded")
 }
 
 test "a detector raises its zone's alarm, and holds off a reset until it has cleared" {
