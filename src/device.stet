@@ -98,6 +98,16 @@ pub spec fn Device.is_newly_troubled(self, before: Device) -> Bool {
   (@is_alarming() and not before.is_alarming()) or (@is_dirty() and not before.is_dirty())
 }
 
+// README.md's rule for START. It's spelled out, so that it shares no slip with `has_cause`.
+pub spec fn Device.is_about_to_alarm(self) -> Bool {
+  @has_unheard_alarm
+    or (@disabled_until is none and match @kind {
+      :call_point(is_pressed) => is_pressed
+      :detector(detector) => detector.is_tripped or detector.sees_smoke()
+      :sounder | :door | :damper => false
+    })
+}
+
 pub spec fn Device.is_evacuated_by(self, cause: Zone) -> Bool {
   @kind is :sounder and cause.has_effect(:evacuate, @zone)
 }

@@ -68,6 +68,19 @@ pub fn Simulator.install(edit self, site: Site) {
 
   claim succeeds == (every_alarm_sounds(site.zones, site.devices) and (old @panel).is_at_rest())
 
+  // A refusal tells what to see to: the table, an alarm that's shown, or else exactly the devices
+  // that are about to raise one, in the loop's order.
+  claim if not every_alarm_sounds(site.zones, site.devices) {
+    fails :never_sounds(_)
+  } else if any zone in old @panel.zones { zone.alarm is not :normal } {
+    fails :in_alarm
+  } else if fails :cause_remains(names) {
+    causes = (old @panel.devices).filter(device => device.is_about_to_alarm())
+    names.size == causes.size > 0 and every at, name in names { name == causes[at].name }
+  } else {
+    succeeds
+  }
+
   // The history gets all of the new site's lines.
   claim if succeeds {
     every line in status.lines(@panel) { @history.tells(old @history.latest, @now, line) }
