@@ -42,9 +42,16 @@ A name is 1 to 32 of `a-z`, `0-9` and `-`. A time is written `90s`, `5m`, `2h` o
 | `CALLPOINT`, `SOUNDER`, `DOOR` or `DAMPER` `name zone` | The same, for the other devices. |
 | `EFFECT cause action target [delay]` | A fire in the cause zone makes the target zone's sounders `alert` or `evacuate`, its doors `release` or its dampers `close`, after up to 10m. `*` is every zone. |
 | `CONFIRM zone wait` | Lets a lone detector in that zone, or in `*`, wait up to 10m for a second opinion. |
-| `START` | Replaces the running site. It's refused while that has an alarm or a cause for one, other than a disabled detector's, or if a zone with a detector or call point would evacuate no sounder. |
+| `START` | Replaces the running site. See below for when it's refused. |
 
 Where EFFECT rows cover the same cause, action and target, the one with fewest `*` wins, wherever it stands and whatever its delay. Among equals, the later wins. CONFIRM follows the same rule.
+
+START is refused with the first of these that applies:
+1. `ERR never-sounds ZONE`, if a zone with a detector or call point would evacuate no sounder.
+2. `ERR in-alarm`, while any zone of the running site isn't `normal`.
+3. `ERR cause-remains DEVICE…`, naming in the loop's order each device that's pressed, tripped, sees smoke or is keeping an alarm, even if it's cut off. A disabled detector doesn't count.
+
+**A kept alarm takes a repair and then a RESET,** since the panel has to hear it before it can end it. The repair raises that alarm.
 
 | To make things happen | |
 |-|-|
@@ -154,6 +161,7 @@ Below, a device is *connected* unless wiring faults have cut it off, and *workin
 **Reset is refused while the cause remains.**
 - It's refused exactly when a connected call point is pressed, a connected detector is tripped or sees smoke, or either kind is cut off in a zone with an alarm. A disabled detector only counts in a zone with an alarm. The refusal names each such device, and leaves the panel as it was.
 - Only a reset ends a fire. No other command does, and nor does passing time or starting a site.
+- START gets exactly the three refusals above, in that order. Its `cause-remains` names just the devices that hold it off, in the loop's order.
 
 **One break loses no device, and is reported between the right two.**
 - Any two neighbors are accepted, in either order, and only the cable between them changes.

@@ -68,6 +68,10 @@ pub fn Device.has_cause(self) -> Bool {
   }
 }
 
+pub fn Device.holds_off_start(self) -> Bool {
+  (@has_cause() and not @is_disabled()) or @has_unheard_alarm
+}
+
 // A disablement ends just after its last second's sample.
 pub fn Device.pass_second(edit self, now: Int) {
   if edit @kind is :detector(detector) {

@@ -699,12 +699,13 @@ fn Panel.holds_off_reset(self, at: Size) -> Bool {
   device.is_input() and has_alarm
 }
 
-// Whether no zone has an alarm, and nothing is about to raise one.
-pub fn Panel.is_at_rest(self) -> Bool {
-  @zones.all(zone => zone.alarm is :normal)
-    and not @devices.any(
-      device => (device.has_cause() and not device.is_disabled()) or device.has_unheard_alarm
-    )
+// Fails if a zone has an alarm, or a device is about to raise one.
+pub fn Panel.check_at_rest(self) {
+  if @has_alarm() { fail Refusal.in_alarm }
+  causes = @devices.filter(device => device.holds_off_start())
+  if not causes.is_empty() {
+    fail Refusal.cause_remains(causes.map(device => Text(device.name)))
+  }
 }
 
 // ## Terms for claims

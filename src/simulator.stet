@@ -66,7 +66,10 @@ pub fn Simulator.install(edit self, site: Site) {
     identical(@panel, old @panel)
   }
 
-  claim succeeds == (every_alarm_sounds(site.zones, site.devices) and (old @panel).is_at_rest())
+  claim succeeds
+    == (every_alarm_sounds(site.zones, site.devices)
+      and (every zone in old @panel.zones { zone.alarm is :normal })
+      and every device in old @panel.devices { not device.is_about_to_alarm() })
 
   // A refusal tells what to see to: the table, an alarm that's shown, or else exactly the devices
   // that are about to raise one, in the loop's order.
@@ -89,7 +92,7 @@ pub fn Simulator.install(edit self, site: Site) {
   panel = Panel(site)
 
   // Otherwise loading a site would be a way around a refused reset.
-  if not @panel.is_at_rest() { fail Refusal.in_alarm }
+  @panel.check_at_rest()
   @panel = panel
   @history.add(@now, "loaded")
   @history.add_all(@now, status.lines(@panel))

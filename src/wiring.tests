@@ -78,7 +78,7 @@ test "an alarm from a device that's cut off is heard as soon as it's connected" 
   var bench = Bench(ring)
   _ = bench.after("BREAK OUT exit\nBREAK stage servery")
   expect bench.after(alarm).all(event => event == "reset")
-  expect bench.run("SITE attic\nSTART") fails :in_alarm
+  expect bench.run("SITE attic\nSTART") fails :cause_remains([named]) and named == by
   expect bench.after("REPAIR OUT exit").has("zone hall fire {by}")
 }
 

@@ -48,6 +48,9 @@ def every_input_keeps_an_alarm(client):
     client.do(*(f"{verb} {name}" for name in call_points for verb in ["PRESS", "RESTORE"]))
     for level in [3000, 0]:
         client.do(*(f"SMOKE {name} {level}" for name in detectors), "ADVANCE 10s")
+    client.do("SITE attic")
+    client.send("START")
+    assert client.read() == "ERR cause-remains " + " ".join(NAMES[:499])
     before = client.latest_event()
     client.do(f"REPAIR OUT {NAMES[0]}")
     events = [line.split(" ", 2)[2] for line in client.ask(f"HISTORY {before}")]
