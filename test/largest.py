@@ -103,6 +103,19 @@ def every_sounder_is_disabled(client):
     client.do(f"SMOKE {detector} 0", "ADVANCE 10s", "RESET")
 
 
+def every_pair_of_zones_has_an_exception(client):
+    """The general rows come last, and delay nothing."""
+    client.do("SITE " + " ".join(ZONES), *(" ".join(device) for device in DEVICES))
+    actions = ["alert", "evacuate", "release", "close"]
+    for zones, delay in [(ZONES, "0s"), (["*"], "10m")]:
+        client.do(*(f"EFFECT {a} {do} {b} {delay}" for a in zones for do in actions for b in zones))
+        client.do(*(f"CONFIRM {zone} {delay}" for zone in zones))
+    client.do("START", f"SMOKE {NAMES[63]} 3000", "ADVANCE 1s")
+    states = [line.split()[-1] for line in client.ask("STATUS")]
+    assert [states.count(state) for state in ["evacuate", "released", "closed"]] == [192, 64, 64]
+    client.do(f"SMOKE {NAMES[63]} 0", "ADVANCE 10s", "RESET", "ACK")
+
+
 def load(client):
     client.do("SITE " + " ".join(ZONES), *(" ".join(device) for device in DEVICES))
     for action in ["alert", "evacuate", "release", "close"]:
@@ -186,6 +199,7 @@ try:
         every_input_keeps_an_alarm,
         every_detector_is_disabled,
         every_sounder_is_disabled,
+        every_pair_of_zones_has_an_exception,
         load,
         real_time_passes,
         a_month_of_fires,
