@@ -147,6 +147,8 @@ Below, a device is *connected* unless wiring faults have cut it off, and *workin
 
 **It's proved that working outputs operate when they're due, and never without a fire.** That they wait for their delay, that they ignore a fire for which the table gives them nothing, and that SILENCE quiets an enabled sounder are only tested.
 
+**An EFFECT row that names both its zones is never undone by one with `*`,** whether that comes before or after it. The other overlaps, and CONFIRM's, are only tested.
+
 **A call point alarms without delay.**
 - Pressing a connected call point at once operates every working output that the table gives for its zone, whatever was waiting or silenced.
 - Each connected sounder that the table evacuates for that zone shows `evacuate`, even if it's disabled, until SILENCE or RESET.
@@ -209,7 +211,7 @@ Below, a device is *connected* unless wiring faults have cut it off, and *workin
 
 ## What's only tested
 Everything else, which includes:
-- parsing a line, and turning EFFECT and CONFIRM lines into the table
+- parsing a line, what a row with `*` adds to the table, and turning CONFIRM lines into waits
 - carrying SMOKE, DUST, RESTORE and SILENCE to the panel, and the refusals for a wrong name or pair
 - which refusal a DISABLE gets, that START clears disablements, and that an enabled device's line has no `disabled-until`
 - the order in which several endings are heard

@@ -32,6 +32,8 @@ pub type Site {
   claim every device in @devices { not device.is_disabled() }
   claim have_distinct_names(@devices)
   claim every zone in @zones { zone.alarm is :normal }
+  // Only another row can change what a row with no `*` gave.
+  claim every method except [add_effect] { @keeps_named_rows(old self) }
 
 pub fn Site.new(zone_names: [Name]) -> Site {
   if zone_names.size > max_zones { fail Refusal.too_many_zones }
@@ -66,11 +68,31 @@ fn Site.select(self, zones: Zones) -> List<ZoneId> {
 }
 
 pub fn Site.add_effect(edit self, causes: Zones, action: Action, targets: Zones, delay: Delay) {
+  // A row that names its zones takes effect, whatever came before it.
+  claim if succeeds and causes is :one(from) and targets is :one(to) {
+    @has_named_row(@find_zone(from), action, @find_zone(to), delay)
+  }
+
+  // No row with `*` undoes it.
+  claim if causes is :all or targets is :all { @keeps_named_rows(old self) }
+
   cause_ids = @select(causes)
   target_ids = @select(targets)
   stars = causes.stars() + targets.stars()
-  for cause in cause_ids {
-    for target in target_ids {
+  for causes_done, cause in cause_ids {
+    invariant if stars > 0 {
+      @keeps_named_rows(old self)
+    } else {
+      causes_done == 0 or @has_named_row(cause_ids[0], action, target_ids[0], delay)
+    }
+
+    for targets_done, target in target_ids {
+      invariant if stars > 0 {
+        @keeps_named_rows(old self)
+      } else {
+        targets_done == 0 or @has_named_row(cause, action, target_ids[0], delay)
+      }
+
       edit fewest = @winners[cause].delays[target][Int(action)]
       if stars > fewest { continue }
       fewest = stars
@@ -101,6 +123,27 @@ pub fn Site.check_alarms_sound(self) {
 }
 
 // ## Terms for claims
+
+// The table has that delay, from a row with no `*`.
+spec fn Site.has_named_row(
+  self,
+  cause: ZoneId,
+  action: Action,
+  target: ZoneId,
+  delay: Delay,
+) -> Bool {
+  cause < @zones.size
+    and @winners[cause].delays[target][Int(action)] == 0
+    and @zones[cause].delay(action, target) == delay
+}
+
+spec fn Site.keeps_named_rows(self, before: Site) -> Bool {
+  every cause: ZoneId, action: Action, target: ZoneId, delay: Delay {
+    if before.has_named_row(cause, action, target, delay) {
+      @has_named_row(cause, action, target, delay)
+    }
+  }
+}
 
 pub spec fn every_alarm_sounds(zones: [Zone], devices: [Device]) -> Bool {
   every device in devices {
