@@ -31,7 +31,7 @@ That prints:
 ## The protocol
 A request is one line. The reply is `OK`, `ERR reason …` (src/refusal.stet lists them), or `OK n` followed by n lines. A refused request doesn't change the panel. Blank lines and lines that begin with `#` get no reply, and an unknown command closes the connection.
 
-Every whole line that reaches the panel is carried out, in order, even if its caller has hung up. An unknown command, an overlong line, a time limit or a shutdown ends that. But a caller's own system may discard lines when it hangs up with replies unread, as `cat site.txt > /dev/tcp/…` does. **So only a reply tells you that a request was carried out.**
+Every whole line that reaches the panel is carried out, in order, even if its caller has hung up. An unknown command, an overlong line, a time limit or a shutdown ends that. But if a caller hangs up with replies unread, as with `> /dev/tcp/…`, its own system may discard lines that it hasn't sent yet, however few. **So only a reply tells you that a request was carried out.**
 
 A name is 1 to 32 of `a-z`, `0-9` and `-`. A time is written `90s`, `5m`, `2h` or `3d`. A level is 0 to 10000, in hundredths of a percent of light lost per meter.
 
@@ -163,7 +163,7 @@ Below, a device is *connected* unless wiring faults have cut it off, and *workin
 **Reset is refused while the cause remains.**
 - It's refused exactly when a connected call point is pressed, a connected detector is tripped or sees smoke, or either kind is cut off in a zone with an alarm. A disabled detector only counts in a zone with an alarm. The refusal names each such device, and leaves the panel as it was.
 - Only a reset ends a fire. No other command does, and nor does passing time or starting a site.
-- START gets exactly the three refusals above, in that order. Its `cause-remains` names just the devices that hold it off, in the loop's order.
+- A START of a loaded site is refused exactly as listed above, in that order. Its `cause-remains` names just the devices that hold it off, in the loop's order.
 
 **One break loses no device, and is reported between the right two.**
 - Any two neighbors are accepted, in either order, and only the cable between them changes.

@@ -173,8 +173,8 @@ pub fn only_a_press_sounds_a_disabled_sounder(panel: Panel, sounder: Size) -> Bo
   Status(panel).devices[sounder].state is :quiet
 }
 
-// It's never a different message from the one that the building is getting: it's what ENABLE would
-// make it show if a press calls for any sound there, and otherwise quiet.
+// If a press calls for any sound in its zone, it shows what ENABLE would make it show. So it never
+// tells people to wait when they should leave.
 pub fn a_disabled_sounder_is_right_or_quiet(start: Panel, sounder: Size) -> ProofOnly<Bool> {
   proved require is_sounder(start, sounder) and start.devices[sounder].is_disabled()
   claim succeeds and result
