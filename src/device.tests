@@ -451,3 +451,21 @@ test "whatever the table, a disabled sounder is as an enabled one for a press, a
     }
   }
 }
+
+test "an alarm that's only kept doesn't stop an output from being disabled" {
+  var bench = sample_after("BREAK OUT front-door\nBREAK front-door foyer-bell")
+  bench.run("PRESS front-door\nRESTORE front-door\nACK")
+  bench.run("DISABLE kitchen-bell 1h\nDISABLE servery 1h\nREPAIR OUT front-door")
+  status = bench.status()
+  expect status[0] == "panel time 0 event 33 buzzer on"
+  expect status.has("zone foyer fire front-door")
+  expect status.has("sounder kitchen-bell kitchen evacuate disabled-until 3600")
+  expect status.has("door servery kitchen held disabled-until 3600")
+}
+
+test "a device that has its zone's name is disabled apart from that zone" {
+  var bench = Bench("SITE hall\nSOUNDER hall hall\nDETECTOR bar hall\nEFFECT hall evacuate hall")
+  expect bench.added_by("DISABLE hall 1m") == ["0 sounder hall hall quiet disabled-until 60"]
+  expect bench.added_by("DISABLE ZONE hall 2m") == ["0 detector bar hall clear disabled-until 120"]
+  expect bench.added_by("ENABLE hall") == ["0 sounder hall hall quiet"]
+}

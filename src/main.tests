@@ -1,6 +1,7 @@
 // These tests run the real main on a simulated network and clock.
 import tasks
 import server/scenarios { checkpoint, send_sigterm, wait, write_bytes }
+import ./helpers { sample_site }
 
 fn with_server(scenario: fn()) {
   scenarios.run(main, settings: ["--listen", "127.0.0.1:8090", "--manual-clock"], scenario)
@@ -10,6 +11,9 @@ fn with_server(scenario: fn()) {
 fn send(connection: Str, text: Str) -> Text {
   write_bytes(connection, text, 1s).bytes().utf8_lossy()
 }
+
+// This makes events 2 to 17.
+fn load_sample_site() { expect send("installer", sample_site) == "OK\n".repeat(21) }
 
 test "the history begins with the server's start" with scenarios {
   with_server(() => {
@@ -221,5 +225,71 @@ test "a shutdown doesn't wait for an idle client" with scenarios {
     send_sigterm()
     expect since.exit_codes() == [0]
     expect checkpoint().at - since.at < 1000
+  })
+}
+
+test "each refusal for a wrong device or pair has its words" with scenarios {
+  with_server(() => {
+    load_sample_site()
+    expect send("a", "PRESS stage\n") == "ERR not-a-callpoint\n"
+    expect send("a", "SMOKE front-door 1\n") == "ERR not-a-detector\n"
+    expect send("a", "RESTORE attic\n") == "ERR no-such-device attic\n"
+    expect send("a", "BREAK OUT stage\n") == "ERR not-neighbors\n"
+    expect send("a", "STATUS\n").lines()[1] == "panel time 0 event 17 buzzer off"
+  })
+}
+
+test "each refusal for a wrong site has its words, and leaves the running site alone"
+    with scenarios {
+  with_server(() => {
+    load_sample_site()
+    expect send("a", "SITE a a\n") == "ERR duplicate a\n"
+    expect send("a", "SITE {List.filled_by(65, n => "z{n}").join(" ")}\n") == "ERR too-many-zones\n"
+
+    doors = List.filled_by(501, n => "DOOR d{n} a\n").join("")
+    expect send("a", "SITE a\n{doors}") == "OK\n".repeat(501) + "ERR too-many-devices\n"
+    expect send("a", "SITE a\nCALLPOINT p a\nSTART\nSTART\n")
+      == "OK\nOK\nERR never-sounds a\nERR not-loading\n"
+    expect send("a", "STATUS\n").lines()[1] == "panel time 0 event 17 buzzer off"
+  })
+}
+
+test "a tab parts words, a comment has to be a whole line, and only a comment can have an accent"
+    with scenarios {
+  with_server(() => {
+    load_sample_site()
+    expect send("a", "# café\n") == ""
+    expect send("a", "ADVANCE\t5s\n") == "OK\n"
+    expect send("a", "ACK # done\n") == "ERR bad-arguments\n"
+
+    accented = write_bytes("a", "SITE café\n", 1s)
+    expect accented.bytes() == "ERR unknown-command\n" and accented.is_closed()
+  })
+}
+
+test "a caller that says nothing is closed after 15 minutes, and isn't told" with scenarios {
+  with_server(() => {
+    load_sample_site()
+    expect send("a", "ACK\n") == "OK\n"
+    for (time, is_closed) in [(14m, false), (2m, true)] {
+      wait(time)
+      heard = write_bytes("a", "", 1s)
+      expect heard.bytes().is_empty() and heard.is_closed() == is_closed
+    }
+  })
+}
+
+test "a caller that stops in mid-line is closed after a minute, and that line doesn't count"
+    with scenarios {
+  with_server(() => {
+    load_sample_site()
+    expect send("a", "ADVANCE 1s") == ""
+    for (time, is_closed) in [(50s, false), (17s, true)] {
+      wait(time)
+      heard = write_bytes("a", "", 1s)
+      expect heard.bytes().is_empty() and heard.is_closed() == is_closed
+    }
+
+    expect send("b", "STATUS\n").contains("panel time 0 ")
   })
 }

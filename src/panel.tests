@@ -141,3 +141,11 @@ test "slow dust is allowed for, then reported, and only then raises a false alar
   expect bench.after("DUST stage 0\nADVANCE 10s\nRESET")[..3]
     == ["detector stage hall smoke", "detector stage hall clear", "reset"]
 }
+
+test "START clears the faults, smoke and dust, and keeps the time, the history and the buzzer" {
+  var bench = sample_after("BREAK stage ballroom-horn\nSMOKE stage 299\nDUST range 0 100")
+  bench.run("ADVANCE 90s")
+  expect bench.added_by(sample_site)[..2] == ["90 loaded", "90 loop intact"]
+  expect bench.added_by("ADVANCE 30d").is_empty()
+  expect bench.status()[0] == "panel time 2592090 event 35 buzzer on"
+}

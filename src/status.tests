@@ -132,3 +132,8 @@ test "a call point that's still pressed is only news if pressing it again change
   expect bench.added_by("PRESS front-door").is_empty()
   expect bench.added_by("SILENCE\nPRESS front-door").last() == "0 buzzer on"
 }
+
+test "a call point that's still pressed sounds the buzzer again if its zone named another device" {
+  var bench = sample_after("PRESS garden-exit\nSMOKE stage 6000\nADVANCE 1s\nACK")
+  expect bench.added_by("PRESS garden-exit") == ["1 zone ballroom fire garden-exit", "1 buzzer on"]
+}

@@ -129,3 +129,9 @@ test "a repair doesn't sound an alarm again that was heard and silenced" {
   bench.run("PRESS exit\nSILENCE\nBREAK OUT exit\nBREAK exit stage\nREPAIR OUT exit")
   expect bench.status().has("zone hall silenced exit")
 }
+
+test "a loop with no devices has its fault between the two terminals" {
+  var bench = Bench("SITE a")
+  expect bench.added_by("SHORT RETURN OUT") == ["0 loop short OUT RETURN", "0 buzzer on"]
+  expect bench.added_by("REPAIR OUT RETURN") == ["0 loop intact"]
+}
