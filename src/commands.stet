@@ -62,7 +62,7 @@ pub fn run(edit simulator: Simulator, command: Command) {
   claim if start.is_buzzing and command is not :acknowledge { simulator.is_buzzing }
 
   // A repair sounds the buzzer just when it has news, and never stops it.
-  claim if succeeds and command is :cable(_, _, :sound) {
+  claim if succeeds and command is :cable(_, _, :whole) {
     simulator.is_buzzing
       == (start.is_buzzing
         or simulator.panel.wiring.shows_new_fault(start.panel.wiring)

@@ -23,23 +23,28 @@ pub data Device {
   name: Name,
   zone: ZoneId,
   kind: Kind,
-  has_unheard_alarm: Bool = false,  // It was pressed or tripped, and the panel can't reach it yet.
-  disabled_until: Int? = none,      // The second in which its disablement ends.
+
+  // It has been pressed or has tripped, and keeps that alarm until the panel's `poll` hears it.
+  // That comes in the same change if it's connected, and otherwise at a repair.
+  has_kept_alarm: Bool = false,
+
+  disabled_until: Int? = none,  // The second in which its disablement ends.
 }
 
 pub fn Device.can_be_disabled(self) -> Bool { not @is_call_point() }
 
+// Running code asks this. A rule that's spelled out reads the field, so that they share no slip.
 pub fn Device.is_disabled(self) -> Bool { @disabled_until is not none }
 
 // A detector that's tripped counts as tripping anew.
 pub fn Device.enable(edit self) {
   if not @is_disabled() { return }
   @disabled_until = none
-  @has_unheard_alarm = @kind.is_active()
+  @has_kept_alarm = @kind.is_active()
 }
 
 // Whether it's pressed or tripped, and the panel has to act on that.
-pub fn Device.is_alarming(self) -> Bool { @kind.is_active() and @disabled_until is none }
+pub fn Device.is_alarming(self) -> Bool { @kind.is_active() and not @is_disabled() }
 
 pub fn Device.is_input(self) -> Bool {
   claim result == (@kind is not :sounder | :door | :damper)
@@ -69,13 +74,13 @@ pub fn Device.has_cause(self) -> Bool {
 }
 
 pub fn Device.holds_off_start(self) -> Bool {
-  (@has_cause() and not @is_disabled()) or @has_unheard_alarm
+  (@has_cause() and not @is_disabled()) or @has_kept_alarm
 }
 
 // A disablement ends just after its last second's sample.
 pub fn Device.pass_second(edit self, now: Int) {
   if edit @kind is :detector(detector) {
-    if detector.sample() and not @is_disabled() { @has_unheard_alarm = true }
+    if detector.sample() and not @is_disabled() { @has_kept_alarm = true }
   }
 
   if @disabled_until is some(end) and end <= now { @enable() }
@@ -104,7 +109,7 @@ pub spec fn Device.is_newly_troubled(self, before: Device) -> Bool {
 
 // README.md's rule for START. It's spelled out, so that it shares no slip with `has_cause`.
 pub spec fn Device.is_about_to_alarm(self) -> Bool {
-  @has_unheard_alarm
+  @has_kept_alarm
     or (@disabled_until is none and match @kind {
       :call_point(is_pressed) => is_pressed
       :detector(detector) => detector.is_tripped or detector.sees_smoke()

@@ -35,26 +35,26 @@ pub type Panel {
   }
   // Smoke never passes for a press.
   claim every method except [press, set_cable] { adds_no_press(old @zones, @zones) }
-  // An alarm goes unheard only while its device is cut off.
+  // Between changes, an alarm is kept only while its device is cut off.
   claim every at, device in @devices {
-    if device.has_unheard_alarm { device.is_input() and not @wiring.reaches(at) }
+    if device.has_kept_alarm { device.is_input() and not @wiring.reaches(at) }
   }
   // Nothing drops it meanwhile, and it reaches its zone with the change that connects the device.
   claim every method {
     @devices.size == old @devices.size and every at, device in old @devices {
-      if device.has_unheard_alarm { @has_taken_alarm(at) }
+      if device.has_kept_alarm { @has_taken_alarm(at) }
     }
   }
   // A call point can't be disabled, and a device that is keeps no alarm.
   claim every device in @devices {
     if device.is_disabled() {
-      device.kind is not :call_point(_) and not device.has_unheard_alarm
+      device.kind is not :call_point(_) and not device.has_kept_alarm
     }
   }
   // A connected device that's pressed or tripped is never ignored, unless it's disabled.
   claim every at, device in @devices {
     if device.is_alarming() {
-      device.has_unheard_alarm or @zones[device.zone].is_acting_on(at)
+      device.has_kept_alarm or @zones[device.zone].is_acting_on(at)
     }
   }
   // A zone's alarm is put down to one of its own inputs, and only an enabled detector's can wait.
@@ -177,7 +177,7 @@ pub inline fn Panel.sounds(self, device: Device, sound: Action) -> Bool {
   @orders(sound, device.zone)
 }
 
-fn Panel.has_alarm(self) -> Bool { @zones.any(zone => zone.alarm is not :normal) }
+fn Panel.has_alarm_anywhere(self) -> Bool { @zones.any(zone => zone.has_alarm()) }
 
 // ## What happens in the building
 
@@ -202,7 +202,7 @@ pub fn Panel.press(edit self, at: Size) {
   edit device = @devices[at]
   if not device.is_call_point() { fail Refusal.not_a_call_point }
   device.kind = :call_point(true)
-  device.has_unheard_alarm = true
+  device.has_kept_alarm = true
   poll(@wiring, at, edit device, edit @zones[device.zone])
 }
 
@@ -229,7 +229,7 @@ pub fn Panel.set_cable(edit self, segment: Size, condition: Condition) {
 
   // A call point that was pressed while it was cut off alarms as soon as it's connected.
   claim every at, device in old @devices {
-    if device.is_call_point() and device.has_unheard_alarm and @wiring.reaches(at) {
+    if device.is_call_point() and device.has_kept_alarm and @wiring.reaches(at) {
       device.zone < @zones.size and @zones[device.zone].is_in_full_alarm()
     }
   }
@@ -240,7 +240,7 @@ pub fn Panel.set_cable(edit self, segment: Size, condition: Condition) {
       any at, device in old @devices {
         device.zone == id
           and device.is_call_point()
-          and device.has_unheard_alarm
+          and device.has_kept_alarm
           and @wiring.reaches(at)
       }
     }
@@ -249,20 +249,20 @@ pub fn Panel.set_cable(edit self, segment: Size, condition: Condition) {
   // Apart from the alarms that it brings in, it changes no zone and no device's own state.
   claim every at, device in old @devices { @devices[at].kind == device.kind }
   claim identical(@zones, old @zones)
-    or any at, device in old @devices { device.has_unheard_alarm and @wiring.reaches(at) }
+    or any at, device in old @devices { device.has_kept_alarm and @wiring.reaches(at) }
 
   @wiring.set(segment, condition)
   for at, edit device in @devices {
     invariant every other, before in old @devices {
       @devices[other] == Device {
         ..before,
-        has_unheard_alarm: before.has_unheard_alarm and (other >= at or not @wiring.reaches(other)),
+        has_kept_alarm: before.has_kept_alarm and (other >= at or not @wiring.reaches(other)),
       }
     }
 
     // Each kept alarm that has been heard has raised its zone's.
     invariant every other, kept in old @devices {
-      if other < at and kept.has_unheard_alarm and @wiring.reaches(other) {
+      if other < at and kept.has_kept_alarm and @wiring.reaches(other) {
         @zones[kept.zone].has_new_alarm()
           and (not kept.is_call_point() or @zones[kept.zone].is_in_full_alarm())
       }
@@ -272,11 +272,11 @@ pub fn Panel.set_cable(edit self, segment: Size, condition: Condition) {
   }
 }
 
-// Hears the device's alarm, if it has a new one and isn't cut off. This isn't a method, because the
+// Hears the device's alarm, if it's keeping one and isn't cut off. This isn't a method, because the
 // panel's claims don't hold until it has run.
 fn poll(wiring: Wiring, at: Size, edit device: Device, edit zone: Zone) {
-  if not device.has_unheard_alarm or not wiring.reaches(at) { return }
-  device.has_unheard_alarm = false
+  if not device.has_kept_alarm or not wiring.reaches(at) { return }
+  device.has_kept_alarm = false
   if device.is_call_point() { zone.hear_call_point(at) } else { zone.hear_detector(at) }
 }
 
@@ -327,7 +327,7 @@ pub fn Panel.pass_second(edit self, now: Int) {
   // A stage of sound comes even if the fire was silenced before it.
   claim every id, zone in old @zones {
     every action: Action, target: ZoneId {
-      if action.is_sound and zone.is_next_stage(action, target) { not @zones[id].is_silenced() }
+      if action.is_audible and zone.is_next_stage(action, target) { not @zones[id].is_silenced() }
     }
   }
 
@@ -394,12 +394,12 @@ pub fn Panel.pass_second(edit self, now: Int) {
   prove every at, device in @devices {
     before = (old @devices)[at]
     device.zone == before.zone
-      and device.has_unheard_alarm
-        == (before.has_unheard_alarm or (device.is_alarming() and not before.is_alarming()))
+      and device.has_kept_alarm
+        == (before.has_kept_alarm or (device.is_alarming() and not before.is_alarming()))
   }
 
   prove every at, device in @devices {
-    if device.has_unheard_alarm {
+    if device.has_kept_alarm {
       device.is_input() and (not @wiring.reaches(at) or not device.is_call_point())
     }
   }
@@ -442,7 +442,7 @@ pub fn Panel.pass_second(edit self, now: Int) {
 
     // A new trip finds its zone's wait still open, and turns it into a fire.
     invariant every other, tripped in sampled {
-      if tripped.has_unheard_alarm
+      if tripped.has_kept_alarm
           and @wiring.reaches(other)
           and (old @zones)[tripped.zone].alarm is not :normal {
         @zones[tripped.zone].alarm is :fire(_)
@@ -453,14 +453,14 @@ pub fn Panel.pass_second(edit self, now: Int) {
     invariant every other, polled in @devices {
       polled == Device {
         ..sampled[other],
-        has_unheard_alarm: sampled[other].has_unheard_alarm
+        has_kept_alarm: sampled[other].has_kept_alarm
           and (other >= at or not @wiring.reaches(other)),
       }
     }
 
     // Each trip that has been heard has raised its zone's alarm.
     invariant every other, tripped in sampled {
-      if other < at and tripped.has_unheard_alarm and @wiring.reaches(other) {
+      if other < at and tripped.has_kept_alarm and @wiring.reaches(other) {
         @zones[tripped.zone].has_new_alarm()
       }
     }
@@ -468,7 +468,7 @@ pub fn Panel.pass_second(edit self, now: Int) {
     // Nothing else changes an alarm.
     invariant every id, zone in ticked {
       @zones[id].alarm == zone.alarm or any other, tripped in sampled {
-        tripped.zone == id and tripped.has_unheard_alarm and @wiring.reaches(other)
+        tripped.zone == id and tripped.has_kept_alarm and @wiring.reaches(other)
       }
     }
 
@@ -563,7 +563,10 @@ pub fn Panel.disable(edit self, target: Target, end: Int) {
   }
 
   // Even an output that's idle now may be needed by a later stage, or by another zone's alarm.
-  if @has_alarm() and chosen.any(at => not @devices[at].is_input()) { fail Refusal.in_alarm }
+  if @has_alarm_anywhere() and chosen.any(at => not @devices[at].is_input()) {
+    fail Refusal.in_alarm
+  }
+
   for done, at in chosen {
     invariant every other, device in old @devices {
       @devices[other]
@@ -707,18 +710,18 @@ pub fn Panel.reset(edit self) {
 
 fn Panel.holds_off_reset(self, at: Size) -> Bool {
   device = @devices[at]
-  has_alarm = @zones[device.zone].alarm is not :normal
+  zone = @zones[device.zone]
   if @wiring.reaches(at) {
-    return device.has_cause() and (has_alarm or not device.is_disabled())
+    return device.has_cause() and (zone.has_alarm() or not device.is_disabled())
   }
 
   // The fire may be what cut it off, so the panel doesn't assume that it has cleared.
-  device.is_input() and has_alarm
+  device.is_input() and zone.has_alarm()
 }
 
 // Fails if a zone has an alarm, or a device is about to raise one.
 pub fn Panel.check_at_rest(self) {
-  if @has_alarm() { fail Refusal.in_alarm }
+  if @has_alarm_anywhere() { fail Refusal.in_alarm }
   causes = @devices.filter(device => device.holds_off_start())
   if not causes.is_empty() {
     fail Refusal.cause_remains(causes.map(device => Text(device.name)))
@@ -758,7 +761,7 @@ pub spec fn Panel.covers(self, target: Target, at: Size) -> Bool {
   }
 }
 
-// README.md's rule for DISABLE. It's spelled out, so that it shares no slip with `has_alarm`.
+// README.md's rule for DISABLE. It's spelled out, so that it shares no slip with `Zone.has_alarm`.
 pub spec fn Panel.may_disable(self, target: Target) -> Bool {
   (any at in 0..@devices.size { @covers(target, at) }) and every at, device in @devices {
     if @covers(target, at) {
@@ -790,7 +793,7 @@ spec fn Panel.hears_enabled_device(self, before: Panel, zone: Int) -> Bool {
     device.zone == zone
       and @wiring.reaches(at)
       and device.disabled_until is none
-      and (earlier.has_unheard_alarm
+      and (earlier.has_kept_alarm
         or (device.kind.is_active()
           and (device.is_call_point()
             or not earlier.kind.is_active()
@@ -820,7 +823,7 @@ pub spec fn Panel.is_in_the_way(self, at: Size) -> Bool {
 // The device's alarm has just reached its zone, or is kept because the device is cut off.
 pub spec fn Panel.has_taken_alarm(self, at: Size) -> Bool {
   device = @devices[at]
-  if not @wiring.reaches(at) { return device.has_unheard_alarm }
+  if not @wiring.reaches(at) { return device.has_kept_alarm }
   zone = @zones[device.zone]
   if device.is_call_point() { zone.is_in_full_alarm() } else { zone.has_new_alarm() }
 }
@@ -869,7 +872,7 @@ pub spec fn brings_back_trouble(before: Panel, after: Panel) -> Bool {
   before.devices.size == after.devices.size and any at, device in after.devices {
     not before.wiring.reaches(at)
       and after.wiring.reaches(at)
-      and (before.devices[at].has_unheard_alarm or device.is_alarming() or device.is_dirty())
+      and (before.devices[at].has_kept_alarm or device.is_alarming() or device.is_dirty())
   }
 }
 

@@ -75,7 +75,7 @@ pub fn parse(line: [u8]) -> Request {
     ["RESTORE", device] => :command(:restore(parse_name(device)))
     ["BREAK", from, to] => :command(:cable(parse_joint(from), parse_joint(to), :broken))
     ["SHORT", from, to] => :command(:cable(parse_joint(from), parse_joint(to), :shorted))
-    ["REPAIR", from, to] => :command(:cable(parse_joint(from), parse_joint(to), :sound))
+    ["REPAIR", from, to] => :command(:cable(parse_joint(from), parse_joint(to), :whole))
 
     ["ACK"] => :command(:acknowledge)
     ["SILENCE"] => :command(:silence)

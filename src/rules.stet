@@ -155,7 +155,7 @@ pub fn smoke_is_heard_at_the_end(start: Panel, at: Size, end: Int) -> Bool {
 
   var panel = start
   panel.pass_second(end)
-  if not panel.wiring.reaches(at) { return panel.devices[at].has_unheard_alarm }
+  if not panel.wiring.reaches(at) { return panel.devices[at].has_kept_alarm }
   status.sounds_buzzer(start, panel) and match zone_of(panel, at).alarm {
     :normal => false
     :waiting(wait) => wait.by == at

@@ -60,7 +60,7 @@ pub fn Simulator.install(edit self, site: Site) {
   claim if succeeds {
     (every zone in old @panel.zones { zone.alarm is :normal })
       and every device in old @panel.devices {
-        (device.is_disabled() or not device.has_cause()) and not device.has_unheard_alarm
+        (device.is_disabled() or not device.has_cause()) and not device.has_kept_alarm
       }
   } else {
     identical(@panel, old @panel)
@@ -255,6 +255,7 @@ spec fn Simulator.has_buzzed_since(self, start: Simulator) -> Bool {
 
 proof fn stays_settled(start: Simulator, from: Int, to: Int) {
   require start.now <= from <= to < (from / 3600 + 1) * 3600
+  require to <= Int.max_value()  // `panel_at` goes no further.
   claim if start.panel_at(from).stays_settled_at(to) {
     identical(start.panel_at(to), start.panel_at(from))
   }

@@ -41,7 +41,7 @@ fn site() -> Text {
 
 type Input {
   is_on: Bool = false,  // Pressed or tripped.
-  is_unheard: Bool = false,
+  is_kept: Bool = false,
   smoke: Int = 0,
   dust: Int = 0,
   growth: Int = 0,
@@ -72,8 +72,8 @@ fn Model.has_cause(self, at: Int) -> Bool { @inputs[at].is_on or @inputs[at].sig
 
 fn Model.listen(edit self) {
   for at, (kind, _, zone) in wired {
-    if not @inputs[at].is_unheard or not @is_connected(at) { continue }
-    @inputs[at].is_unheard = false
+    if not @inputs[at].is_kept or not @is_connected(at) { continue }
+    @inputs[at].is_kept = false
     @is_buzzing = true
     edit area = @areas[zone]
     if area.state is "normal" | "waiting" { area.since = @now }
@@ -103,9 +103,7 @@ fn Model.tick(edit self) {
     if wired[at].0 != "DETECTOR" { continue }
     input.evidence += if input.signal() >= 300 { input.signal() } else { -300 }
     input.evidence = input.evidence.clamp(0, 3000)
-    if input.evidence == 3000 and not input.is_on and not @disabled.has(at) {
-      input.is_unheard = true
-    }
+    if input.evidence == 3000 and not input.is_on and not @disabled.has(at) { input.is_kept = true }
 
     input.is_on = input.evidence == 3000 or (input.is_on and input.evidence > 0)
     if @now % 3600 == 0 {
@@ -228,7 +226,7 @@ fn Model.step(edit self, edit rng: random.Rng, may_disable: Bool) -> (Text, Bool
       area = @areas[wired[call_point].2]
       is_repeat =
         @device_state(call_point) == "pressed" and area.state == "fire" and area.by == call_point
-      @inputs[call_point] = Input { is_on: true, is_unheard: not is_repeat }
+      @inputs[call_point] = Input { is_on: true, is_kept: not is_repeat }
       "PRESS {wired[call_point].1}"
     }
     12..=15 => {
@@ -288,7 +286,7 @@ fn Model.disable(edit self, devices: [Int], seconds: Int) -> Bool {
 }
 
 fn Model.enable(edit self, at: Int) {
-  if @disabled.swap_remove(at) is not none and @inputs[at].is_on { @inputs[at].is_unheard = true }
+  if @disabled.swap_remove(at) is not none and @inputs[at].is_on { @inputs[at].is_kept = true }
 }
 
 fn Model.set_cable(edit self, segment: Int, fault: Str) {
@@ -298,7 +296,7 @@ fn Model.set_cable(edit self, segment: Int, fault: Str) {
   for at, (kind, name, zone) in wired {
     if before.is_connected(at) or not @is_connected(at) { continue }
     if @inputs[at].is_on and not @disabled.has(at) { @is_buzzing = true }
-    if @inputs[at].is_unheard {
+    if @inputs[at].is_kept {
       @kept.push("kept {kind.lower_ascii()} {name} {zone_names[zone]}")
     }
   }

@@ -28,7 +28,7 @@ pub type Site {
 }
   claim @winners.size == @zones.size
   claim every device in @devices { device.zone < @zones.size }
-  claim every device in @devices { not device.kind.is_active() and not device.has_unheard_alarm }
+  claim every device in @devices { not device.kind.is_active() and not device.has_kept_alarm }
   claim every device in @devices { not device.is_disabled() }
   claim have_distinct_names(@devices)
   claim every zone in @zones { zone.alarm is :normal }

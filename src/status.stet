@@ -30,9 +30,9 @@ pub data DeviceStatus {
   is_cut_off: Bool = false,
 }
 
-fn DeviceStatus.shows_alarm(self) -> Bool {
-  @state is :smoke | :pressed and @disabled_until is none
-}
+fn DeviceStatus.is_disabled(self) -> Bool { @disabled_until is not none }
+
+fn DeviceStatus.shows_alarm(self) -> Bool { @state is :smoke | :pressed and not @is_disabled() }
 
 pub type Status {
   wiring: Diagnosis,
@@ -52,18 +52,16 @@ pub fn Status.new(panel: Panel) -> Status {
 }
 
 fn kept_alarms(panel: Panel) -> List<Size> {
-  claim every at in result {
-    at < panel.devices.size and panel.devices[at].has_unheard_alarm
-  }
+  claim every at in result { at < panel.devices.size and panel.devices[at].has_kept_alarm }
 
   claim every at, device in panel.devices {
-    if device.has_unheard_alarm { result.has(at) }
+    if device.has_kept_alarm { result.has(at) }
   }
 
   var kept = List<Size>()
   if panel.wiring.diagnosis is not :split(_, _) { return kept }  // Nothing is cut off.
   for at, device in panel.devices {
-    if device.has_unheard_alarm { kept.push(at) }
+    if device.has_kept_alarm { kept.push(at) }
   }
 
   kept
@@ -335,7 +333,7 @@ pub proof fn a_cable_sounds_only_for_news(before: Panel, after: Panel) {
   }
 
   require identical(after.zones, before.zones)
-    or any at, device in before.devices { device.has_unheard_alarm and after.wiring.reaches(at) }
+    or any at, device in before.devices { device.has_kept_alarm and after.wiring.reaches(at) }
   claim sounds_buzzer(before, after)
     == (after.wiring.shows_new_fault(before.wiring) or brings_back_trouble(before, after))
 
@@ -390,7 +388,7 @@ pub fn a_disablement_is_shown(panel: Panel, at: Size, end: Int) -> Bool {
 // Whatever change brings it in, and whatever its device and its zone show then.
 pub fn a_kept_alarm_is_named(before: Panel, after: Panel, at: Size) -> Bool {
   proved require after.has_same_site(before) and at < after.devices.size
-  proved require before.devices[at].has_unheard_alarm and after.wiring.reaches(at)
+  proved require before.devices[at].has_kept_alarm and after.wiring.reaches(at)
   claim result
 
   device = after.devices[at]

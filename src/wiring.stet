@@ -2,7 +2,7 @@
 // leads to device i, and the last segment returns to the panel. Every device has an isolator, so a
 // short takes out just its own segment, as a break does.
 
-pub type Condition = sound | broken | shorted
+pub type Condition = whole | broken | shorted
 
 pub data Fault { segment: Size, is_short: Bool }
 
@@ -36,7 +36,7 @@ pub type Wiring { pub readonly segments: List<Condition>, pub readonly diagnosis
 pub fn Wiring.new(device_count: Size) -> Wiring {
   claim result.segments.size == device_count + 1
 
-  Wiring { segments: List.filled(device_count + 1, Condition.sound), diagnosis: :intact }
+  Wiring { segments: List.filled(device_count + 1, Condition.whole), diagnosis: :intact }
 }
 
 pub fn Wiring.set(edit self, segment: Size, condition: Condition) {
@@ -51,10 +51,10 @@ pub fn Wiring.set(edit self, segment: Size, condition: Condition) {
 }
 
 pub fn Wiring.reaches(self, device: Size) -> Bool {
-  // A device is connected exactly when there's sound cable from it to either end.
+  // A device is connected exactly when there's whole cable from it to either end.
   claim if device < @segments.size - 1 {
     result
-      == (is_sound(@segments, 0, device + 1) or is_sound(@segments, device + 1, @segments.size))
+      == (is_whole(@segments, 0, device + 1) or is_whole(@segments, device + 1, @segments.size))
   }
 
   match @diagnosis {
@@ -64,7 +64,7 @@ pub fn Wiring.reaches(self, device: Size) -> Bool {
 }
 
 fn probe(segments: [Condition]) -> Probe {
-  answers = segments.find_where(segment => segment is not :sound) else segments.size
+  answers = segments.find_where(segment => segment is not :whole) else segments.size
   Probe { answers, is_short: segments.get(answers) == :shorted }
 }
 
@@ -78,9 +78,9 @@ fn diagnose(segment_count: Size, outward: Probe, backward: Probe) -> Diagnosis {
 
 // ## What's proved
 
-spec fn is_sound(segments: [Condition], from: Int, to: Int) -> Bool {
+spec fn is_whole(segments: [Condition], from: Int, to: Int) -> Bool {
   every at in 0..segments.size {
-    if from <= at < to { segments[at] is :sound }
+    if from <= at < to { segments[at] is :whole }
   }
 }
 
@@ -89,10 +89,10 @@ spec fn is_real(fault: Fault, segments: [Condition]) -> Bool {
     and segments[fault.segment] == if fault.is_short { :shorted } else { :broken }
 }
 
-// Each fault that's reported is really there, and the cable outside of them is sound.
+// Each fault that's reported is really there, and the cable outside of them is whole.
 spec fn is_right(diagnosis: Diagnosis, segments: [Condition]) -> Bool {
   match diagnosis {
-    :intact => is_sound(segments, 0, segments.size)
+    :intact => is_whole(segments, 0, segments.size)
     :single(fault) => are_outermost(fault, fault, segments)
     :split(first, last) => first.segment < last.segment and are_outermost(first, last, segments)
   }
@@ -101,19 +101,19 @@ spec fn is_right(diagnosis: Diagnosis, segments: [Condition]) -> Bool {
 spec fn are_outermost(first: Fault, last: Fault, segments: [Condition]) -> Bool {
   is_real(first, segments)
     and is_real(last, segments)
-    and is_sound(segments, 0, first.segment)
-    and is_sound(segments, last.segment + 1, segments.size)
+    and is_whole(segments, 0, first.segment)
+    and is_whole(segments, last.segment + 1, segments.size)
 }
 
 pub spec fn Wiring.has_one_fault_at_most(self) -> Bool {
-  every later in 0..@segments.size { @segments[later] is :sound or is_sound(@segments, 0, later) }
+  every later in 0..@segments.size { @segments[later] is :whole or is_whole(@segments, 0, later) }
 }
 
-// The panel shows a fault that has sound cable from it to either end.
+// The panel shows a fault that has whole cable from it to either end.
 spec fn Wiring.shows(self, segment: Int, fault: Condition) -> Bool {
-  fault is not :sound
+  fault is not :whole
     and @segments.get(segment) == fault
-    and (is_sound(@segments, 0, segment) or is_sound(@segments, segment + 1, @segments.size))
+    and (is_whole(@segments, 0, segment) or is_whole(@segments, segment + 1, @segments.size))
 }
 
 pub spec fn Wiring.shows_new_fault(self, before: Wiring) -> Bool {
@@ -126,7 +126,7 @@ pub proof fn new_faults_are_found(before: Wiring, after: Wiring) {
 
 pub proof fn one_break_loses_nothing(wiring: Wiring, segment: Size, device: Size) {
   require segment < wiring.segments.size and wiring.segments[segment] is :broken
-  require every at, other in wiring.segments { at == segment or other is :sound }
+  require every at, other in wiring.segments { at == segment or other is :whole }
 
   claim wiring.reaches(device)
   claim wiring.diagnosis == :single(Fault { segment, is_short: false })

@@ -7,7 +7,7 @@ pub const max_delay = 600
 pub type ZoneId = Int where 0 <= it < max_zones
 pub type Delay = Int where 0 <= it <= max_delay  // In seconds.
 
-pub table Action | is_sound: Bool {
+pub table Action | is_audible: Bool {
   alert          | true   // Sounders pulse, to tell people to get ready.
   evacuate       | true   // Sounders sound without a break.
   release        | false  // Doors that were held open swing shut.
@@ -62,7 +62,7 @@ pub fn Zone.set_wait(edit self, wait: Delay) { @wait = wait }
 // that has the fire, and not to a sounder, so it can't hold back another zone's alarm.
 pub fn Zone.calls_for(self, action: Action, target: ZoneId) -> Bool {
   :fire(fire) = @alarm else return false
-  if action.is_sound and fire.is_silenced { return false }
+  if action.is_audible and fire.is_silenced { return false }
   @delay(action, target) is some(delay) and delay <= fire.stage
 }
 
@@ -77,6 +77,9 @@ fn Zone.has_sound_at(self, stage: Delay) -> Bool {
 }
 
 // ## The alarm
+
+// Whether it's waiting, in fire or silenced.
+pub fn Zone.has_alarm(self) -> Bool { @alarm is not :normal }
 
 // A person has seen the fire, so every stage is due at once.
 pub fn Zone.hear_call_point(edit self, by: Size) {
@@ -100,8 +103,8 @@ pub fn Zone.hear_detector(edit self, by: Size) {
   }
 }
 
-// `is_all_clear` says whether the detector that began a wait is connected, and no detector in the
-// zone shows smoke.
+// `is_all_clear` says whether the detector that began a wait is connected, and no connected
+// detector in the zone shows smoke, unless it's disabled.
 pub fn Zone.pass_second(edit self, is_all_clear: Bool) {
   // A wait always runs down, and ends in a fire unless its detector has cleared.
   claim if old @alarm is :waiting(before) {
@@ -117,7 +120,7 @@ pub fn Zone.pass_second(edit self, is_all_clear: Bool) {
 
   // Silence doesn't cancel a stage of sound that was still to come.
   claim every action: Action, target: ZoneId {
-    if action.is_sound and (old self).is_next_stage(action, target) { @calls_for(action, target) }
+    if action.is_audible and (old self).is_next_stage(action, target) { @calls_for(action, target) }
   }
 
   @alarm = match @alarm {
