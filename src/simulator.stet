@@ -113,6 +113,16 @@ pub fn Simulator.operate(edit self, change: fn(edit Panel) fails Refusal) {
   @record(before, Status(@panel))
 }
 
+// This can't go through `operate`, whose proof has to allow for any `end` that a closure captured.
+// It couldn't show that the end is later than `now`, and so that nothing is disabled past its time.
+pub fn Simulator.disable(edit self, target: Target, seconds: Span) {
+  claim if succeeds { @has_reported_since(old self) }
+
+  before = Status(@panel)
+  @panel.disable(target, @now + seconds)
+  @record(before, Status(@panel))
+}
+
 // Adds what has changed to the history, and sounds the buzzer if it has to.
 fn Simulator.record(edit self, before: Status, after: Status) {
   @history.add_all(@now, status.changes(@panel, before, after))
@@ -123,7 +133,8 @@ fn Simulator.record(edit self, before: Status, after: Status) {
 }
 
 // ## The panel's buttons
-// Each press is recorded before its effects. If it's refused, the whole change is dropped.
+// SILENCE and RESET each add an event of their own before their effects, and `change` drops it if
+// they're refused. ACK only adds one if it stops the buzzer.
 
 pub fn Simulator.acknowledge(edit self) {
   if not @is_buzzing { return }
@@ -139,14 +150,6 @@ pub fn Simulator.silence(edit self) {
 pub fn Simulator.reset(edit self) {
   @history.add(@now, "reset")
   @operate(panel => panel.reset())
-}
-
-pub fn Simulator.disable(edit self, target: Target, seconds: Span) {
-  claim if succeeds { @has_reported_since(old self) }
-
-  before = Status(@panel)
-  @panel.disable(target, @now + seconds)
-  @record(before, Status(@panel))
 }
 
 // ## Time
