@@ -666,13 +666,6 @@ pub fn Panel.silence(edit self) {
 }
 
 pub fn Panel.reset(edit self) {
-  // No alarm is ended while a device in its zone has a cause, even a device that's cut off.
-  claim if succeeds {
-    every device in old @devices {
-      (old @zones)[device.zone].alarm is :normal or not device.has_cause()
-    }
-  }
-
   // It's refused for a connected device with a cause, even in a normal zone unless it's disabled,
   // and for a cut-off input in a zone with an alarm, even with no cause. Nothing else refuses it.
   claim fails == any at in 0..@devices.size { (old self).is_in_the_way(at) }
@@ -690,13 +683,6 @@ pub fn Panel.reset(edit self) {
     identical(self, old self)
   } else {
     every zone in @zones { zone.alarm is :normal }
-  }
-
-  // It does work once the causes are gone and every device is connected.
-  claim if (every at, device in old @devices {
-    (old @wiring).reaches(at) and not device.has_cause()
-  }) {
-    succeeds
   }
 
   var causes = List<Text>()

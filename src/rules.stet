@@ -165,16 +165,8 @@ pub fn smoke_is_heard_at_the_end(start: Panel, at: Size, end: Int) -> Bool {
 
 // ## A disabled sounder ignores smoke, and changes nothing else
 
-pub fn only_a_press_sounds_a_disabled_sounder(panel: Panel, sounder: Size) -> Bool {
-  proved require is_sounder(panel, sounder) and panel.devices[sounder].is_disabled()
-  proved require every zone in panel.zones { not zone.has_press() }
-  claim result
-
-  Status(panel).devices[sounder].state is :quiet
-}
-
-// If a press calls for any sound in its zone, it shows what ENABLE would make it show. So it never
-// tells people to wait when they should leave.
+// If a press calls for any sound in its zone, it shows what ENABLE would make it show, so it never
+// tells people to wait when they should leave. Otherwise it's quiet.
 pub fn a_disabled_sounder_is_right_or_quiet(start: Panel, sounder: Size) -> ProofOnly<Bool> {
   proved require is_sounder(start, sounder) and start.devices[sounder].is_disabled()
   claim succeeds and result

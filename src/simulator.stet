@@ -56,33 +56,23 @@ pub fn Simulator.summary(self) -> Text {
 }
 
 pub fn Simulator.install(edit self, site: Site) {
-  // Replacing the panel never ends an alarm, or loses one that it has yet to hear.
-  claim if succeeds {
-    (every zone in old @panel.zones { zone.alarm is :normal })
-      and every device in old @panel.devices {
-        (device.is_disabled() or not device.has_cause()) and not device.has_kept_alarm
-      }
-  } else {
-    identical(@panel, old @panel)
-  }
-
-  claim succeeds
-    == (every_alarm_sounds(site.zones, site.devices)
-      and (every zone in old @panel.zones { zone.alarm is :normal })
-      and every device in old @panel.devices { not device.is_about_to_alarm() })
-
-  // A refusal tells what to see to: the table, an alarm that's shown, or else exactly the devices
-  // that are about to raise one, in the loop's order.
+  // Replacing the panel never ends an alarm, or loses one that it has yet to hear. A refusal tells
+  // what to see to: the table, an alarm that's shown, or else exactly the devices that are about to
+  // raise one, in the loop's order.
+  spec causes = (old @panel.devices).filter(device => device.is_about_to_alarm())
   claim if not every_alarm_sounds(site.zones, site.devices) {
     fails :never_sounds(_)
   } else if any zone in old @panel.zones { zone.alarm is not :normal } {
     fails :in_alarm
-  } else if fails :cause_remains(names) {
-    causes = (old @panel.devices).filter(device => device.is_about_to_alarm())
-    names.size == causes.size > 0 and every at, name in names { name == causes[at].name }
+  } else if any device in old @panel.devices { device.is_about_to_alarm() } {
+    fails :cause_remains(names)
+      and names.size == causes.size > 0
+      and every at, name in names { name == causes[at].name }
   } else {
     succeeds
   }
+
+  claim if fails { identical(@panel, old @panel) }
 
   // The history gets all of the new site's lines.
   claim if succeeds {
