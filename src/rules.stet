@@ -1,7 +1,10 @@
 // The spec's rules, from what a caller does to what the status shows. The server doesn't call these
 // functions. Each is like a test, but its claim proves it for every site and every state.
+//
+// A rule about one call is a claim on the function that keeps it, such as `Panel.reset` or
+// `Simulator.install`. One that always holds is a claim on Panel, Simulator or Wiring.
 import ./panel { Joint, Panel }
-import ./status { Status }
+import ./status { Status, kind_word }
 import ./zone { Delay, Zone }
 
 fn is_evacuating(panel: Panel, sounder: Size) -> Bool {
@@ -143,6 +146,68 @@ pub fn a_break_is_reported_by_name(start: Panel, segment: Size, one: Joint, othe
   panel.set_cable(panel.segment_between(one, other), :broken)
   expected = "loop break {start.joint(segment).word()} {start.joint(segment + 1).word()}"
   status.lines(panel)[0] == expected and not Status(panel).devices.any(device => device.is_cut_off)
+}
+
+// ## The history tells every change, and names what's cut off or kept
+// `commands.run` and `Simulator.advance` claim that the history gets each line of `status.news`.
+
+pub fn a_changed_loop_is_news(before: Panel, after: Panel) -> Bool {
+  proved require after.has_same_site(before)
+  claim result
+
+  line = status.lines(after)[0]
+  line == status.lines(before)[0] or status.news(before, after).has(line)
+}
+
+pub fn a_changed_zone_is_news(before: Panel, after: Panel, at: Size) -> Bool {
+  proved require after.has_same_site(before) and at < after.zones.size
+  claim result
+
+  line = status.lines(after)[1 + at]
+  line == status.lines(before)[1 + at] or status.news(before, after).has(line)
+}
+
+pub fn a_changed_device_is_news(before: Panel, after: Panel, at: Size) -> Bool {
+  proved require after.has_same_site(before) and at < after.devices.size
+  claim result
+
+  line = status.lines(after)[1 + after.zones.size + at]
+  line == status.lines(before)[1 + after.zones.size + at] or status.news(before, after).has(line)
+}
+
+pub fn a_cut_off_device_is_named(before: Panel, after: Panel, at: Size) -> Bool {
+  proved require after.has_same_site(before) and at < after.devices.size
+  proved require before.wiring.reaches(at) and not after.wiring.reaches(at)
+  claim result
+
+  device = after.devices[at]
+  line = status.lines(after)[1 + after.zones.size + at]
+  status.news(before, after).has(line)
+    and line.starts_with("{kind_word(device.kind)} {device.name} ")
+    and line.ends_with(" cut-off")
+}
+
+// Whatever change brings it in, and whatever its device and its zone show then.
+pub fn a_kept_alarm_is_named(before: Panel, after: Panel, at: Size) -> Bool {
+  proved require after.has_same_site(before) and at < after.devices.size
+  proved require before.devices[at].has_kept_alarm and after.wiring.reaches(at)
+  claim result
+
+  device = after.devices[at]
+  kind = if device.is_call_point() { "callpoint" } else { "detector" }
+  prove status.kept_line(after, at) == "kept {kind} {device.name} {after.zones[device.zone].name}"
+  status.news(before, after).has("kept {kind} {device.name} {after.zones[device.zone].name}")
+}
+
+// ## The panel always shows what's disabled, and until when
+
+pub fn a_disablement_is_shown(panel: Panel, at: Size, end: Int) -> Bool {
+  proved require panel.devices.get(at) is some(device) and device.disabled_until == end
+  claim result
+
+  line = status.lines(panel)[1 + panel.zones.size + at]
+  line.starts_with("{kind_word(panel.devices[at].kind)} {panel.devices[at].name} ")
+    and (line.ends_with(" disabled-until {end}") or line.ends_with(" disabled-until {end} cut-off"))
 }
 
 // ## Smoke that outlasts a disablement raises the alarm

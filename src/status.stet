@@ -293,14 +293,14 @@ fn device_line(panel: Panel, at: Size, status: DeviceStatus) -> Text {
   line
 }
 
-fn kept_line(panel: Panel, at: Size) -> Text {
+pub fn kept_line(panel: Panel, at: Size) -> Text {
   require at < panel.devices.size
 
   device = panel.devices[at]
   "kept {kind_word(device.kind)} {device.name} {panel.zones[device.zone].name}"
 }
 
-table kind_word(kind: Kind) -> Str {
+pub table kind_word(kind: Kind) -> Str {
   :detector(_)   => "detector"
   :call_point(_) => "callpoint"
   :sounder       => "sounder"
@@ -308,10 +308,9 @@ table kind_word(kind: Kind) -> Str {
   :damper        => "damper"
 }
 
-// ## What's proved
+// ## Terms for claims
 
-// What the history has to tell of a change. The functions below are here for their claims, which
-// say that it leaves nothing out.
+// What the history has to tell of a change. rules.stet proves that it leaves nothing out.
 pub fn news(before: Panel, after: Panel) -> List<Text> {
   changes(after, Status(before), Status(after))
 }
@@ -338,61 +337,4 @@ pub proof fn a_cable_sounds_only_for_news(before: Panel, after: Panel) {
     == (after.wiring.shows_new_fault(before.wiring) or brings_back_trouble(before, after))
 
   wiring.new_faults_are_found(before.wiring, after.wiring)
-}
-
-pub fn a_changed_loop_is_news(before: Panel, after: Panel) -> Bool {
-  proved require after.has_same_site(before)
-  claim result
-
-  line = lines(after)[0]
-  line == lines(before)[0] or news(before, after).has(line)
-}
-
-pub fn a_changed_zone_is_news(before: Panel, after: Panel, at: Size) -> Bool {
-  proved require after.has_same_site(before) and at < after.zones.size
-  claim result
-
-  line = lines(after)[1 + at]
-  line == lines(before)[1 + at] or news(before, after).has(line)
-}
-
-pub fn a_changed_device_is_news(before: Panel, after: Panel, at: Size) -> Bool {
-  proved require after.has_same_site(before) and at < after.devices.size
-  claim result
-
-  line = lines(after)[1 + after.zones.size + at]
-  line == lines(before)[1 + after.zones.size + at] or news(before, after).has(line)
-}
-
-pub fn a_cut_off_device_is_named(before: Panel, after: Panel, at: Size) -> Bool {
-  proved require after.has_same_site(before) and at < after.devices.size
-  proved require before.wiring.reaches(at) and not after.wiring.reaches(at)
-  claim result
-
-  device = after.devices[at]
-  line = lines(after)[1 + after.zones.size + at]
-  news(before, after).has(line)
-    and line.starts_with("{kind_word(device.kind)} {device.name} ")
-    and line.ends_with(" cut-off")
-}
-
-pub fn a_disablement_is_shown(panel: Panel, at: Size, end: Int) -> Bool {
-  proved require panel.devices.get(at) is some(device) and device.disabled_until == end
-  claim result
-
-  line = lines(panel)[1 + panel.zones.size + at]
-  line.starts_with("{kind_word(panel.devices[at].kind)} {panel.devices[at].name} ")
-    and (line.ends_with(" disabled-until {end}") or line.ends_with(" disabled-until {end} cut-off"))
-}
-
-// Whatever change brings it in, and whatever its device and its zone show then.
-pub fn a_kept_alarm_is_named(before: Panel, after: Panel, at: Size) -> Bool {
-  proved require after.has_same_site(before) and at < after.devices.size
-  proved require before.devices[at].has_kept_alarm and after.wiring.reaches(at)
-  claim result
-
-  device = after.devices[at]
-  kind = if device.is_call_point() { "callpoint" } else { "detector" }
-  prove kept_line(after, at) == "kept {kind} {device.name} {after.zones[device.zone].name}"
-  news(before, after).has("kept {kind} {device.name} {after.zones[device.zone].name}")
 }
