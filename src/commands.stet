@@ -1,5 +1,6 @@
 // Carries out requests. Nothing here waits, so its tests need no network.
-import ./panel { brings_back_trouble, has_new_trouble, keeps_fires, silences_nothing }
+import ./buzzer { brings_back_trouble, has_new_trouble }
+import ./panel { keeps_fires, silences_nothing }
 import ./protocol { Command, LoadStep, Query }
 import ./refusal { Refusal }
 import ./simulator { Simulator }
@@ -68,7 +69,7 @@ pub fn run(edit simulator: Simulator, command: Command) {
         or simulator.panel.wiring.shows_new_fault(start.panel.wiring)
         or brings_back_trouble(start.panel, simulator.panel))
   } by {
-    status.a_cable_sounds_only_for_news(start.panel, simulator.panel)
+    buzzer.a_cable_sounds_only_for_news(start.panel, simulator.panel)
   }
 
   match command {

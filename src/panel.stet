@@ -851,25 +851,3 @@ spec fn adds_no_press(before: [Zone], after: [Zone]) -> Bool {
     if after[id].has_press() { before[id].has_press() }
   }
 }
-
-// A device is connected again that has kept an alarm, or is dirty, or is pressed or tripped and
-// isn't disabled.
-pub spec fn brings_back_trouble(before: Panel, after: Panel) -> Bool {
-  before.devices.size == after.devices.size and any at, device in after.devices {
-    not before.wiring.reaches(at)
-      and after.wiring.reaches(at)
-      and (before.devices[at].has_kept_alarm or device.is_alarming() or device.is_dirty())
-  }
-}
-
-// Something that nobody can have acknowledged yet. It's spelled out on the panel itself, so that it
-// shares no slip with what the status shows.
-pub spec fn has_new_trouble(before: Panel, after: Panel) -> Bool {
-  after.has_same_site(before)
-    and (after.wiring.shows_new_fault(before.wiring)
-      or brings_back_trouble(before, after)
-      or (any id, zone in after.zones { zone.is_newly_raised(before.zones[id]) })
-      or any at, device in after.devices {
-        after.wiring.reaches(at) and device.is_newly_troubled(before.devices[at])
-      })
-}

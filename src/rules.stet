@@ -3,6 +3,7 @@
 //
 // A rule about one call is a claim on the function that keeps it, such as `Panel.reset` or
 // `Simulator.install`. One that always holds is a claim on Panel, Simulator or Wiring.
+import ./buzzer { sounds_buzzer }
 import ./panel { Joint, Panel }
 import ./status { Status, kind_word }
 import ./zone { Delay, Zone }
@@ -221,7 +222,7 @@ pub fn smoke_is_heard_at_the_end(start: Panel, at: Size, end: Int) -> Bool {
   var panel = start
   panel.pass_second(end)
   if not panel.wiring.reaches(at) { return panel.devices[at].has_kept_alarm }
-  status.sounds_buzzer(start, panel) and match zone_of(panel, at).alarm {
+  sounds_buzzer(start, panel) and match zone_of(panel, at).alarm {
     :normal => false
     :waiting(wait) => wait.by == at
     :fire(fire) => not fire.is_silenced
@@ -255,7 +256,7 @@ spec fn leaves_the_rest(before: Panel, after: Panel, sounder: Size) -> Bool {
     and (every at in 0..before.devices.size {
       at == sounder or Status(after).devices[at] == Status(before).devices[at]
     })
-    and not status.sounds_buzzer(before, after)
+    and not sounds_buzzer(before, after)
 }
 
 pub fn disabling_a_sounder_leaves_the_rest(

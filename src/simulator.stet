@@ -1,9 +1,10 @@
 // The state that all connections share.
 import shared_state { SharedState, Visitor }
 import tasks
+import ./buzzer { has_new_trouble, sounds_buzzer }
 import ./device { Span }
 import ./history { History }
-import ./panel { Panel, Target, has_new_trouble }
+import ./panel { Panel, Target }
 import ./refusal { Refusal }
 import ./site { Site, every_alarm_sounds }
 import ./status { Status }
@@ -95,7 +96,7 @@ pub fn Simulator.operate(edit self, change: fn(edit Panel) fails Refusal) {
   }
 
   claim if succeeds {
-    @is_buzzing == (old @is_buzzing or status.sounds_buzzer(old @panel, @panel))
+    @is_buzzing == (old @is_buzzing or sounds_buzzer(old @panel, @panel))
   }
 
   before = Status(@panel)
@@ -224,7 +225,7 @@ fn a_second_on(start: Panel, time: Int) -> Panel {
 // The history and the buzzer have taken up one change to the panel.
 spec fn Simulator.has_reported_since(self, start: Simulator) -> Bool {
   @panel.has_same_site(start.panel)
-    and @is_buzzing == (start.is_buzzing or status.sounds_buzzer(start.panel, @panel))
+    and @is_buzzing == (start.is_buzzing or sounds_buzzer(start.panel, @panel))
     and if status.news(start.panel, @panel) returns news {
       every line in news { @history.tells(start.history.latest, @now, line) }
     }

@@ -1,7 +1,7 @@
 // What the panel shows: one line for the loop, and one for each zone and device. The history is
 // made by comparing two statuses, so no rule has to remember to report what it changed.
 import ./device { Device, Kind }
-import ./panel { Panel, brings_back_trouble, has_new_trouble }
+import ./panel { Panel }
 import ./wiring { Diagnosis, Fault }
 import ./zone { Alarm }
 
@@ -313,28 +313,4 @@ pub table kind_word(kind: Kind) -> Str {
 // What the history has to tell of a change. rules.stet proves that it leaves nothing out.
 pub fn news(before: Panel, after: Panel) -> List<Text> {
   changes(after, Status(before), Status(after))
-}
-
-// Whether a change has to sound the buzzer.
-pub fn sounds_buzzer(before: Panel, after: Panel) -> Bool {
-  proved require after.has_same_site(before)
-  claim never panics
-  claim if has_new_trouble(before, after) { result }
-
-  needs_attention(Status(before), Status(after))
-}
-
-pub proof fn a_cable_sounds_only_for_news(before: Panel, after: Panel) {
-  require after.has_same_site(before)
-  require every at, device in before.devices {
-    after.devices[at].kind == device.kind
-      and after.devices[at].disabled_until == device.disabled_until
-  }
-
-  require identical(after.zones, before.zones)
-    or any at, device in before.devices { device.has_kept_alarm and after.wiring.reaches(at) }
-  claim sounds_buzzer(before, after)
-    == (after.wiring.shows_new_fault(before.wiring) or brings_back_trouble(before, after))
-
-  wiring.new_faults_are_found(before.wiring, after.wiring)
 }
