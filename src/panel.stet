@@ -115,7 +115,67 @@ fn poll(wiring: Wiring, at: Size, edit device: Device, edit zone: Zone) {
   if device.is_call_point() { zone.hear_call_point(at) } else { zone.hear_detector(at) }
 }
 
+// Polls each device, in the loop's order.
+fn poll_all(wiring: Wiring, edit devices: List<Device>, edit zones: List<Zone>) {
+  proved require every device in devices { device.zone < zones.size }
+  claim have_been_polled(devices.size, wiring, old devices, devices)
+  claim have_heard(devices.size, wiring, old devices, old zones, zones)
+
+  for at, edit device in devices {
+    invariant have_been_polled(at, wiring, old devices, devices)
+    invariant have_heard(at, wiring, old devices, old zones, zones)
+
+    poll(wiring, at, edit device, edit zones[device.zone])
+  }
+}
+
 // ## Terms for claims
+
+// Of the first `count` devices, those that are connected have given up their alarms.
+spec fn have_been_polled(count: Int, wiring: Wiring, before: [Device], after: [Device]) -> Bool {
+  before.size == after.size and every at, device in before {
+    after[at] == Device {
+      ..device,
+      has_kept_alarm: device.has_kept_alarm and (at >= count or not wiring.reaches(at)),
+    }
+  }
+}
+
+// The zones have heard those alarms, and nothing else.
+spec fn have_heard(
+  count: Int,
+  wiring: Wiring,
+  devices: [Device],
+  before: [Zone],
+  after: [Zone],
+) -> Bool {
+  before.size == after.size
+    // Each alarm raises its zone's, and makes a fire of one that the zone already had.
+    and (every at, device in devices {
+      if at < count and device.has_kept_alarm and wiring.reaches(at) {
+        after[device.zone].has_new_alarm()
+          and (not device.is_call_point() or after[device.zone].is_in_full_alarm())
+          and (before[device.zone].alarm is :normal or after[device.zone].alarm is :fire(_))
+      }
+    })
+    // No other zone changes.
+    and (every id, zone in before {
+      identical(after[id], zone) or any at, device in devices {
+        at < count and device.zone == id and device.has_kept_alarm and wiring.reaches(at)
+      }
+    })
+    // A fire is never silenced and never loses its press, and only a press moves its stage.
+    and every id, zone in before {
+      if zone.alarm is :fire(earlier) {
+        after[id].alarm is :fire(later)
+          and (earlier.is_silenced or not later.is_silenced)
+          and (later.has_press or not earlier.has_press)
+          and (later.stage == earlier.stage or any at, device in devices {
+            device.is_call_point() and device.has_kept_alarm and wiring.reaches(at)
+          })
+      }
+    }
+}
 
 // A connected device in that zone, which isn't disabled, is a pressed call point, or has brought in
 // a kept alarm, or has just tripped or been enabled in smoke.

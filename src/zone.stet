@@ -176,6 +176,23 @@ pub spec fn Zone.is_about_to_sound(self) -> Bool {
   }
 }
 
+// All that a second does to a zone that hears no new alarm.
+pub spec fn Zone.is_a_second_after(self, before: Zone, is_all_clear: Bool) -> Bool {
+  @is_installed_as(before) and match before.alarm {
+    :normal => @alarm is :normal
+    :waiting(earlier) if earlier.seconds_left > 1 => @alarm is :waiting(later)
+      and later.by == earlier.by
+      and later.seconds_left == earlier.seconds_left - 1
+    :waiting(_) if is_all_clear => @alarm is :normal
+    :waiting(wait) => @alarm == :fire(Fire { by: wait.by, stage: 0 })
+    :fire(earlier) => @alarm is :fire(later)
+      and later.by == earlier.by
+      and later.has_press == earlier.has_press
+      and later.stage == min(earlier.stage + 1, max_delay)
+      and later.is_silenced == (earlier.is_silenced and not before.is_about_to_sound())
+  }
+}
+
 // The zone is in fire for a press, with nothing silenced and no stage still to come.
 pub spec fn Zone.is_in_full_alarm(self) -> Bool {
   @alarm is :fire(fire) and fire.has_press and not fire.is_silenced and fire.stage == max_delay

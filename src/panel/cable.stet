@@ -55,24 +55,7 @@ pub fn Panel.set_cable(edit self, segment: Size, condition: Condition) {
     or any at, device in old @devices { device.has_kept_alarm and @wiring.reaches(at) }
 
   @wiring.set(segment, condition)
-  for at, edit device in @devices {
-    invariant every other, before in old @devices {
-      @devices[other] == Device {
-        ..before,
-        has_kept_alarm: before.has_kept_alarm and (other >= at or not @wiring.reaches(other)),
-      }
-    }
-
-    // Each kept alarm that has been heard has raised its zone's.
-    invariant every other, kept in old @devices {
-      if other < at and kept.has_kept_alarm and @wiring.reaches(other) {
-        @zones[kept.zone].has_new_alarm()
-          and (not kept.is_call_point() or @zones[kept.zone].is_in_full_alarm())
-      }
-    }
-
-    poll(@wiring, at, edit device, edit @zones[device.zone])
-  }
+  poll_all(@wiring, edit @devices, edit @zones)
 }
 
 // ## Terms for claims

@@ -18,188 +18,49 @@ pub fn Panel.pass_hour(edit self) {
 
 // Lives through the second that brings the time to `now`.
 pub fn Panel.pass_second(edit self, now: Int) {
-  claim if (old self).stays_settled_at(now) { identical(self, old self) }
-
-  // Every detector takes one sample, even if it's cut off.
-  claim every at, device in old @devices {
-    @devices[at].kind
-      == if device.kind is :detector(detector) {
-        :detector(detector.sampled())
-      } else {
-        device.kind
-      }
-  }
-
-  // A disablement ends in its own second, even if the device is cut off, and no sooner.
-  claim every at, device in old @devices {
-    @devices[at].disabled_until
-      == if device.disabled_until is some(end) and now < end { some(end) } else { none }
-  }
-
-  // Every fire comes a second nearer to its later stages.
-  claim every id, zone in old @zones {
-    if zone.alarm is :fire(before) {
-      @zones[id].alarm is :fire(after) and after.stage == min(before.stage + 1, max_delay)
-    }
-  }
-
-  // A stage of sound comes even if the fire was silenced before it.
-  claim every id, zone in old @zones {
-    every action: Action, target: ZoneId {
-      if action.is_audible and zone.is_next_stage(action, target) { not @zones[id].is_silenced() }
-    }
-  }
-
-  // A detector's trip reaches its zone in the same second, or is kept if it's cut off. A
-  // disablement that ends in smoke counts as a trip, and smoke during one doesn't.
-  claim every at, device in old @devices {
-    if @devices[at].is_alarming() and not device.is_alarming() { @has_taken_alarm(at) }
-  }
-
-  // In a zone that's waiting, a connected detector's trip is a second opinion.
-  claim every at, device in old @devices {
-    if @devices[at].is_alarming() and not device.is_alarming() and @wiring.reaches(at) {
-      (old @zones)[device.zone].alarm is :normal or @zones[device.zone].alarm is :fire(_)
-    }
-  }
-
-  // A zone can't be kept waiting, whatever its detectors do.
-  claim every id, zone in old @zones {
-    if zone.alarm is :waiting(before) and @zones[id].alarm is :waiting(after) {
-      after.seconds_left < before.seconds_left
-    }
-  }
-
-  // No fire begins without an enabled detector that shows smoke, unless a wait's own detector is
-  // cut off.
-  claim every id, zone in old @zones {
-    if zone.alarm is not :fire(_) and @zones[id].alarm is :fire(_) {
-      (zone.alarm is :waiting(wait) and not @wiring.reaches(wait.by))
-        or any at, device in @devices {
-          device.zone == id and device.is_alarming() and @wiring.reaches(at)
-        }
-    }
-  }
-
-  // A wait runs down, and ends in a fire unless its detector is connected and has cleared.
-  claim every id, zone in old @zones {
-    if zone.alarm is :waiting(before) {
-      (@zones[id].alarm is :fire(fire) and not fire.is_silenced)
-        or if before.seconds_left > 1 {
-          @zones[id].alarm is :waiting(after)
-            and after.by == before.by
-            and after.seconds_left == before.seconds_left - 1
-        } else {
-          @wiring.reaches(before.by) and not @devices[before.by].kind.is_active()
-        }
-    }
-  }
-
-  // Disabled smoke raises nothing. Without a new alarm from an enabled device, a zone just follows
-  // its clock.
-  claim every id, zone in old @zones {
-    @hears_enabled_device(old self, id) or match zone.alarm {
-      :normal => @zones[id].alarm is :normal
-      :waiting(wait) => @zones[id].alarm is not :fire(_)
-        or (wait.seconds_left == 1
-          and (@devices[wait.by].kind.is_active() or not @wiring.reaches(wait.by)))
-      :fire(fire) => not fire.is_silenced or @zones[id].is_silenced() or zone.is_about_to_sound()
-    }
-  }
+  spec before = old self
+  claim if before.stays_settled_at(now) { identical(self, before) }
+  claim samples_each_detector(before, self)
+  claim ends_disablements_on_time(before, self, now)
+  claim moves_fires_on(before, self)
+  claim runs_waits_down(before, self)
+  claim takes_each_trip(before, self)
+  claim begins_no_fire_without_smoke(before, self)
+  claim ignores_disabled_smoke(before, self)
 
   // The samples come first, so that a wait's last second counts like any other.
-  for edit device in @devices { device.pass_second(now) }
+  take_samples(edit @devices, now)
+  move_zones_on(@wiring, @devices, edit @zones)
+  poll_all(@wiring, edit @devices, edit @zones)
+}
 
-  prove every at, device in @devices {
-    before = (old @devices)[at]
-    device.zone == before.zone
-      and device.has_kept_alarm
-        == (before.has_kept_alarm or (device.is_alarming() and not before.is_alarming()))
+fn take_samples(edit devices: List<Device>, now: Int) {
+  proved require every device in devices { not (device.is_disabled() and device.has_kept_alarm) }
+
+  // A device that trips, or whose disablement ends in smoke, keeps that alarm until it's polled.
+  claim devices.size == old devices.size and every at, before in old devices {
+    devices[at].is_installed_as(before)
+      and devices[at].has_kept_alarm
+        == (before.has_kept_alarm or (devices[at].is_alarming() and not before.is_alarming()))
   }
 
-  prove every at, device in @devices {
-    if device.has_kept_alarm {
-      device.is_input() and (not @wiring.reaches(at) or not device.is_call_point())
-    }
+  for edit device in devices { device.pass_second(now) }
+}
+
+fn move_zones_on(wiring: Wiring, devices: [Device], edit zones: List<Zone>) {
+  claim zones.size == old zones.size and every id, before in old zones {
+    zones[id].is_a_second_after(before, is_all_clear(wiring, devices, id, before.alarm))
   }
 
-  for id, edit zone in @zones {
-    zone.pass_second(
-      zone.alarm is :waiting(wait)
-        and @wiring.reaches(wait.by)
-        and not shows_alarm(@wiring, @devices, id)
-    )
+  for id, edit zone in zones {
+    zone.pass_second(is_all_clear(wiring, devices, id, zone.alarm))
   }
+}
 
-  spec sampled = @devices
-  spec ticked = @zones
-  prove every id, zone in old @zones {
-    match zone.alarm {
-      :normal => ticked[id].alarm is :normal
-      :fire(before) => ticked[id].alarm is :fire(after)
-        and after.by == before.by
-        and after.stage == min(before.stage + 1, max_delay)
-      :waiting(before) => match ticked[id].alarm {
-        :waiting(after) => after.by == before.by and after.seconds_left == before.seconds_left - 1
-        :fire(fire) => before.seconds_left == 1 and not fire.is_silenced
-        :normal => before.seconds_left == 1
-          and @wiring.reaches(before.by)
-          and not sampled[before.by].kind.is_active()
-      }
-    }
-  }
-
-  for at, edit device in @devices {
-    // Hearing a trip neither moves a fire's stage nor silences it.
-    invariant every id, zone in ticked {
-      if zone.alarm is :fire(before) {
-        @zones[id].alarm is :fire(after)
-          and after.stage == before.stage
-          and (before.is_silenced or not after.is_silenced)
-      }
-    }
-
-    // A new trip finds its zone's wait still open, and turns it into a fire.
-    invariant every other, tripped in sampled {
-      if tripped.has_kept_alarm
-          and @wiring.reaches(other)
-          and (old @zones)[tripped.zone].alarm is not :normal {
-        @zones[tripped.zone].alarm is :fire(_)
-          or (other >= at and @zones[tripped.zone].alarm is :waiting(_))
-      }
-    }
-
-    invariant every other, polled in @devices {
-      polled == Device {
-        ..sampled[other],
-        has_kept_alarm: sampled[other].has_kept_alarm
-          and (other >= at or not @wiring.reaches(other)),
-      }
-    }
-
-    // Each trip that has been heard has raised its zone's alarm.
-    invariant every other, tripped in sampled {
-      if other < at and tripped.has_kept_alarm and @wiring.reaches(other) {
-        @zones[tripped.zone].has_new_alarm()
-      }
-    }
-
-    // Nothing else changes an alarm.
-    invariant every id, zone in ticked {
-      @zones[id].alarm == zone.alarm or any other, tripped in sampled {
-        tripped.zone == id and tripped.has_kept_alarm and @wiring.reaches(other)
-      }
-    }
-
-    // So no wait begins afresh.
-    invariant every id, zone in old @zones {
-      if zone.alarm is :waiting(_) and @zones[id].alarm is :waiting(_) {
-        @zones[id].alarm == ticked[id].alarm
-      }
-    }
-
-    poll(@wiring, at, edit device, edit @zones[device.zone])
-  }
+// Whether the zone has a wait that may end without a fire. A detector that's cut off can't show
+// that it has cleared.
+fn is_all_clear(wiring: Wiring, devices: [Device], zone: Int, alarm: Alarm) -> Bool {
+  alarm is :waiting(wait) and wiring.reaches(wait.by) and not shows_alarm(wiring, devices, zone)
 }
 
 // Whether a connected device in that zone is tripped or pressed, and isn't disabled.
@@ -244,5 +105,101 @@ pub fn Panel.next_ending(self, limit: Int) -> Int {
 pub spec fn Panel.stays_settled_at(self, time: Int) -> Bool {
   @is_settled() and every device in @devices {
     if device.disabled_until is some(end) { time < end }
+  }
+}
+
+// ## The rules of one second
+
+// Every detector takes one sample, even if it's cut off.
+spec fn samples_each_detector(before: Panel, after: Panel) -> Bool {
+  after.devices.size == before.devices.size and every at, device in before.devices {
+    after.devices[at].kind
+      == if device.kind is :detector(detector) {
+        :detector(detector.sampled())
+      } else {
+        device.kind
+      }
+  }
+}
+
+// A disablement ends in its own second, even if the device is cut off, and no sooner.
+spec fn ends_disablements_on_time(before: Panel, after: Panel, now: Int) -> Bool {
+  after.devices.size == before.devices.size and every at, device in before.devices {
+    after.devices[at].disabled_until
+      == if device.disabled_until is some(end) and now < end { some(end) } else { none }
+  }
+}
+
+spec fn moves_fires_on(before: Panel, after: Panel) -> Bool {
+  after.zones.size == before.zones.size and every id, zone in before.zones {
+    // Every fire comes a second nearer to its later stages.
+    (if zone.alarm is :fire(earlier) {
+      after.zones[id].alarm is :fire(later) and later.stage == min(earlier.stage + 1, max_delay)
+    })
+      // A stage of sound comes even if the fire was silenced before it.
+      and every action: Action, target: ZoneId {
+        if action.is_audible and zone.is_next_stage(action, target) {
+          not after.zones[id].is_silenced()
+        }
+      }
+  }
+}
+
+// A zone can't be kept waiting, whatever its detectors do. Its wait runs down, and ends in a fire
+// unless its detector is connected and has cleared.
+spec fn runs_waits_down(before: Panel, after: Panel) -> Bool {
+  after.has_same_site(before) and every id, zone in before.zones {
+    if zone.alarm is :waiting(wait) {
+      match after.zones[id].alarm {
+        :waiting(later) => wait.seconds_left > 1
+          and later.by == wait.by
+          and later.seconds_left == wait.seconds_left - 1
+        :fire(fire) => not fire.is_silenced
+        :normal => wait.seconds_left == 1
+          and after.wiring.reaches(wait.by)
+          and not after.devices[wait.by].kind.is_active()
+      }
+    }
+  }
+}
+
+// A detector's trip reaches its zone in the same second, or is kept if it's cut off. In a zone
+// that's waiting, it's a second opinion. A disablement that ends in smoke counts as a trip, and
+// smoke during one doesn't.
+spec fn takes_each_trip(before: Panel, after: Panel) -> Bool {
+  after.has_same_site(before) and every at, device in before.devices {
+    if after.devices[at].is_alarming() and not device.is_alarming() {
+      after.has_taken_alarm(at)
+        and if after.wiring.reaches(at) {
+          before.zones[device.zone].alarm is :normal or after.zones[device.zone].alarm is :fire(_)
+        }
+    }
+  }
+}
+
+// No fire begins without an enabled detector that shows smoke, unless a wait's own detector is cut
+// off.
+spec fn begins_no_fire_without_smoke(before: Panel, after: Panel) -> Bool {
+  after.has_same_site(before) and every id, zone in before.zones {
+    if zone.alarm is not :fire(_) and after.zones[id].alarm is :fire(_) {
+      (zone.alarm is :waiting(wait) and not after.wiring.reaches(wait.by))
+        or any at, device in after.devices {
+          device.zone == id and device.is_alarming() and after.wiring.reaches(at)
+        }
+    }
+  }
+}
+
+// Without a new alarm from an enabled device, a zone just follows its clock.
+spec fn ignores_disabled_smoke(before: Panel, after: Panel) -> Bool {
+  after.has_same_site(before) and every id, zone in before.zones {
+    later = after.zones[id]
+    after.hears_enabled_device(before, id) or match zone.alarm {
+      :normal => later.alarm is :normal
+      :waiting(wait) => later.alarm is not :fire(_)
+        or (wait.seconds_left == 1
+          and (after.devices[wait.by].kind.is_active() or not after.wiring.reaches(wait.by)))
+      :fire(fire) => not fire.is_silenced or later.is_silenced() or zone.is_about_to_sound()
+    }
   }
 }
