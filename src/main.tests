@@ -293,3 +293,11 @@ test "a caller that stops in mid-line is closed after a minute, and that line do
     expect send("b", "STATUS\n").contains("panel time 0 ")
   })
 }
+
+test "a watcher that sends an unknown command gets its events so far, and then only the refusal"
+    with scenarios {
+  with_server(() => {
+    heard = write_bytes("a", "WATCH 0\nDANCE\nACK\n", 1s)
+    expect heard.bytes() == "OK\nEVENT 1 0 started\nERR unknown-command\n" and heard.is_closed()
+  })
+}

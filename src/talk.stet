@@ -30,41 +30,25 @@ type Session {
   // slow watcher costs no memory and holds up nobody.
   watched: Int? = none,
 
-  unsent: Text = "",  // The replies to a burst of requests are sent together.
+  unsent: Text = "",      // Replies and events wait here, and only `send` takes them out.
+  is_over: Bool = false,  // What's unsent is the last that the caller gets.
 }
 
 pub fn handle_connection(edit connection: listener.Connection) {
   var session = Session {}
-  loop {
-    line = session.next_line(edit connection) else continue
-    reply = session.answer(protocol.parse(line)) catch refusal {
-      // A file that's piped in carries on past a bad line, and mustn't start with that line
-      // missing.
-      session.draft = none
-      session.unsent.add("ERR {refusal.message()}\n")
-
-      // The client may be speaking some other protocol.
-      if refusal is :unknown_command { return connection.send(session.unsent) }
-      continue
+  while not session.is_over {
+    if session.next_line(edit connection) is some(line) { session.add_reply(line) }
+    if session.is_watching() {
+      session.add_news()
+      connection.idle_timeout = forever  // It may only listen. TCP keepalive drops a dead one.
     }
 
-    session.unsent.add(reply)
+    session.send(edit connection)
   }
 }
 
-// Sends a watcher its news, and returns none if there's more before its next line has arrived.
-fn Session.next_line(edit self, edit connection: listener.Connection) -> List<u8>? {
-  if edit @watched is some(watched) {
-    events = shared_state.read(Shared, state => state.history.page_after(watched)) catch _ {
-      panic("WATCH checked the number")
-    }
-
-    if events.last() is some(last) { watched = last.number }
-    for event in events { @unsent.add("EVENT {event.line()}\n") }
-    connection.idle_timeout = forever  // It may only listen. TCP keepalive drops a dead one.
-  }
-
-  @send_replies(edit connection)
+// Returns none if a watcher has news before its next line has arrived.
+fn Session.next_line(self, edit connection: listener.Connection) -> List<u8>? {
   connection.mark_idle()  // A shutdown doesn't wait for a connection that is between requests.
   connection.read_line_or(max_line_size, event_added, () => @has_news()) catch :closed {
     // A watcher that has ended its input may still be reading, so it's brought up to date first.
@@ -73,27 +57,19 @@ fn Session.next_line(edit self, edit connection: listener.Connection) -> List<u8
   }
 }
 
-// Sends what's unsent, unless it can go with the reply to a request that has already arrived.
-fn Session.send_replies(edit self, edit connection: listener.Connection) {
-  // A shutdown may cancel this task, and then only the listener can send its last replies.
-  if listener.is_draining() { return connection.send(replace(edit @unsent, "")) }
+// ## Requests
 
-  has_next_line = connection.buffered().find('\n') is some(size) and size <= max_line_size
-  if @unsent.is_empty() or (has_next_line and @unsent.size < max_unsent_size) { return }
+fn Session.add_reply(edit self, line: [u8]) {
+  reply = @answer(protocol.parse(line)) catch refusal {
+    // A file that's piped in carries on past a bad line, and mustn't start with that line missing.
+    @draft = none
 
-  // This bypasses `connection.send`. Once that finds that the caller has gone, the connection reads
-  // no more, which would lose the requests that have already arrived.
-  replies = replace(edit @unsent, "")
-  outcome =
-    tasks.idle_write_timeout(options.write_timeout, () => Net.write(connection.socket, replies))
-  match outcome {
-    :sent | :closed => {}
-    :timed_out | :canceled | :malformed => fail listener.EndReason.aborted
+    // The client may be speaking some other protocol.
+    if refusal is :unknown_command { @is_over = true }
+    "ERR {refusal.message()}\n"
   }
-}
 
-fn Session.has_news(self) -> Bool {
-  @watched is some(watched) and shared_state.read(Shared, state => state.history.latest > watched)
+  @unsent.add(reply)
 }
 
 fn Session.answer(edit self, request: Request) -> Text {
@@ -123,6 +99,61 @@ fn listing(lines: [Text]) -> Text {
   var reply = "OK {lines.size}\n"
   for line in lines { reply.add("{line}\n") }
   reply
+}
+
+// ## Watching
+
+fn Session.is_watching(self) -> Bool { @watched is not none and not @is_over }
+
+fn Session.has_news(self) -> Bool {
+  @watched is some(watched) and shared_state.read(Shared, state => state.history.latest > watched)
+}
+
+// Adds the next page of events.
+fn Session.add_news(edit self) {
+  edit watched = @watched else return
+  events = shared_state.read(Shared, state => state.history.page_after(watched)) catch _ {
+    panic("WATCH checked the number")
+  }
+
+  if events.last() is some(last) { watched = last.number }
+  for event in events { @unsent.add("EVENT {event.line()}\n") }
+}
+
+// ## Sending
+
+// How what's unsent leaves.
+type Route =
+  // It waits for the reply to a request that has already arrived, so that a burst is sent together.
+  | later
+  // The usual way. It bypasses `connection.send`, after which a connection whose caller has gone
+  // reads no more, and so would lose the requests that have already arrived.
+  | socket
+  // For a session that's over, or that a shutdown may cancel. The listener then sends its last
+  // replies as it closes the connection.
+  | listener
+
+fn Session.route(self, connection: listener.Connection) -> Route {
+  if @is_over or listener.is_draining() { return :listener }
+  has_next_line = connection.buffered().find('\n') is some(size) and size <= max_line_size
+  if @unsent.is_empty() or (has_next_line and @unsent.size < max_unsent_size) { return :later }
+  :socket
+}
+
+fn Session.send(edit self, edit connection: listener.Connection) {
+  match @route(connection) {
+    :later => {}
+    :socket => write(connection.socket, replace(edit @unsent, ""))
+    :listener => connection.send(replace(edit @unsent, ""))
+  }
+}
+
+// A caller that has gone just misses the text. One that has stopped reading loses its session.
+fn write(socket: net.Conn, text: Str) {
+  match tasks.idle_write_timeout(options.write_timeout, () => Net.write(socket, text)) {
+    :sent | :closed => {}
+    :timed_out | :canceled | :malformed => fail listener.EndReason.aborted
+  }
 }
 
 // The listener calls this whenever a connection ends, unless handle_connection returned normally.
