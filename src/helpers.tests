@@ -1,16 +1,16 @@
 // Drives a Simulator by the protocol's own lines, without a network.
 import ./commands
+import ./history { Event }
 import ./protocol
 import ./simulator { Simulator }
 import ./site { Site }
 
-pub type Bench { pub simulator: Simulator = Simulator(), draft: Site? = none, seen: Int = 0 }
+pub type Bench { pub simulator: Simulator = Simulator(), draft: Site? = none }
 
-// Returns a bench that's running this site, with no news waiting.
+// Returns a bench that's running this site.
 pub fn Bench.new(site: Str) -> Bench {
   var bench = Bench {}
   bench.run("{site}\nSTART")
-  _ = bench.news()
   bench
 }
 
@@ -19,7 +19,7 @@ pub const sample_site: Str = embed "../banquet-hall.txt"
 // Returns a bench that's running the sample site, and has then run these lines.
 pub fn sample_after(lines: Str) -> Bench {
   var bench = Bench {}
-  _ = bench.after("{sample_site}\n{lines}")
+  bench.run("{sample_site}\n{lines}")
   bench
 }
 
@@ -44,24 +44,28 @@ pub fn Bench.run(edit self, lines: Str) {
 
 pub fn Bench.status(self) -> List<Text> { commands.look_up(@simulator, :status) }
 
-// Returns the events since the last call, apart from the buzzer's, which `is_buzzing` covers.
-pub fn Bench.news(edit self) -> List<Text> {
-  events = @simulator.history.page_after(@seen)
-  @seen = @simulator.history.latest
-  events.map(event => event.text).filter(text => not text.starts_with("buzzer"))
-}
-
 pub fn Bench.is_buzzing(self) -> Bool { @status()[0].ends_with("buzzer on") }
 
-// Runs the lines, and returns the events since the last look.
-pub fn Bench.after(edit self, lines: Str) -> List<Text> {
-  @run(lines)
-  @news()
+pub fn Bench.latest_event(self) -> Int { @simulator.history.latest }
+
+pub fn Bench.events_after(self, number: Int) -> List<Event> {
+  @simulator.history.page_after(number)
 }
 
-// Runs the lines, and returns just the events that they add, the buzzer's too, as `time text`.
-pub fn Bench.added_by(edit self, lines: Str) -> List<Text> {
-  latest = @simulator.history.latest
-  _ = @after(lines)
-  @simulator.history.page_after(latest).map(event => "{event.time} {event.text}")
+// Runs the lines, and returns each event that they add, as `time text`.
+pub fn Bench.timed_events(edit self, lines: Str) -> List<Text> {
+  latest = @latest_event()
+  @run(lines)
+  @events_after(latest).map(event => "{event.time} {event.text}")
+}
+
+// Runs the lines, and returns the text of each event that they add, apart from the buzzer's.
+pub fn Bench.events_without_buzzer(edit self, lines: Str) -> List<Text> {
+  latest = @latest_event()
+  @run(lines)
+  without_buzzer(@events_after(latest))
+}
+
+pub fn without_buzzer(events: [Event]) -> List<Text> {
+  events.map(event => event.text).filter(text => not text.starts_with("buzzer"))
 }

@@ -1,7 +1,7 @@
 // Compares the simulator with a slow model that shares none of its code. The model lives through
 // every second, walks the cable to each device, and keeps the times at which things happened.
 import random
-import ./helpers { Bench }
+import ./helpers { Bench, without_buzzer }
 
 const zone_names: List<Text> = ["hall", "foyer"]
 const waits = [40, 0]
@@ -346,6 +346,7 @@ test "the panel agrees with the model, and so does a monitor that only reads the
   may_disable = each(false, true)
   var rng = random.new(each(0..60)), model = Model {}, bench = Bench(site())
   var monitor = Map.of(model.status(), line => (subject(line), line))
+  var seen = bench.latest_event()
   for step in 0..400 {
     (line, is_allowed) = model.step(edit rng, may_disable)
     if is_allowed {
@@ -356,7 +357,8 @@ test "the panel agrees with the model, and so does a monitor that only reads the
       expect bench.run(line) fails :no_fire | :cause_remains(_)
     }
 
-    events = bench.news()
+    events = without_buzzer(bench.events_after(seen))
+    seen = bench.latest_event()
     expect events.filter(event => event.starts_with("kept")) == model.kept
     expect line.starts_with("ADVANCE") or events.map(event => place(event)).is_sorted()
     for event in events {
@@ -379,8 +381,7 @@ test "the panel agrees with the model, and so does a monitor that only reads the
 
 // The events after that number, with their times, apart from one sounder's.
 fn events_without(sounder: Str, bench: Bench, after: Int) -> List<Text> {
-  events = bench.simulator.history.page_after(after)
-  events
+  bench.events_after(after)
     .filter(event => subject(event.text) != "sounder {sounder}")
     .map(event => { "{event.time} {event.text}" })
 }
@@ -392,7 +393,7 @@ test "disabling a sounder changes no other event, and once it's over the sounder
   for _ in 0..400 {
     (line, is_allowed) = model.step(edit rng, may_disable: true)
     if not is_allowed { continue }
-    (latest, twins_latest) = (bench.simulator.history.latest, twin.simulator.history.latest)
+    (latest, twins_latest) = (bench.latest_event(), twin.latest_event())
     bench.run("{line}\nACK")
     if not line.starts_with("DISABLE {sounder} ") { twin.run("{line}\nACK") }
     expect events_without(sounder, bench, latest) == events_without(sounder, twin, twins_latest)

@@ -97,7 +97,7 @@ test "of two rows with one * each, the later wins" {
     ("EFFECT * evacuate foyer 2m\nEFFECT kitchen evacuate * 1m", 61),
   )
   var bench = Bench(sample_site.replace("\nSTART", "\n{rows}"))
-  events = bench.added_by("SMOKE range 6000\nADVANCE 5m")
+  events = bench.timed_events("SMOKE range 6000\nADVANCE 5m")
   expect events.has("1 sounder kitchen-bell kitchen evacuate")
   expect events.has("61 sounder ballroom-horn ballroom evacuate")
   expect events.has("{foyer_time} sounder foyer-bell foyer evacuate")

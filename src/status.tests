@@ -16,7 +16,7 @@ test "a repair names a press that was restored, though its zone names a later de
     """)
   bench.run("BREAK OUT exit\nBREAK bar bell\nPRESS exit\nRESTORE exit")
   bench.run("SMOKE bar 3000\nADVANCE 1s\nACK")
-  expect bench.added_by("REPAIR OUT exit") == [
+  expect bench.timed_events("REPAIR OUT exit") == [
     "1 loop break bar bell",
     "1 callpoint exit hall ready",
     "1 detector bar hall smoke",
@@ -30,8 +30,8 @@ test "a repair names a press that was restored, though its zone names a later de
 
 test "presses while cut off are named once, even if they change nothing in their zone" {
   var bench = sample_after("PRESS garden-exit\nRESTORE garden-exit\n{around_garden_exit}\nACK")
-  expect bench.added_by("PRESS garden-exit\nRESTORE garden-exit\n".repeat(2)).is_empty()
-  expect bench.added_by("REPAIR garden-exit servery") == [
+  expect bench.timed_events("PRESS garden-exit\nRESTORE garden-exit\n".repeat(2)).is_empty()
+  expect bench.timed_events("REPAIR garden-exit servery") == [
     "0 loop break ballroom-horn garden-exit",
     "0 callpoint garden-exit ballroom ready",
     "0 kept callpoint garden-exit ballroom",
@@ -39,16 +39,19 @@ test "presses while cut off are named once, even if they change nothing in their
   ]
 
   bench.run("BREAK garden-exit servery\nACK")
-  expect bench.added_by("REPAIR garden-exit servery")
+  expect bench.timed_events("REPAIR garden-exit servery")
     == ["0 loop break ballroom-horn garden-exit", "0 callpoint garden-exit ballroom ready"]
 }
 
 test "a kept alarm is named by the repair that connects its own device" {
   var bench = sample_after("BREAK OUT front-door\nBREAK stage ballroom-horn\nBREAK range extract")
-  bench.run("PRESS front-door\nSMOKE range 6000\nADVANCE 1s\nSMOKE range 0\nADVANCE 1m")
-  expect bench.after("REPAIR OUT front-door").filter(event => event.starts_with("kept"))
+  alarms = "PRESS front-door\nSMOKE range 6000\nADVANCE 1s\nSMOKE range 0\nADVANCE 1m"
+  expect bench.timed_events(alarms).is_empty()
+  expect bench.events_without_buzzer("REPAIR OUT front-door")
+      .filter(event => event.starts_with("kept"))
     == ["kept callpoint front-door foyer"]
-  expect bench.after("REPAIR stage ballroom-horn").filter(event => event.starts_with("kept"))
+  expect bench.events_without_buzzer("REPAIR stage ballroom-horn")
+      .filter(event => event.starts_with("kept"))
     == ["kept detector range kitchen"]
 }
 
@@ -56,7 +59,7 @@ test "a kept alarm is named by the repair that connects its own device" {
 
 test "mending one of two faults leaves the buzzer off" {
   var bench = sample_after("{two_breaks}\nACK")
-  expect bench.added_by("REPAIR range extract") == [
+  expect bench.timed_events("REPAIR range extract") == [
     "0 loop break OUT front-door",
     "0 callpoint front-door foyer ready",
     "0 detector dance-floor ballroom clear",
@@ -77,14 +80,14 @@ test "a repair never stops the buzzer" {
 
 test "a repair sounds it for a fault that wasn't shown before" {
   var bench = sample_after("{two_breaks}\nSHORT stage ballroom-horn\nACK")
-  events = bench.added_by("REPAIR range extract")
+  events = bench.timed_events("REPAIR range extract")
   expect events.first() == "0 loop break OUT front-door short stage ballroom-horn"
   expect events.last() == "0 buzzer on"
 }
 
 test "a repair sounds it for a call point that comes back pressed, whose zone stays silenced" {
   var bench = sample_after("PRESS garden-exit\nSILENCE\n{around_garden_exit}\nACK")
-  expect bench.added_by("REPAIR garden-exit servery") == [
+  expect bench.timed_events("REPAIR garden-exit servery") == [
     "0 loop break ballroom-horn garden-exit",
     "0 callpoint garden-exit ballroom pressed",
     "0 buzzer on",
@@ -98,7 +101,7 @@ test "a repair sounds it for a detector that comes back in smoke or dirty" {
     ("DUST range 0 5\nADVANCE 100h", "detector range kitchen clear dirty"),
   )
   var bench = sample_after("{cause}\nBREAK servery range\nBREAK range extract\nACK")
-  expect bench.after("REPAIR range extract") == ["loop break servery range", shown]
+  expect bench.events_without_buzzer("REPAIR range extract") == ["loop break servery range", shown]
   expect bench.is_buzzing()
 }
 
@@ -106,34 +109,35 @@ test "a repair sounds it for a detector that comes back in smoke or dirty" {
 
 test "a wait that runs out sounds the buzzer again" {
   var bench = sample_after("SMOKE stage 600\nADVANCE 5s\nACK")
-  expect bench.added_by("ADVANCE 2m").last() == "125 buzzer on"
+  expect bench.timed_events("ADVANCE 2m").last() == "125 buzzer on"
 }
 
 test "so does a second press of a restored call point" {
   var bench = sample_after("PRESS front-door\nRESTORE front-door\nACK")
-  expect bench.added_by("PRESS front-door")
+  expect bench.timed_events("PRESS front-door")
     == ["0 callpoint front-door foyer pressed", "0 buzzer on"]
 }
 
 test "so does a detector that trips again" {
   var bench = sample_after("SMOKE range 6000\nADVANCE 1s\nSMOKE range 0\nADVANCE 10s\nACK")
-  expect bench.added_by("SMOKE range 6000\nADVANCE 1s")
+  expect bench.timed_events("SMOKE range 6000\nADVANCE 1s")
     == ["12 detector range kitchen smoke", "12 buzzer on"]
 }
 
 test "so does a fault that changes its kind" {
   var bench = sample_after("{two_breaks}\nACK")
-  expect bench.added_by("SHORT range extract")
+  expect bench.timed_events("SHORT range extract")
     == ["0 loop break OUT front-door short range extract", "0 buzzer on"]
 }
 
 test "a call point that's still pressed is only news if pressing it again changes its zone" {
   var bench = sample_after("PRESS front-door\nACK")
-  expect bench.added_by("PRESS front-door").is_empty()
-  expect bench.added_by("SILENCE\nPRESS front-door").last() == "0 buzzer on"
+  expect bench.timed_events("PRESS front-door").is_empty()
+  expect bench.timed_events("SILENCE\nPRESS front-door").last() == "0 buzzer on"
 }
 
 test "a call point that's still pressed sounds the buzzer again if its zone named another device" {
   var bench = sample_after("PRESS garden-exit\nSMOKE stage 6000\nADVANCE 1s\nACK")
-  expect bench.added_by("PRESS garden-exit") == ["1 zone ballroom fire garden-exit", "1 buzzer on"]
+  expect bench.timed_events("PRESS garden-exit")
+    == ["1 zone ballroom fire garden-exit", "1 buzzer on"]
 }

@@ -21,11 +21,12 @@ test "one fault is reported between the right two, and every device still works"
   (verb, word) = each(("BREAK", "break"), ("SHORT", "short"))
   between = "{joints[at]} {joints[at + 1]}"
   var bench = Bench(ring), intact = Bench(ring)
-  expect bench.after("{verb} {between}") == ["loop {word} {between}"] and bench.is_buzzing()
+  expect bench.events_without_buzzer("{verb} {between}") == ["loop {word} {between}"]
+    and bench.is_buzzing()
 
   alarms = "SMOKE stage 300\nADVANCE 10s\nPRESS exit\nPRESS front"
-  expect bench.after(alarms) == intact.after(alarms)
-  expect bench.after("REPAIR {joints[at + 1]} {joints[at]}") == ["loop intact"]
+  expect bench.events_without_buzzer(alarms) == intact.events_without_buzzer(alarms)
+  expect bench.events_without_buzzer("REPAIR {joints[at + 1]} {joints[at]}") == ["loop intact"]
 }
 
 test "a fault has to be between neighbors" {
@@ -36,18 +37,19 @@ test "a fault has to be between neighbors" {
 
 test "a fault between two others can't be seen until one of those is repaired" {
   var bench = Bench(ring)
-  _ = bench.after("BREAK exit stage\nSHORT duct front")
+  bench.run("BREAK exit stage\nSHORT duct front")
   expect bench.status().has("loop break exit stage short duct front")
-  expect bench.after("BREAK servery bell").is_empty()
-  expect bench.after("REPAIR exit stage")[0] == "loop break servery bell short duct front"
+  expect bench.events_without_buzzer("BREAK servery bell").is_empty()
+  expect bench.events_without_buzzer("REPAIR exit stage")[0]
+    == "loop break servery bell short duct front"
 }
 
 // ## Devices that are cut off
 
 test "two faults name each device between them, and doors and dampers fail safe" {
   var bench = Bench(ring)
-  _ = bench.after("BREAK exit stage")
-  expect bench.after("SHORT front horn") == [
+  bench.run("BREAK exit stage")
+  expect bench.events_without_buzzer("SHORT front horn") == [
     "loop break exit stage short front horn",
     "detector stage hall unknown cut-off",
     "callpoint front foyer unknown cut-off",
@@ -55,15 +57,15 @@ test "two faults name each device between them, and doors and dampers fail safe"
     "sounder bell hall quiet cut-off",
     "damper duct foyer closed cut-off",
   ]
-  expect bench.after("PRESS exit")
+  expect bench.events_without_buzzer("PRESS exit")
     == ["callpoint exit hall pressed", "zone hall fire exit", "sounder horn foyer evacuate"]
-  expect bench.after("REPAIR exit stage").has("sounder bell hall evacuate")
+  expect bench.events_without_buzzer("REPAIR exit stage").has("sounder bell hall evacuate")
 }
 
 test "two faults can leave a press with no sounder, and no other stands in" {
   var bench = Bench(ring.replace("* evacuate *", "hall evacuate hall\nEFFECT foyer evacuate foyer"))
   bench.run("BREAK servery bell\nBREAK bell duct\nACK")
-  expect bench.added_by("PRESS exit")
+  expect bench.timed_events("PRESS exit")
     == ["0 callpoint exit hall pressed", "0 zone hall fire exit", "0 buzzer on"]
 }
 
@@ -76,16 +78,16 @@ test "an alarm from a device that's cut off is heard as soon as it's connected" 
     ("SMOKE stage 300\nADVANCE 1m\nSMOKE stage 0\nDUST stage 0\nADVANCE 30d\nRESET", "stage"),
   )
   var bench = Bench(ring)
-  _ = bench.after("BREAK OUT exit\nBREAK stage servery")
-  expect bench.after(alarm).all(event => event == "reset")
+  bench.run("BREAK OUT exit\nBREAK stage servery")
+  expect bench.events_without_buzzer(alarm).all(event => event == "reset")
   expect bench.run("SITE attic\nSTART") fails :cause_remains([named]) and named == by
-  expect bench.after("REPAIR OUT exit").has("zone hall fire {by}")
+  expect bench.events_without_buzzer("REPAIR OUT exit").has("zone hall fire {by}")
 }
 
 test "of the alarms that a repair brings in, a zone names the last on the loop" {
   var bench = Bench("{ring}\nCONFIRM hall 1m")
   bench.run("BREAK OUT exit\nBREAK stage servery\nSMOKE stage 300\nADVANCE 1m\nPRESS exit")
-  news = bench.after("RESTORE exit\nREPAIR OUT exit")
+  news = bench.events_without_buzzer("RESTORE exit\nREPAIR OUT exit")
   expect news.has("zone hall fire stage") and news.has("sounder bell hall evacuate")
 }
 
@@ -101,14 +103,15 @@ test "cutting off the cause doesn't allow a reset" {
   var bench = Bench(ring)
   bench.run("PRESS exit\nBREAK OUT exit\nBREAK exit stage\nRESTORE exit")
   expect bench.run("RESET") fails :cause_remains(["exit"])
-  expect bench.after("REPAIR OUT exit\nRESET").has("zone hall normal")
+  expect bench.events_without_buzzer("REPAIR OUT exit\nRESET").has("zone hall normal")
 }
 
 test "a cut-off input holds off a reset with no cause, but only if its own zone has an alarm" {
   var bench = Bench(ring)
   bench.run("PRESS exit\nRESTORE exit\nBREAK exit stage\nBREAK horn RETURN")
   expect bench.run("RESET") fails :cause_remains(["stage"])
-  expect bench.after("BREAK stage servery\nREPAIR exit stage\nRESET").has("zone hall normal")
+  expect bench.events_without_buzzer("BREAK stage servery\nREPAIR exit stage\nRESET")
+    .has("zone hall normal")
 }
 
 test "smoke that hasn't tripped its detector holds off the reset of another zone" {
@@ -121,7 +124,7 @@ test "smoke that hasn't tripped its detector holds off the reset of another zone
 test "a wait ends in a fire if its detector has been cut off" {
   var bench = Bench("{ring}\nCONFIRM hall 1m")
   bench.run("SMOKE stage 300\nADVANCE 10s\nBREAK exit stage\nBREAK stage servery\nSMOKE stage 0")
-  expect bench.after("ADVANCE 1m").has("zone hall fire stage")
+  expect bench.events_without_buzzer("ADVANCE 1m").has("zone hall fire stage")
 }
 
 test "a repair doesn't sound an alarm again that was heard and silenced" {
@@ -132,6 +135,6 @@ test "a repair doesn't sound an alarm again that was heard and silenced" {
 
 test "a loop with no devices has its fault between the two terminals" {
   var bench = Bench("SITE a")
-  expect bench.added_by("SHORT RETURN OUT") == ["0 loop short OUT RETURN", "0 buzzer on"]
-  expect bench.added_by("REPAIR OUT RETURN") == ["0 loop intact"]
+  expect bench.timed_events("SHORT RETURN OUT") == ["0 loop short OUT RETURN", "0 buzzer on"]
+  expect bench.timed_events("REPAIR OUT RETURN") == ["0 loop intact"]
 }
