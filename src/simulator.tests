@@ -56,9 +56,9 @@ type Area { state: Text = "normal", by: Int = 0, since: Int = 0, is_manual: Bool
 type Model {
   now: Int = 0,
   is_buzzing: Bool = false,
-  inputs: List<Input> = List.filled(9, Input {}),
-  areas: List<Area> = List.filled(2, Area {}),
-  cable: List<Text> = List.filled(10, ""),  // Each is "", "break" or "short".
+  inputs: List<Input> = List.filled(wired.size, Input {}),
+  areas: List<Area> = List.filled(zone_names.size, Area {}),
+  cable: List<Text> = List.filled(wired.size + 1, ""),  // Each is "", "break" or "short".
   disabled: Map<Int, Int> = Map(),  // When each disabled device's time is up.
   presses: Set<Int> = Set(),  // The zones of the presses since the last SILENCE or RESET.
   kept: List<Text> = [],  // The events for the alarms that the last step brought in.
@@ -87,7 +87,7 @@ fn Model.listen(edit self) {
 
 fn Model.tick(edit self) {
   @now += 1
-  for zone in 0..2 {
+  for zone in 0..zone_names.size {
     Area { state, since, is_manual, .. } = @areas[zone]
     if state == "silenced" and not is_manual {
       for (cause, action, _, delay) in rows {
@@ -113,12 +113,12 @@ fn Model.tick(edit self) {
     }
   }
 
-  for at in 0..9 {
+  for at in 0..wired.size {
     if @disabled.get(at) == @now { @enable(at) }
   }
 
   @listen()
-  for zone in 0..2 {
+  for zone in 0..zone_names.size {
     Area { state, by, since, .. } = @areas[zone]
     if state == "waiting" and @now == since + waits[zone] {
       is_fire = @inputs[by].is_on or not @is_connected(by)
@@ -144,7 +144,7 @@ fn Model.is_sounded_by_press(self, target: Int) -> Bool {
 }
 
 fn joint(at: Int) -> Text {
-  if at < 0 { "OUT" } else if at == 9 { "RETURN" } else { wired[at].1 }
+  if at < 0 { "OUT" } else if at == wired.size { "RETURN" } else { wired[at].1 }
 }
 
 // The faults that the loop's line shows.
@@ -196,22 +196,59 @@ fn Model.device_state(self, at: Int) -> Text {
   "{state}{until}{if is_lost { " cut-off" } else { "" }}"
 }
 
+// The kinds of step, and how often each is taken.
+table Step | weight: Int {
+  smoke    | 10
+  dust     | 1
+  press    | 1
+  restore  | 4
+  cable    | 5
+  silence  | 3
+  reset    | 6
+  advance  | 10
+  disable  | 6
+  enable   | 2
+}
+
+fn pick<T: Copy>(edit rng: random.Rng, choices: [T]) -> T { choices[rng.below(choices.size)] }
+
+fn pick_step(edit rng: random.Rng, may_disable: Bool) -> Step {
+  steps = Step.all.filter(step => may_disable or step is not :disable | :enable)
+  pick(edit rng, steps.flat_map(step => List.filled(step.weight, step)))
+}
+
+// A device's place on the loop. It's also the number of the segment that leads to it, or to RETURN.
+fn position(name: Str) -> Int {
+  if name == "RETURN" { return wired.size }
+  wired.find_where(device => device.1 == name) else panic("the site has that device")
+}
+
+// Returns the words that name a device or a zone, and the devices that they stand for.
+fn pick_target(edit rng: random.Rng) -> (Text, List<Int>) {
+  target = pick(edit rng, wired.map(device => device.1) + ["ZONE hall", "ZONE hall", "ZONE foyer"])
+  match target {
+    "ZONE hall" => (target, [position("stage"), position("floor")])
+    "ZONE foyer" => (target, [position("lobby")])
+    else => (target, [position(target)])
+  }
+}
+
 // Takes a random step. Returns its line, and whether the panel has to accept it.
 fn Model.step(edit self, edit rng: random.Rng, may_disable: Bool) -> (Text, Bool) {
-  detector = [0, 4, 5][rng.below(3)]
-  call_point = [2, 8][rng.below(2)]
-  segment = [0, 1, 3, 5, 9][rng.below(5)]
-  level = [0, 0, 0, 0, 0, 295, 300, 3000][rng.below(8)]
+  detector = position(pick(edit rng, ["stage", "floor", "lobby"]))
+  call_point = position(pick(edit rng, ["exit", "front"]))
+  segment = position(pick(edit rng, ["stage", "bell", "main", "lobby", "RETURN"]))
+  level = pick(edit rng, [0, 0, 0, 0, 0, 295, 300, 3000])
   @kept = []
-  line: Text = match rng.below(if may_disable { 48 } else { 40 }) {
-    0..=9 => {
+  line: Text = match pick_step(edit rng, may_disable) {
+    :smoke => {
       edit input = @inputs[detector]
       input.smoke = level
       input.allowance = min(input.allowance, level + input.dust)
       "SMOKE {wired[detector].1} {level}"
     }
-    10 => {
-      growth = [0, 5, 150][rng.below(3)]
+    :dust => {
+      growth = pick(edit rng, [0, 5, 150])
       edit input = @inputs[detector]
       input = Input {
         ..input,
@@ -222,36 +259,36 @@ fn Model.step(edit self, edit rng: random.Rng, may_disable: Bool) -> (Text, Bool
 
       "DUST {wired[detector].1} {level / 10} {growth}"
     }
-    11 => {
+    :press => {
       area = @areas[wired[call_point].2]
       is_repeat =
         @device_state(call_point) == "pressed" and area.state == "fire" and area.by == call_point
       @inputs[call_point] = Input { is_on: true, is_kept: not is_repeat }
       "PRESS {wired[call_point].1}"
     }
-    12..=15 => {
+    :restore => {
       @inputs[call_point].is_on = false
       "RESTORE {wired[call_point].1}"
     }
-    16..=20 => {
-      @set_cable(segment, ["", "", "", "", "break", "short"][rng.below(6)])
+    :cable => {
+      @set_cable(segment, pick(edit rng, ["", "", "", "", "break", "short"]))
       verb: Text = if @cable[segment] == "" { "REPAIR" } else { @cable[segment].upper_ascii() }
       "{verb} {joint(segment - 1)} {joint(segment)}"
     }
-    21..=23 => return ("SILENCE", @silence())
-    24..=29 => return ("RESET", @reset())
-    40..=45 => {
+    :silence => return ("SILENCE", @silence())
+    :reset => return ("RESET", @reset())
+    :disable => {
       (target, devices) = pick_target(edit rng)
-      seconds = [1, 2, 10, 15, 40, 90, 2000, 4000][rng.below(8)]
+      seconds = pick(edit rng, [1, 2, 10, 15, 40, 90, 2000, 4000])
       return ("DISABLE {target} {seconds}s", @disable(devices, seconds))
     }
-    46..=47 => {
+    :enable => {
       (target, devices) = pick_target(edit rng)
       for at in devices { @enable(at) }
       "ENABLE {target}"
     }
-    else => {
-      seconds = [1, 2, 5, 10, 10, 15, 30, 40, 2000][rng.below(9)]
+    :advance => {
+      seconds = pick(edit rng, [1, 2, 5, 10, 10, 15, 30, 40, 2000])
       for _ in 0..seconds { @tick() }
       "ADVANCE {seconds}s"
     }
@@ -259,15 +296,6 @@ fn Model.step(edit self, edit rng: random.Rng, may_disable: Bool) -> (Text, Bool
 
   @listen()
   (line, true)
-}
-
-// Returns the words that name a device or a zone, and the devices that they stand for.
-fn pick_target(edit rng: random.Rng) -> (Text, List<Int>) {
-  match rng.below(12) {
-    9 | 10 => ("ZONE hall", [0, 4])
-    11 => ("ZONE foyer", [5])
-    at => (wired[at].1, [at])
-  }
 }
 
 fn Model.disable(edit self, devices: [Int], seconds: Int) -> Bool {
@@ -320,7 +348,7 @@ fn Model.reset(edit self) -> Bool {
     }
   }
 
-  @areas = List.filled(2, Area {})
+  @areas = List.filled(zone_names.size, Area {})
   @presses = Set()
   true
 }
