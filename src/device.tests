@@ -2,6 +2,17 @@
 import ./helpers { Bench, sample_after, sample_site }
 
 const kitchen_fire = "SMOKE range 6000\nADVANCE 1s"
+const three_buildings = """
+  SITE hall annex shed
+  CALLPOINT exit hall
+  DETECTOR bar annex
+  SOUNDER bell hall
+  SOUNDER horn annex
+  SOUNDER gong shed
+  EFFECT hall evacuate hall
+  EFFECT hall alert annex 5m
+  EFFECT annex evacuate *
+  """
 const around_stage = "BREAK dance-floor stage\nBREAK stage ballroom-horn"
 
 // ## Doors and dampers
@@ -11,14 +22,11 @@ test "a disabled damper stays open in a fire, and closes when its time is up" {
   expect bench.status().has("zone kitchen fire range")
   expect bench.status().has("door servery kitchen released")
   expect bench.status().has("damper extract kitchen open disabled-until 60")
-  expect bench.run("DISABLE servery 1m") fails :in_alarm
   expect bench.timed_events("ADVANCE 59s") == ["60 damper extract kitchen closed"]
-  expect bench.run("DISABLE extract 1m") fails :in_alarm
 }
 
-test "a door can't be held for longer in a fire, and ENABLE releases it without the buzzer" {
+test "ENABLE releases a door in a fire, without the buzzer" {
   var bench = sample_after("DISABLE servery 1m\n{kitchen_fire}\nACK")
-  expect bench.run("DISABLE servery 1h") fails :in_alarm
   expect bench.timed_events("ENABLE servery") == ["1 door servery kitchen released"]
   expect bench.timed_events("ENABLE servery").is_empty()
 }
@@ -28,9 +36,6 @@ test "a disabled door that's cut off is released, and its time still runs out" {
   expect bench.status().has("door servery kitchen released disabled-until 60 cut-off")
   expect bench.run("DISABLE servery 1h") fails :cut_off(["servery"])
   expect bench.timed_events("ADVANCE 1h") == ["60 door servery kitchen released cut-off"]
-
-  // Being cut off comes before the alarm.
-  expect bench.run("PRESS front-door\nDISABLE servery 1h") fails :cut_off(["servery"])
 }
 
 test "each disablement ends in its own second, which is the last one that it was given" {
@@ -259,14 +264,11 @@ test "a detector can be tried quietly, and a reset leaves the sounders disabled"
   ]
 }
 
-test "a sounder's disablement runs on in a fire, but none can be begun or moved" {
+test "a sounder's disablement runs on in a fire, and the fire sounds it when its time is up" {
   var bench = sample_after("DISABLE kitchen-bell 1m\n{kitchen_fire}")
   expect bench.status().has("sounder foyer-bell foyer alert")
   expect bench.status().has("sounder kitchen-bell kitchen quiet disabled-until 60")
-  expect bench.run("DISABLE foyer-bell 1m") fails :in_alarm
-  expect bench.run("DISABLE kitchen-bell {each("1s", "2m")}") fails :in_alarm
   expect bench.timed_events("ADVANCE 2m") == ["60 sounder kitchen-bell kitchen evacuate"]
-  expect bench.run("DISABLE kitchen-bell 1m") fails :in_alarm
 }
 
 test "a sounder that's enabled in a fire joins it at its stage, without the buzzer" {
@@ -308,6 +310,39 @@ test "a zone doesn't cover its sounders, and START enables them" {
 
 // ## No output is disabled during an alarm
 
+test "no output's disablement can be begun, shortened or lengthened during any kind of alarm" {
+  alarm = each(
+    "SMOKE stage 600\nADVANCE 5s",
+    kitchen_fire,
+    "{kitchen_fire}\nACK",
+    "{kitchen_fire}\nADVANCE 59s",  // A minute's disablement has just run out.
+    "{kitchen_fire}\nADVANCE 2m",
+    "PRESS garden-exit",
+    "SMOKE stage 600\nADVANCE 5s\nPRESS garden-exit",
+    "SMOKE stage 600\nADVANCE 20m\nSILENCE\nPRESS garden-exit",
+  )
+  before =
+    each("", "DISABLE extract 1m", "DISABLE servery 1m", "DISABLE kitchen-bell 1m", no_sounders)
+  var bench = sample_after("{before}\n{alarm}")
+  for output in ["foyer-bell", "kitchen-bell", "servery", "extract"] {
+    for time in ["1s", "1m", "2m", "1h", "2h"] {
+      expect bench.run("DISABLE {output} {time}") fails :in_alarm
+    }
+  }
+}
+
+test "an alarm stops a sounder from being disabled, whether or not it sounds that one" {
+  var bench = Bench(three_buildings)
+  bench.run("DISABLE horn 1h\nDISABLE gong 1h\nSMOKE bar 3000\nADVANCE 1s\nPRESS exit")
+  expect bench.run("DISABLE {each("horn", "gong")} 2h") fails :in_alarm
+}
+
+test "an output that's cut off during an alarm is refused as cut off" {
+  var bench = sample_after("DISABLE servery 1m\nBREAK garden-exit servery\nBREAK servery range")
+  bench.run("ADVANCE 1h\nPRESS front-door")
+  expect bench.run("DISABLE servery 1h") fails :cut_off(["servery"])
+}
+
 test "a silenced fire doesn't let an output be disabled, so a later alarm still operates it" {
   var bench = sample_after("PRESS front-door\nSILENCE")
   before = bench.status()
@@ -328,6 +363,17 @@ test "a wait stops a door from being disabled for longer, until its zone is norm
     == ["1 door ballroom-doors ballroom held disabled-until 86401"]
 }
 
+test "an alarm that's only kept doesn't stop an output from being disabled" {
+  var bench = sample_after("BREAK OUT front-door\nBREAK front-door foyer-bell")
+  bench.run("PRESS front-door\nRESTORE front-door\nACK")
+  bench.run("DISABLE kitchen-bell 1h\nDISABLE servery 1h\nREPAIR OUT front-door")
+  status = bench.status()
+  expect status[0] == "panel time 0 event 33 buzzer on"
+  expect status.has("zone foyer fire front-door")
+  expect status.has("sounder kitchen-bell kitchen evacuate disabled-until 3600")
+  expect status.has("door servery kitchen held disabled-until 3600")
+}
+
 // ## A call point still sounds a disabled sounder
 
 // What each sounder shows, in the loop's order.
@@ -341,7 +387,6 @@ test "a press sounds disabled sounders at once, whatever smoke came before" {
   var bench = sample_after("{no_sounders}\n{before}\nPRESS garden-exit")
   expect sounds(bench) == "evacuate evacuate evacuate"
   expect bench.status().has("sounder foyer-bell foyer evacuate disabled-until 3600")
-  expect bench.run("DISABLE foyer-bell 2h") fails :in_alarm
 }
 
 test "a press goes on sounding them until SILENCE or RESET, though its zone names a detector" {
@@ -375,21 +420,9 @@ test "a kept press sounds them at its repair, though a kept trip is heard after 
 }
 
 test "a press sounds only the disabled sounders in its own row of the table" {
-  var bench = Bench("""
-    SITE hall annex shed
-    CALLPOINT exit hall
-    DETECTOR bar annex
-    SOUNDER bell hall
-    SOUNDER horn annex
-    SOUNDER gong shed
-    EFFECT hall evacuate hall
-    EFFECT hall alert annex 5m
-    EFFECT annex evacuate *
-    """)
+  var bench = Bench(three_buildings)
   bench.run("DISABLE horn 1h\nDISABLE gong 1h\nSMOKE bar 3000\nADVANCE 1s\nPRESS exit")
   expect sounds(bench) == "evacuate evacuate quiet"
-  expect bench.run("DISABLE horn 2h") fails :in_alarm
-  expect bench.run("DISABLE gong 2h") fails :in_alarm
   bench.run("ENABLE horn")
   expect sounds(bench) == "evacuate evacuate quiet"
 }
@@ -453,17 +486,6 @@ test "whatever the table, a disabled sounder is as an enabled one for a press, a
         == if is_pressed_for { sounds(twin).words().get(at) } else { "quiet" }
     }
   }
-}
-
-test "an alarm that's only kept doesn't stop an output from being disabled" {
-  var bench = sample_after("BREAK OUT front-door\nBREAK front-door foyer-bell")
-  bench.run("PRESS front-door\nRESTORE front-door\nACK")
-  bench.run("DISABLE kitchen-bell 1h\nDISABLE servery 1h\nREPAIR OUT front-door")
-  status = bench.status()
-  expect status[0] == "panel time 0 event 33 buzzer on"
-  expect status.has("zone foyer fire front-door")
-  expect status.has("sounder kitchen-bell kitchen evacuate disabled-until 3600")
-  expect status.has("door servery kitchen held disabled-until 3600")
 }
 
 test "a device that has its zone's name is disabled apart from that zone" {
