@@ -16,6 +16,11 @@ pub fn Bench.new(site: Str) -> Bench {
 
 pub const sample_site: Str = embed "../banquet-hall.txt"
 
+// Lines for the sample site.
+pub const kitchen_fire = "SMOKE range 6000\nADVANCE 1s"
+pub const around_stage = "BREAK dance-floor stage\nBREAK stage ballroom-horn"
+pub const no_sounders = "DISABLE foyer-bell 1h\nDISABLE ballroom-horn 1h\nDISABLE kitchen-bell 1h"
+
 // Returns a bench that's running the sample site, and has then run these lines.
 pub fn sample_after(lines: Str) -> Bench {
   var bench = Bench {}
@@ -69,3 +74,17 @@ pub fn Bench.events_without_buzzer(edit self, lines: Str) -> List<Text> {
 pub fn without_buzzer(events: [Event]) -> List<Text> {
   events.map(event => event.text).filter(text => not text.starts_with("buzzer"))
 }
+
+// ## Other sites
+
+pub const three_buildings = """
+  SITE hall annex shed
+  CALLPOINT exit hall
+  DETECTOR bar annex
+  SOUNDER bell hall
+  SOUNDER horn annex
+  SOUNDER gong shed
+  EFFECT hall evacuate hall
+  EFFECT hall alert annex 5m
+  EFFECT annex evacuate *
+  """
