@@ -19,6 +19,7 @@ pub const sample_site: Str = embed "../banquet-hall.txt"
 // Lines for the sample site.
 pub const kitchen_fire = "SMOKE range 6000\nADVANCE 1s"
 pub const around_stage = "BREAK dance-floor stage\nBREAK stage ballroom-horn"
+pub const around_garden_exit = "BREAK ballroom-horn garden-exit\nBREAK garden-exit servery"
 pub const no_sounders = "DISABLE foyer-bell 1h\nDISABLE ballroom-horn 1h\nDISABLE kitchen-bell 1h"
 
 // Returns a bench that's running the sample site, and has then run these lines.
@@ -87,4 +88,33 @@ pub const three_buildings = """
   EFFECT hall evacuate hall
   EFFECT hall alert annex 5m
   EFFECT annex evacuate *
+  """
+
+pub const venue = """
+  SITE hall kitchen
+  CALLPOINT exit hall
+  SOUNDER bell hall
+  DOOR servery hall
+  CALLPOINT back kitchen
+  SOUNDER horn kitchen
+  DAMPER duct kitchen
+  DETECTOR stage hall
+  DETECTOR range kitchen 600
+  EFFECT hall evacuate hall
+  EFFECT kitchen evacuate kitchen
+  EFFECT * alert *
+  EFFECT * release hall
+  EFFECT kitchen close kitchen
+  """
+
+pub const ring = """
+  SITE hall foyer
+  CALLPOINT exit hall
+  DETECTOR stage hall
+  DOOR servery hall
+  SOUNDER bell hall
+  DAMPER duct foyer
+  CALLPOINT front foyer
+  SOUNDER horn foyer
+  EFFECT * evacuate *
   """

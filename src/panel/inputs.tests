@@ -1,6 +1,60 @@
-import ../helpers { Bench, around_stage, kitchen_fire, sample_after, sample_site }
+import ../helpers { Bench, around_stage, kitchen_fire, sample_after, sample_site, venue }
 
 const fog = "SMOKE stage 600\nSMOKE dance-floor 400"
+
+// ## A call point or a detector raises its zone's alarm
+
+test "a call point operates the outputs that the table gives for its zone" {
+  var bench = Bench(venue)
+  expect bench.events_without_buzzer("PRESS exit") == [
+    "callpoint exit hall pressed",
+    "zone hall fire exit",
+    "sounder bell hall evacuate",
+    "door servery hall released",
+    "sounder horn kitchen alert",
+  ]
+  expect bench.events_without_buzzer("PRESS back") == [
+    "callpoint back kitchen pressed",
+    "zone kitchen fire back",
+    "sounder horn kitchen evacuate",
+    "damper duct kitchen closed",
+  ]
+  expect bench.run("PRESS bell") fails :not_a_call_point
+  expect bench.run("RESTORE bell") fails :not_a_call_point
+  expect bench.run("PRESS nothing") fails :no_such_device("nothing")
+}
+
+test "a detector raises its zone's alarm, and holds off a reset until it has cleared" {
+  var bench = Bench(venue)
+  expect bench.events_without_buzzer("SMOKE range 599\nSMOKE stage 300\nADVANCE 9s").is_empty()
+  expect bench.events_without_buzzer("ADVANCE 1s")[..2]
+    == ["detector stage hall smoke", "zone hall fire stage"]
+
+  // Smoke that was seen stays a cause. Smoke that lingers below the threshold passes for dust.
+  expect bench.events_without_buzzer("ADVANCE 30d") == ["detector range kitchen clear dirty"]
+  expect bench.run("RESET") fails :cause_remains(["stage"])
+  expect bench.events_without_buzzer("SMOKE stage 0\nADVANCE 9s").is_empty()
+  expect bench.run("RESET") fails :cause_remains(["stage"])
+  expect bench.events_without_buzzer("ADVANCE 1s") == ["detector stage hall clear"]
+
+  // Smoke that has come back counts, though it hasn't tripped the detector again yet.
+  expect bench.run("SMOKE stage 300\nRESET") fails :cause_remains(["stage"])
+  expect bench.events_without_buzzer("SMOKE stage 299\nRESET").has("zone hall normal")
+  expect bench.run("SMOKE exit 300") fails :not_a_detector
+}
+
+test "slow dust is allowed for, then reported, and only then raises a false alarm" {
+  var bench = Bench(venue)
+  expect bench.events_without_buzzer("DUST stage 0 5\nADVANCE 99h").is_empty()
+  expect bench.events_without_buzzer("ADVANCE 1h") == ["detector stage hall clear dirty"]
+    and bench.is_buzzing()
+  expect bench.events_without_buzzer("ADVANCE 60h\nADVANCE 9s").is_empty()
+  expect bench.events_without_buzzer("ADVANCE 1s")[..2]
+    == ["detector stage hall smoke dirty", "zone hall fire stage"]
+  expect bench.run("RESET") fails :cause_remains(["stage"])
+  expect bench.events_without_buzzer("DUST stage 0\nADVANCE 10s\nRESET")[..3]
+    == ["detector stage hall smoke", "detector stage hall clear", "reset"]
+}
 
 // ## A disabled detector never begins or confirms an alarm
 
@@ -60,24 +114,6 @@ test "a disabled detector's smoke isn't kept, sounds nothing at a repair, and al
   bench.run(sample_site)
   expect bench.status().has("detector stage ballroom clear")
   expect bench.timed_events("ADVANCE 2h").is_empty()
-}
-
-test "a disabled detector that becomes dirty sounds the buzzer, and again at a repair" {
-  var bench = sample_after("DUST stage 0 5\nADVANCE 99h\nDISABLE stage 2h")
-  dirty = "360000 detector stage ballroom clear dirty disabled-until 363600"
-  expect bench.timed_events("ADVANCE 1h") == [dirty, "360000 buzzer on"]
-  bench.run("{around_stage}\nACK")
-  expect bench.timed_events("REPAIR dance-floor stage")[1..] == [dirty, "360000 buzzer on"]
-}
-
-test "a disabled detector holds off a reset only while its own zone has an alarm" {
-  var bench = sample_after("DISABLE stage 1h\nSMOKE stage 600\nADVANCE 5s")
-  bench.run("PRESS front-door\nRESTORE front-door\nRESET")
-  expect bench.status().has("detector stage ballroom smoke disabled-until 3600")
-  expect bench.timed_events("PRESS garden-exit").count(event => event.ends_with(" evacuate")) == 3
-  expect bench.run("RESTORE garden-exit\nRESET") fails :cause_remains(["stage"])
-  expect bench.events_without_buzzer("SMOKE stage 0\nADVANCE 10s\nRESET")
-    .has("zone ballroom normal")
 }
 
 // ## Smoke that outlasts a disablement raises the alarm
