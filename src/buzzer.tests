@@ -23,19 +23,19 @@ test "a wait that runs out sounds the buzzer again" {
   expect bench.timed_events("ADVANCE 2m").last() == "125 buzzer on"
 }
 
-test "so does a second press of a restored call point" {
+test "a second press of a restored call point sounds the buzzer again" {
   var bench = sample_after("PRESS front-door\nRESTORE front-door\nACK")
   expect bench.timed_events("PRESS front-door")
     == ["0 callpoint front-door foyer pressed", "0 buzzer on"]
 }
 
-test "so does a detector that trips again" {
+test "a detector that trips again sounds the buzzer again" {
   var bench = sample_after("SMOKE range 6000\nADVANCE 1s\nSMOKE range 0\nADVANCE 10s\nACK")
   expect bench.timed_events("SMOKE range 6000\nADVANCE 1s")
     == ["12 detector range kitchen smoke", "12 buzzer on"]
 }
 
-test "so does a fault that changes its kind" {
+test "a fault that changes its kind sounds the buzzer again" {
   var bench = sample_after("{two_breaks}\nACK")
   expect bench.timed_events("SHORT range extract")
     == ["0 loop break OUT front-door short range extract", "0 buzzer on"]
@@ -92,14 +92,14 @@ test "a repair never stops the buzzer" {
   expect sample_after("{two_breaks}\nREPAIR range extract\nREPAIR OUT front-door").is_buzzing()
 }
 
-test "a repair sounds it for a fault that wasn't shown before" {
+test "a repair sounds the buzzer for a fault that wasn't shown before" {
   var bench = sample_after("{two_breaks}\nSHORT stage ballroom-horn\nACK")
   events = bench.timed_events("REPAIR range extract")
   expect events.first() == "0 loop break OUT front-door short stage ballroom-horn"
   expect events.last() == "0 buzzer on"
 }
 
-test "a repair sounds it for a call point that comes back pressed, whose zone stays silenced" {
+test "a repair sounds the buzzer for a call point that comes back pressed, but ends no silence" {
   var bench = sample_after("PRESS garden-exit\nSILENCE\n{around_garden_exit}\nACK")
   expect bench.timed_events("REPAIR garden-exit servery") == [
     "0 loop break ballroom-horn garden-exit",
@@ -109,7 +109,7 @@ test "a repair sounds it for a call point that comes back pressed, whose zone st
   expect bench.status().has("zone ballroom silenced garden-exit")
 }
 
-test "a repair sounds it for a detector that comes back in smoke or dirty" {
+test "a repair sounds the buzzer for a detector that comes back in smoke or dirty" {
   (cause, shown) = each(
     ("SMOKE range 6000\nADVANCE 1s", "detector range kitchen smoke"),
     ("DUST range 0 5\nADVANCE 100h", "detector range kitchen clear dirty"),

@@ -369,7 +369,7 @@ fn place(event: Str) -> Int {
   }
 }
 
-// A walk is too short for a detector to use up its allowance, so panel.tests covers that.
+// A walk is too short for a detector to use up its allowance, so panel/inputs.tests covers that.
 test "the panel agrees with the model, and so does a monitor that only reads the history" {
   may_disable = each(false, true)
   var rng = random.new(each(0..60)), model = Model {}, bench = Bench(site())

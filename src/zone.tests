@@ -131,7 +131,7 @@ test "silencing another zone doesn't touch a wait" {
     == ["zone foyer fire lobby", "sounder horn foyer evacuate"]
 }
 
-test "nor does it cancel the evacuation of a zone that's in fire, and hasn't sounded yet" {
+test "silencing doesn't cancel the evacuation of a zone that's in fire, and hasn't sounded yet" {
   var bench = Bench("{staged}\nDETECTOR lobby foyer")
   bench.run("PRESS exit\n{smoke("lobby")}\nSILENCE")
   expect bench.events_without_buzzer("ADVANCE 119s").is_empty()

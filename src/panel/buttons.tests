@@ -23,7 +23,7 @@ test "a later alarm from another zone sounds the very sounders that were silence
     == ["sounder bell hall evacuate", "sounder horn kitchen alert"]
 }
 
-test "so does a new alarm from the silenced zone" {
+test "a new alarm from a silenced zone sounds its sounders again" {
   var bench = Bench(venue)
   bench.run("PRESS exit\nSILENCE")
   expect bench.events_without_buzzer(each("PRESS exit", "SMOKE stage 300\nADVANCE 10s"))

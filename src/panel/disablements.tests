@@ -15,7 +15,7 @@ test "a wrong DISABLE is refused, and a day is the longest" {
     == ["0 detector stage ballroom clear disabled-until 86400"]
 }
 
-test "a zone has to be named, and to have a detector" {
+test "DISABLE ZONE has to name a zone, which has to have a detector" {
   var bench = sample_after("")
   expect bench.run("DISABLE ZONE foyer 1m") fails :cannot_disable("foyer")
   expect bench.run(each("DISABLE ZONE attic 1m", "ENABLE ZONE attic")) fails :no_such_zone("attic")
@@ -28,7 +28,7 @@ test "a call point can't be disabled, even if it's cut off or there's an alarm" 
   expect bench.timed_events("ENABLE front-door").is_empty()
 }
 
-test "a zone is refused whole if any of its detectors is cut off, and each of those is named" {
+test "DISABLE ZONE is refused whole if any detector is cut off, and names each of those" {
   var bench = sample_after("DISABLE stage 1m\n{around_stage}")
   expect bench.run("DISABLE ZONE ballroom 1h") fails :cut_off(["stage"])
   expect bench.status().has("detector dance-floor ballroom clear")
@@ -45,7 +45,7 @@ test "ENABLE ends a detector's disablement however it began, and a zone's doesn'
   expect bench.timed_events("ENABLE ZONE ballroom\nENABLE ZONE foyer").is_empty()
 }
 
-test "a zone doesn't cover its sounders, and START enables them" {
+test "DISABLE ZONE and ENABLE ZONE don't cover sounders, and START enables them" {
   var bench = sample_after("DISABLE foyer-bell 1h")
   expect bench.timed_events("ENABLE ZONE foyer").is_empty()
   expect bench.run("DISABLE ZONE foyer 1m") fails :cannot_disable("foyer")

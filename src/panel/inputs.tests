@@ -99,7 +99,7 @@ test "a disabled detector confirms no other's wait, even when that runs out" {
   ]
 }
 
-test "a disabled detector's trip ends no silence, but its ending does" {
+test "a disabled detector's trip ends no silence, but the end of its disablement does" {
   var bench = sample_after("DISABLE stage 1m\nPRESS garden-exit\nSILENCE\nACK")
   expect bench.timed_events("SMOKE stage 600\nADVANCE 59s")
     == ["5 detector stage ballroom smoke disabled-until 60"]
@@ -143,7 +143,7 @@ test "a disablement ends just after its last second's sample" {
   expect clears.timed_events("ADVANCE 1m") == ["15 detector stage ballroom clear"]
 }
 
-test "an ending in smoke is a second opinion up to the wait's last second" {
+test "a disablement that ends in smoke is a second opinion up to the wait's last second" {
   (time, zones) = each(
     ("120s", "125 zone ballroom fire dance-floor"),
     ("121s", "125 zone ballroom normal, 126 zone ballroom waiting dance-floor"),
@@ -153,13 +153,13 @@ test "an ending in smoke is a second opinion up to the wait's last second" {
   expect events.filter(event => event.contains(" zone ")).join(", ") == zones
 }
 
-test "an ending and a trip in the same second are heard in the loop's order" {
+test "a disablement's end and a trip in the same second are heard in the loop's order" {
   disabled = each("stage", "dance-floor")
   var bench = sample_after("DISABLE {disabled} 5s\nSMOKE stage 600\nSMOKE dance-floor 600")
   expect bench.timed_events("ADVANCE 5s").has("5 zone ballroom fire stage")
 }
 
-test "disabling leaves a fire sounding, and an ending in smoke sounds the buzzer again" {
+test "disabling leaves a fire sounding, and enabling in smoke sounds the buzzer again" {
   var bench = sample_after("{kitchen_fire}\nACK")
   expect bench.timed_events("DISABLE range 1m")
     == ["1 detector range kitchen smoke disabled-until 61"]

@@ -59,7 +59,7 @@ test "a sounder that's enabled in a fire joins it at its stage, without the buzz
   expect bench.timed_events("ADVANCE 3m").has("181 sounder foyer-bell foyer evacuate")
 }
 
-test "a sounder's ending ends no silence" {
+test "the end of a sounder's disablement ends no silence" {
   var bench = sample_after("DISABLE kitchen-bell 1m\nSMOKE range 6000\nADVANCE 10s\nSILENCE")
   expect bench.timed_events("ADVANCE 1m") == ["60 sounder kitchen-bell kitchen quiet"]
 }
@@ -79,7 +79,7 @@ test "a press sounds disabled sounders at once, whatever smoke came before" {
   expect bench.status().has("sounder foyer-bell foyer evacuate disabled-until 3600")
 }
 
-test "a press goes on sounding them until SILENCE or RESET, though its zone names a detector" {
+test "a press sounds disabled sounders until SILENCE or RESET, though its zone names a detector" {
   var bench = sample_after("{no_sounders}\nPRESS garden-exit\nRESTORE garden-exit")
   bench.run("SMOKE stage 600\nADVANCE 5s\nSMOKE stage 0\nADVANCE 20m")
   expect bench.status().has("zone ballroom fire stage")
@@ -94,7 +94,7 @@ test "a press goes on sounding them until SILENCE or RESET, though its zone name
   expect sounds(bench) == "evacuate evacuate evacuate"
 }
 
-test "a kept press sounds them at its repair, though a kept trip is heard after it" {
+test "a kept press sounds disabled sounders at its repair, though a kept trip is heard after it" {
   var bench = Bench("""
     SITE hall
     CALLPOINT exit hall
