@@ -4,62 +4,28 @@ these run the built server on real sockets."""
 import contextlib
 import fcntl
 import os
+import pathlib
 import random
 import signal
 import socket
 import struct
-import subprocess
 import termios
 import time
 
-PORT = int(os.environ["PORT"])
-SITE = [
-    "SITE ballroom kitchen foyer",
-    "CALLPOINT front-door foyer",
-    "SOUNDER foyer-bell foyer",
-    "DOOR ballroom-doors ballroom",
-    "DETECTOR dance-floor ballroom",
-    "DETECTOR stage ballroom",
-    "SOUNDER ballroom-horn ballroom",
-    "CALLPOINT garden-exit ballroom",
-    "DOOR servery kitchen",
-    "DETECTOR range kitchen 600",
-    "DAMPER extract kitchen",
-    "SOUNDER kitchen-bell kitchen",
-    "EFFECT * release *",
-    "EFFECT * evacuate *",
-    "START",
-]
+from harness import Client, connect, fresh_server, piped, run, text
+
+SAMPLE = pathlib.Path(__file__).parent.parent / "banquet-hall.txt"
+
+# Its comments are left out, so that many copies fit in what a paused server's system will hold.
+SITE = [line for line in SAMPLE.read_text().splitlines() if line and not line.startswith("#")]
 FLOOD = "HISTORY\n" * 4000  # Its replies are more than the systems at both ends will hold.
 
 
-def text(lines):
-    return "".join(f"{line}\n" for line in lines)
-
-
-def connect():
-    return socket.create_connection(("127.0.0.1", PORT), timeout=30)
-
-
-def ask(requests):
-    """Sends them as a caller that reads every reply, and returns those."""
-    with connect() as caller:
-        caller.sendall(requests.encode())
-        caller.shutdown(socket.SHUT_WR)
-        return caller.makefile().read().splitlines()
-
-
 @contextlib.contextmanager
-def fresh_server():
-    command = [os.environ["PROGRAM"], "--listen", f"127.0.0.1:{PORT}", "--manual-clock"]
-    server = subprocess.Popen(command, stdout=subprocess.PIPE, stderr=subprocess.DEVNULL)
-    try:
-        assert server.stdout.readline().startswith(b"listening")
-        assert ask(text(SITE)) == ["OK"] * len(SITE)
+def sample_server():
+    with fresh_server("--manual-clock") as server:
+        Client().do(*SITE)
         yield server
-    finally:
-        server.kill()
-        server.wait()
 
 
 @contextlib.contextmanager
@@ -74,11 +40,11 @@ def paused(server):
 def expect_soon(requests, is_right):
     """The replies have to become right, and then stay so."""
     deadline = time.monotonic() + 10
-    while not is_right(replies := ask(requests)):
+    while not is_right(replies := piped(requests)):
         assert time.monotonic() < deadline, replies[:6]
         time.sleep(0.01)
     time.sleep(0.05)
-    assert ask(requests) == replies
+    assert piped(requests) == replies
 
 
 def deliver(caller, requests):
@@ -117,7 +83,7 @@ def leaves_while_the_server_waits_to_reply(_, requests):
 
 
 def after_hanging_up(requests, *status):
-    with fresh_server() as server:
+    with sample_server() as server:
         closes_at_once(server, requests)
         expect_soon("STATUS\n", lambda lines: set(status) <= set(lines))
 
@@ -157,9 +123,9 @@ def hanging_up_makes_no_difference():
     everything = text(["STATUS", *(f"HISTORY {after}" for after in range(0, 3000, 1000))])
     for seed in range(20):
         requests = draw_requests(random.Random(seed))
-        with fresh_server():
-            ask(requests)
-            expected = ask(everything)
+        with sample_server():
+            piped(requests)
+            expected = piped(everything)
         for hang_up in [
             closes_at_once,
             resets_at_once,
@@ -167,13 +133,13 @@ def hanging_up_makes_no_difference():
             leaves_while_the_server_waits_to_reply,
         ]:
             print(f"seed {seed}: {hang_up.__name__}")
-            with fresh_server() as server:
+            with sample_server() as server:
                 hang_up(server, requests)
                 expect_soon(everything, lambda replies: replies == expected)
 
 
 def several_callers_hang_up_at_once():
-    with fresh_server() as server:
+    with sample_server() as server:
         with paused(server):
             for _ in range(20):
                 with connect() as caller:
@@ -181,12 +147,9 @@ def several_callers_hang_up_at_once():
         expect_soon("STATUS\n", lambda lines: "panel time 20000 event 17 buzzer off" in lines)
 
 
-for step in [
+run(
     a_large_site_is_loaded,
     a_long_scenario_ends_in_its_alarm,
     hanging_up_makes_no_difference,
     several_callers_hang_up_at_once,
-]:
-    start = time.monotonic()
-    step()
-    print(f"{step.__name__}: {time.monotonic() - start:.2f} s")
+)

@@ -1,40 +1,13 @@
 #!/usr/bin/env python3
 """Runs the largest site through the built server, on real sockets and the real clock."""
-import os
-import socket
-import subprocess
 import time
 
-PORT = int(os.environ["PORT"])
+from harness import Client, fresh_server, piped, text
+
 ZONES = [f"{n:02}".ljust(32, "z") for n in range(64)]
 KINDS = ["DETECTOR", "SOUNDER", "DOOR", "CALLPOINT", "SOUNDER", "DAMPER", "SOUNDER", "DETECTOR"]
 DEVICES = [(KINDS[n // 64], f"{n:03}".ljust(32, "d"), ZONES[n % 64]) for n in range(500)]
 NAMES = [name for _, name, _ in DEVICES]
-
-
-class Client:
-    def __init__(self):
-        self.socket = socket.create_connection(("127.0.0.1", PORT), timeout=60)
-        self.replies = self.socket.makefile()
-
-    def send(self, line):
-        self.socket.sendall(f"{line}\n".encode())
-
-    def read(self):
-        return self.replies.readline().rstrip("\n")
-
-    def do(self, *lines):
-        for line in lines:
-            self.send(line)
-            reply = self.read()
-            assert reply == "OK", (line, reply)
-
-    def ask(self, line):
-        self.send(line)
-        return [self.read() for _ in range(int(self.read().split()[1]))]
-
-    def latest_event(self):
-        return int(self.ask("STATUS")[0].split()[4])
 
 
 def every_input_keeps_an_alarm(client):
@@ -49,8 +22,7 @@ def every_input_keeps_an_alarm(client):
     for level in [3000, 0]:
         client.do(*(f"SMOKE {name} {level}" for name in detectors), "ADVANCE 10s")
     client.do("SITE attic")
-    client.send("START")
-    assert client.read() == "ERR cause-remains " + " ".join(NAMES[:499])
+    assert client.reply_to("START") == "ERR cause-remains " + " ".join(NAMES[:499])
     before = client.latest_event()
     client.do(f"REPAIR OUT {NAMES[0]}")
     events = [line.split(" ", 2)[2] for line in client.ask(f"HISTORY {before}")]
@@ -65,8 +37,7 @@ def every_detector_is_disabled(client):
     client.do("SITE " + " ".join(ZONES), *(f"DETECTOR {name} {ZONES[0]}" for name in detectors))
     client.do(f"SOUNDER {NAMES[-1]} {ZONES[0]}", "EFFECT * evacuate *", "START")
     client.do(f"BREAK OUT {NAMES[0]}", f"BREAK {NAMES[-1]} RETURN")
-    client.send(f"DISABLE ZONE {ZONES[0]} 24h")
-    assert client.read() == "ERR cut-off " + " ".join(detectors)
+    assert client.reply_to(f"DISABLE ZONE {ZONES[0]} 24h") == "ERR cut-off " + " ".join(detectors)
     client.do(f"REPAIR OUT {NAMES[0]}", f"DISABLE ZONE {ZONES[0]} 24h", "ACK")
     client.do(*(f"SMOKE {name} 3000" for name in detectors), "ADVANCE 1s")
     client.do(*(f"DISABLE {name} {86_400 - 173 * n}s" for n, name in enumerate(detectors)))
@@ -169,31 +140,19 @@ def a_full_history(client):
         assert number > previous
 
 
-def piped(*lines):
-    """Ends its input after those lines, as `nc -N` does, and returns all that comes back."""
-    client = Client()
-    for line in lines:
-        client.send(line)
-    client.socket.shutdown(socket.SHUT_WR)
-    return client.replies.read().splitlines()
-
-
 def a_watcher_that_has_no_more_to_say(client):
     """However far behind it is, it gets every reply, and every event up to its last command's."""
     for behind in [0, 1, 999, 1000, 1001, 2000, 2001, 4567, 100_000]:
         for commands in [[], ["ACK"], [f"REPAIR OUT {NAMES[0]}", f"BREAK OUT {NAMES[0]}"]]:
             after = client.latest_event() - behind
-            lines = piped(f"WATCH {after}", *commands)
+            lines = piped(text([f"WATCH {after}", *commands]))
             numbers = [int(line.split()[1]) for line in lines if line != "OK"]
             expected = list(range(after + 1, client.latest_event() + 1))
             assert lines.count("OK") == 1 + len(commands)
             assert numbers == expected, (behind, commands, len(numbers))
 
 
-command = [os.environ["PROGRAM"], "--listen", f"127.0.0.1:{PORT}"]
-server = subprocess.Popen(command, stdout=subprocess.PIPE)
-try:
-    assert server.stdout.readline().startswith(b"listening")
+with fresh_server():
     installer = Client()
     for step in [
         every_input_keeps_an_alarm,
@@ -210,7 +169,3 @@ try:
         start = time.monotonic()
         step(installer)
         print(f"{step.__name__}: {time.monotonic() - start:.2f} s")
-    server.terminate()
-    assert server.wait(10) == 0
-finally:
-    server.kill()
