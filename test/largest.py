@@ -1,15 +1,47 @@
 #!/usr/bin/env python3
-"""Runs the largest site through the built server, on real sockets and the real clock."""
+"""Runs the largest site through the built server, on real sockets and the real clock. Each test
+has a server of its own."""
+import functools
 import time
 
-from harness import Client, fresh_server, piped, text
+from harness import Client, fresh_server, piped, run, text
 
 ZONES = [f"{n:02}".ljust(32, "z") for n in range(64)]
 KINDS = ["DETECTOR", "SOUNDER", "DOOR", "CALLPOINT", "SOUNDER", "DAMPER", "SOUNDER", "DETECTOR"]
 DEVICES = [(KINDS[n // 64], f"{n:03}".ljust(32, "d"), ZONES[n % 64]) for n in range(500)]
+ACTIONS = ["alert", "evacuate", "release", "close"]
 NAMES = [name for _, name, _ in DEVICES]
 
 
+def on_the_largest_site(test):
+    """Gives the test a caller of a fresh server that's running it. It may load another over it."""
+
+    @functools.wraps(test)
+    def run_test():
+        with fresh_server():
+            client = Client()
+            client.do("SITE " + " ".join(ZONES), *(" ".join(device) for device in DEVICES))
+            client.do(*(f"EFFECT * {action} * 10m" for action in ACTIONS), "CONFIRM * 10m", "START")
+            test(client)
+
+    return run_test
+
+
+def burn_every_zone(client):
+    client.do(*(f"SMOKE {name} 3000" for name in NAMES[:64]), "ADVANCE 21m")
+
+
+def cut_off_every_device(client):
+    client.do(f"BREAK OUT {NAMES[0]}", f"SHORT {NAMES[-1]} RETURN")
+
+
+def overflow_the_history(client):
+    """Adds over 150,000 events, if every device is cut off."""
+    for _ in range(150):
+        client.do(f"REPAIR OUT {NAMES[0]}", f"BREAK OUT {NAMES[0]}")
+
+
+@on_the_largest_site
 def every_input_keeps_an_alarm(client):
     """One repair brings in as many alarms as a site can have, and names each in the loop's order."""
     inputs = [(["callpoint", "detector"][n % 2], NAMES[n], ZONES[n % 64]) for n in range(499)]
@@ -31,6 +63,7 @@ def every_input_keeps_an_alarm(client):
     client.do("RESET", "ACK")
 
 
+@on_the_largest_site
 def every_detector_is_disabled(client):
     """A month is skipped, in which each of 499 disablements ends in smoke, in a second of its own."""
     detectors = NAMES[:499]
@@ -53,6 +86,7 @@ def every_detector_is_disabled(client):
     client.do(*(f"SMOKE {name} 0" for name in detectors), "ADVANCE 10s", "RESET", "ACK")
 
 
+@on_the_largest_site
 def every_sounder_is_disabled(client):
     """A press sounds 498 disabled sounders. Smoke sounds each in the second that its time is up."""
     call_point, detector, *sounders = NAMES
@@ -74,12 +108,12 @@ def every_sounder_is_disabled(client):
     client.do(f"SMOKE {detector} 0", "ADVANCE 10s", "RESET")
 
 
+@on_the_largest_site
 def every_pair_of_zones_has_an_exception(client):
     """The general rows come last, and delay nothing."""
     client.do("SITE " + " ".join(ZONES), *(" ".join(device) for device in DEVICES))
-    actions = ["alert", "evacuate", "release", "close"]
     for zones, delay in [(ZONES, "0s"), (["*"], "10m")]:
-        client.do(*(f"EFFECT {a} {do} {b} {delay}" for a in zones for do in actions for b in zones))
+        client.do(*(f"EFFECT {a} {do} {b} {delay}" for a in zones for do in ACTIONS for b in zones))
         client.do(*(f"CONFIRM {zone} {delay}" for zone in zones))
     client.do("START", f"SMOKE {NAMES[63]} 3000", "ADVANCE 1s")
     states = [line.split()[-1] for line in client.ask("STATUS")]
@@ -87,13 +121,7 @@ def every_pair_of_zones_has_an_exception(client):
     client.do(f"SMOKE {NAMES[63]} 0", "ADVANCE 10s", "RESET", "ACK")
 
 
-def load(client):
-    client.do("SITE " + " ".join(ZONES), *(" ".join(device) for device in DEVICES))
-    for action in ["alert", "evacuate", "release", "close"]:
-        client.do(f"EFFECT * {action} * 10m")
-    client.do("CONFIRM * 10m", "START")
-
-
+@on_the_largest_site
 def real_time_passes(client):
     client.do(f"SMOKE {NAMES[0]} 3000")
     deadline = time.monotonic() + 30
@@ -103,6 +131,7 @@ def real_time_passes(client):
     client.do(f"SMOKE {NAMES[0]} 0", "ADVANCE 10s", "RESET")
 
 
+@on_the_largest_site
 def a_month_of_fires(client):
     """Dust sets off each zone in a different hour, so that few seconds can be skipped."""
     for n in range(64):
@@ -113,24 +142,28 @@ def a_month_of_fires(client):
     assert sum(line.split()[2:3] == ["fire"] for line in client.ask("STATUS")) == 64
 
 
+@on_the_largest_site
 def many_watchers(client):
+    burn_every_zone(client)
     watchers = [Client() for _ in range(100)]
     for watcher in watchers:
         watcher.do("WATCH")
     before = client.latest_event()
-    client.do(f"BREAK OUT {NAMES[0]}", f"SHORT {NAMES[-1]} RETURN")
+    cut_off_every_device(client)
     expected = [f"EVENT {line}" for line in client.ask(f"HISTORY {before}")]
     assert {line.split()[4] for line in expected if line.endswith("cut-off")} == set(NAMES)
     for watcher in watchers:
         assert [watcher.read() for _ in expected] == expected
 
 
+@on_the_largest_site
 def a_full_history(client):
     """A watcher that stops reading holds up nobody, and later catches up in order."""
+    burn_every_zone(client)
+    cut_off_every_device(client)
     stalled = Client()
     stalled.do("WATCH")
-    for _ in range(150):
-        client.do(f"REPAIR OUT {NAMES[0]}", f"BREAK OUT {NAMES[0]}")
+    overflow_the_history(client)
     latest = client.latest_event()
     page = client.ask("HISTORY")
     assert len(page) == 1000 and int(page[0].split()[0]) == latest - 99_999
@@ -140,8 +173,12 @@ def a_full_history(client):
         assert number > previous
 
 
+@on_the_largest_site
 def a_watcher_that_has_no_more_to_say(client):
     """However far behind it is, it gets every reply, and every event up to its last command's."""
+    burn_every_zone(client)
+    cut_off_every_device(client)
+    overflow_the_history(client)
     for behind in [0, 1, 999, 1000, 1001, 2000, 2001, 4567, 100_000]:
         for commands in [[], ["ACK"], [f"REPAIR OUT {NAMES[0]}", f"BREAK OUT {NAMES[0]}"]]:
             after = client.latest_event() - behind
@@ -152,20 +189,14 @@ def a_watcher_that_has_no_more_to_say(client):
             assert numbers == expected, (behind, commands, len(numbers))
 
 
-with fresh_server():
-    installer = Client()
-    for step in [
-        every_input_keeps_an_alarm,
-        every_detector_is_disabled,
-        every_sounder_is_disabled,
-        every_pair_of_zones_has_an_exception,
-        load,
-        real_time_passes,
-        a_month_of_fires,
-        many_watchers,
-        a_full_history,
-        a_watcher_that_has_no_more_to_say,
-    ]:
-        start = time.monotonic()
-        step(installer)
-        print(f"{step.__name__}: {time.monotonic() - start:.2f} s")
+run(
+    every_input_keeps_an_alarm,
+    every_detector_is_disabled,
+    every_sounder_is_disabled,
+    every_pair_of_zones_has_an_exception,
+    real_time_passes,
+    a_month_of_fires,
+    many_watchers,
+    a_full_history,
+    a_watcher_that_has_no_more_to_say,
+)
