@@ -24,12 +24,13 @@ These are for devices that aren't disabled, unless they say otherwise.
 - A second opinion is any other trip in the same zone during the wait, including the first detector clearing and tripping again. No output operates during a wait. The wait's last second counts too.
 - If no second opinion comes, the zone goes to fire if the first detector still shows smoke or is cut off, and otherwise back to normal. Smoke that hasn't tripped it again doesn't count, and begins a new wait if it does so later.
 - A zone's delays count from when it went to fire. Later detectors don't restart them.
-- A new trip or press in a silenced zone sounds it again. Silencing doesn't move doors or dampers, and is refused if no zone is in fire.
+- A new trip or press in a silenced zone sounds it again. Silencing doesn't move doors or dampers.
 - Silencing doesn't cancel the stages that are still to come. A later alert or evacuate stage sounds the zone's alarm again.
-- Reset is also refused for a detector that's over its threshold but hasn't tripped yet, and for any detector or call point that's cut off in a zone with an alarm. A wait counts as an alarm here, for a disabled detector too.
+- The buzzer sounds when a zone begins a wait or a fire, a silenced fire sounds again, or the loop shows a fault that it didn't just before. It also sounds when a connected device becomes pressed, tripped or dirty.
 - Neither silence nor reset needs an ACK first.
 
 ### Wiring
+- A kept trip counts as one trip at its repair, so it begins a whole wait however long the smoke has lasted.
 - Every device has an isolator, so a short loses no more than a break. With several faults, only the nearest to each terminal is reported.
 - A sounder that's cut off is quiet, a door is released and a damper is closed, until it's connected again.
 
@@ -48,5 +49,3 @@ These are for devices that aren't disabled, unless they say otherwise.
 ### The server
 - A long ADVANCE goes an hour at a time, and other callers' commands can land between those hours.
 - Loading a site keeps the history, the time and the buzzer, and clears the smoke, dust and wiring faults.
-- A line can have 4,096 bytes, and doesn't count until its newline. A connection that isn't watching is closed after 15 idle minutes, and any is after a minute stuck in a line or not reading what it's sent.
-- A watcher that ends its input is sent the events so far, and then its connection is closed.

@@ -61,7 +61,7 @@ fn Panel.holds_off_reset(self, at: Size) -> Bool {
 
 // ## Terms for claims
 
-// NOTES.md's rule for a reset. It's spelled out, so that it shares no slip with `has_cause`.
+// README.md's rule for RESET. It's spelled out, so that it shares no slip with `has_cause`.
 pub spec fn Panel.is_in_the_way(self, at: Size) -> Bool {
   device = @devices[at]
   match device.kind {
