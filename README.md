@@ -177,92 +177,28 @@ Clear the smoke and reset the panel before you go on to the next detector, and e
 **A call point still sounds a disabled sounder,** so that a person can always raise the alarm, and so call points can't be tried quietly. If the table gives it `alert` or `evacuate` for the press's zone, it shows just what it would if it were enabled, as in `sounder foyer-bell foyer evacuate disabled-until 3600`. So smoke can then turn its `alert` into `evacuate`. That lasts until SILENCE or RESET, and after that it ignores smoke as before.
 
 ## What's proved
-These hold for every site and state. The proofs begin after a request has been parsed, and end at the status and at the events that are added to the history. `stet prove --list-claims` lists them.
+These rules hold for every site and state. The proofs begin after a request has been parsed, and end at the status and the events that are added to the history. A *working* device is one that's neither cut off nor disabled.
 
-Below, a device is *connected* unless wiring faults have cut it off, and *working* if it's also enabled. A sounder, door or damper is an *output*. It's *due* once a fire has lasted for the delay that the table gives it, or at once for a press.
+- **A call point alarms without delay.** Pressing a connected one at once operates every working output that the table gives for its zone, whatever was waiting or silenced. With one wiring fault at most, a press always sounds a sounder. A press that's cut off is kept until a repair raises it.
+- **Silencing never suppresses a later alarm from another zone.** SILENCE only affects zones that are already in fire. A working detector's trip reaches its zone in the same second, and a fire that isn't silenced operates each working output once its delay has passed.
+- **Reset is refused while the cause remains.** RESET, and the START of a draft, are refused exactly when the lists above say. Nothing but RESET ends a fire.
+- **One break loses no device, and is reported between the right two.** A device is only cut off if there's a fault on both of its ways to the panel.
+- **Dust doesn't hide sudden or thick smoke, and a wait ends.** A detector sees smoke that jumps by its threshold or reaches 500 over it, and has tripped after ten seconds of seeing it. No wait is longer than the table allows.
+- **The history gets every changed status line, in order and with its time,** even during an ADVANCE. It names each device that's cut off, and each whose kept alarm a repair brings in.
+- **The buzzer sounds whatever was acknowledged,** when a zone begins a wait or a fire, a silenced fire sounds again, or the loop shows a new fault. Only ACK stops it.
+- **A disablement is always shown, and never outlasts its time.** A detector that's tripped then raises the alarm, or keeps it if it's cut off.
+- **A disabled detector never begins or confirms an alarm.** Disabling never ends a fire, and no output can be disabled during an alarm.
+- **An EFFECT row that names both its zones is never undone by one with `*`.**
 
-**It's proved that working outputs operate when they're due, and never without a fire.** That they wait for their delay, that they ignore a fire for which the table gives them nothing, and that SILENCE quiets an enabled sounder are only tested.
-
-**An EFFECT row that names both its zones is never undone by one with `*`,** whether that comes before or after it. The other overlaps, and CONFIRM's, are only tested.
-
-**A call point alarms without delay.**
-- Pressing a connected call point at once operates every working output that the table gives for its zone, whatever was waiting or silenced.
-- Each connected sounder that the table evacuates for that zone shows `evacuate`, even if it's disabled, until SILENCE or RESET.
-- Every call point and detector of a running site has a sounder to evacuate. So with one wiring fault at most, a press always sounds one. Two faults can cut off the call point, or all of its sounders.
-- If a call point is pressed or an enabled detector trips while it's cut off, its alarm is kept, and the repair that connects it raises that alarm. Nothing loses it meanwhile, not even RESTORE or RESET, and START is refused.
-
-**Silencing never suppresses a later alarm from another zone.**
-- Only SILENCE silences a zone, and only one that's already in fire. Every fire that isn't silenced operates each working output that's due, and a silenced one sounds again when its next `alert` or `evacuate` comes due.
-- A working detector's trip is heard in the same second. While a working device is tripped or pressed, its zone is in fire, or is waiting on that very detector.
-- Say that a working detector sees smoke, in a zone that isn't silenced. Each working sounder that the table evacuates for it shows `evacuate` within ten seconds, plus the table's wait and delay. That's proved when the only command meanwhile is SILENCE, at any time before the sounder is due.
-
-**Reset is refused while the cause remains.**
-- It's refused exactly when a connected call point is pressed, a connected detector is tripped or sees smoke, or either kind is cut off in a zone with an alarm. A disabled detector only counts in a zone with an alarm. The refusal names each such device, and leaves the panel as it was.
-- Only a reset ends a fire. No other command does, and nor does passing time or starting a site.
-- A START of a loaded site is refused exactly as listed above, in that order. Its `cause-remains` names just the devices that hold it off, in the loop's order.
-
-**One break loses no device, and is reported between the right two.**
-- Any two neighbors are accepted, in either order, and only the cable between them changes.
-- After one break in an intact loop, no device is cut off, and the status line is `loop break a b`, with those two names in the loop's order.
-- With any faults, a device is cut off exactly when there's a fault on both of its ways to the panel.
-
-**Dust doesn't hide sudden or thick smoke, and a wait ends.**
-- However dirty a detector is, it sees smoke that jumps by its threshold, or that reaches 500 over it. Ten samples of smoke that it sees leave it tripped. Thinner smoke that creeps up can pass for dust.
-- A wait is no longer than the table allows. A zone that goes on waiting has less time left each second, whatever its detectors do.
-- Unless it's reset or its detector is disabled, a wait ends in a fire if that detector hasn't cleared or is cut off, or as soon as a working detector in its zone trips.
-- Time alone never begins a fire, unless a working detector in that zone is tripped, or the detector that it was waiting on is cut off.
-
-**The history has every change, in order.**
-- Events are only added, with consecutive numbers and times that never go back.
-- Each status line that a command or a second changes is added, with that time, and so is each line of a new site. A device that becomes cut off gets a line with its name and `cut-off`.
-- A repair adds a `kept` event, with the device's kind, name and zone, for each kept alarm that it brings in.
-- Skipping ahead leaves the panel just as living through every second would, and adds each change with the second in which it would have come. This covers each hour-long piece of an ADVANCE.
-
-**The buzzer sounds for new alarms and faults, whatever was acknowledged.**
-- It sounds when a zone begins a wait or a fire, a silenced fire sounds again, or the loop shows a fault that it didn't just before.
-- It sounds when a connected device becomes pressed or dirty, trips while enabled, or is enabled while tripped.
-- A repair sounds it exactly when the loop shows such a fault, or a device comes back that has kept an alarm, or is pressed or dirty, or is tripped and enabled.
-- Only ACK stops it.
-
-**Nothing stays disabled past its time, and smoke that's still there then raises the alarm.**
-- DISABLE is refused exactly when it names nothing that can be disabled, something that's cut off, or an output while any zone has an alarm. Otherwise it sets the end that was asked for, on just the devices that it names.
-- While any zone has an alarm, no output's disablement begins or is given another end.
-- Each disablement's end is later than the panel's time. It ends in that very second, or at an ENABLE that names it, even if it's cut off. Nothing else changes it but another DISABLE or a new site.
-- A detector that's tripped when its disablement ends raises the alarm and sounds the buzzer, or keeps the alarm if it's cut off.
-
-**A disabled detector never begins or confirms an alarm, and disabling never ends a fire.**
-- Only three things begin a wait or a fire, or make a silenced zone sound again: a new alarm from an enabled device, a wait that runs out, and a later `alert` or `evacuate` coming due.
-- No zone waits on a disabled detector, and a disabled detector keeps no alarm.
-- DISABLE ends the wait of a detector that it disables, and changes no other alarm. Call points are never disabled.
-- A disabled door stays `held` and a disabled damper `open`. But any that's cut off, disabled or not, is `released` or `closed`.
-
-**A disabled sounder ignores smoke, until its time is up.**
-- It's quiet unless a call point has been pressed, or a repair has brought in a kept press, since the last SILENCE or RESET.
-- While such a press calls for a sound in its zone, it shows just what ENABLE would make it show. Otherwise it's quiet.
-- The DISABLE or ENABLE of a sounder changes no zone's alarm and no other device's status, and doesn't sound the buzzer. That the rest of the panel then goes on just as it would have is only tested.
-- In the second that its time is up, a connected sounder sounds for any fire that calls for it, and shows `evacuate` if the fire calls for that.
-
-**The panel always shows what's disabled, and until when.**
-- A disabled device's status line has its name, and `disabled-until` with its end, even if it's cut off.
+`stet prove` checks these, and `stet prove --list-claims` lists all that's proved.
 
 ## What's only tested
-Everything else, which includes:
-- parsing a line, what a row with `*` adds to the table, and turning CONFIRM lines into waits
-- carrying SMOKE, DUST, RESTORE and SILENCE to the panel, and the refusals for a wrong name or pair
-- which refusal a DISABLE gets, that START clears disablements, and that an enabled device's line has no `disabled-until`
-- the order in which several endings are heard
-- that a sounder's disablement makes no later difference to a zone, another device or the buzzer, even when its time is up
-- exactly how little smoke a detector sees, when it clears, and when it becomes dirty
-- that an output doesn't operate before its delay or outside its row of the table, and that SILENCE quiets the sounders
-- what inputs and zones show, and the rest of the status lines' wording
-- showing the buzzer in STATUS and the history, that ACK does stop it, and that anything but a repair sounds it only for a reason, which a disabled detector's smoke isn't
-- that pressing a call point that's still pressed sounds the buzzer if its zone was naming another device
-- the order of the events within one change, and that the history has no extra ones, such as a second `kept` event for a device
-- storing the latest 100,000 events, and reading them back by HISTORY and WATCH
-- cutting an ADVANCE into hours, and following the real clock
-- that a refused command leaves no event, and all that's to do with connections and several callers at once
+Take the rest as only tested. That includes these:
+- Parsing is only tested, and so is all that's to do with connections, hanging up, several callers and the real clock.
+- So are storing the history, reading it back, and the order of the events within one change.
+- So are what rows with `*` and CONFIRM lines add to the table, that an output waits for its delay and its own row, and that SILENCE quiets the sounders.
+- So are exactly when a detector trips, clears or becomes dirty, and most of the wording of status lines and refusals.
 
-Random runs are compared with a slow model that lives through every second, and with a twin panel on which one sounder is never disabled. test/largest.py runs the largest site on real sockets, and test/hang_up.py compares callers that hang up with one that reads its replies.
+`stet test --scripts` runs the tests. They compare random runs with a slow model, and try the largest site and callers that hang up on real sockets.
 
-## What's checked at run time
-The server isn't proved never to panic. Its indexes, sums and `require` lines are checked as it runs, such as that a device isn't pressed or tripped when it's loaded. A request that failed one would lose its connection, and the change that it was making would be dropped.
+The server isn't proved never to panic. A request that failed one of its run-time checks would lose its connection, and the change that it was making would be dropped.
