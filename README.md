@@ -193,11 +193,12 @@ These rules hold for every site and state. The proofs begin after a request has 
 `stet prove` checks these, and `stet prove --list-claims` lists all that's proved.
 
 ## What's only tested
-Take the rest as only tested. That includes these:
-- Parsing is only tested, and so is all that's to do with connections, hanging up, several callers and the real clock.
-- So are storing the history, reading it back, and the order of the events within one change.
-- So are what rows with `*` and CONFIRM lines add to the table, that an output waits for its delay and its own row, and that SILENCE quiets the sounders.
-- So are exactly when a detector trips, clears or becomes dirty, and most of the wording of status lines and refusals.
+Take everything else as only tested. Here are the main parts:
+- Parsing is only tested, as is all that's to do with connections, hanging up and several callers at once.
+- The proofs don't cover carrying SMOKE, DUST, RESTORE and SILENCE to the panel, cutting an ADVANCE into hours, or following the real clock.
+- They don't cover storing the history and reading it back, the order of one change's events, or showing the buzzer there and in STATUS.
+- They don't cover what CONFIRM and rows with `*` add to the table, that an output waits for its own row and delay, or that SILENCE quiets the sounders.
+- They don't say exactly when a detector trips, clears or becomes dirty, or how most status lines and refusals are worded.
 
 `stet test --scripts` runs the tests. They compare random runs with a slow model, and try the largest site and callers that hang up on real sockets.
 
