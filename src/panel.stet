@@ -122,6 +122,7 @@ fn poll_all(wiring: Wiring, edit devices: List<Device>, edit zones: List<Zone>) 
   claim have_heard(devices.size, wiring, old devices, old zones, zones)
 
   for at, edit device in devices {
+    // Both claims hold of the devices so far.
     invariant have_been_polled(at, wiring, old devices, devices)
     invariant have_heard(at, wiring, old devices, old zones, zones)
 
