@@ -126,7 +126,8 @@ fn poll_all(wiring: Wiring, edit devices: List<Device>, edit zones: List<Zone>) 
     invariant have_been_polled(at, wiring, old devices, devices)
     invariant have_heard(at, wiring, old devices, old zones, zones)
 
-    poll(wiring, at, edit device, edit zones[device.zone])
+    // Few devices have an alarm, and this saves looking up the others' zones each second.
+    if device.has_kept_alarm { poll(wiring, at, edit device, edit zones[device.zone]) }
   }
 }
 

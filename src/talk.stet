@@ -59,20 +59,22 @@ fn Session.next_line(self, edit connection: listener.Connection) -> List<u8>? {
 
 // ## Requests
 
-fn Session.add_reply(edit self, line: [u8]) {
+// This and `answer` are inline, since a burst of requests is slower otherwise.
+inline fn Session.add_reply(edit self, line: [u8]) {
   reply = @answer(protocol.parse(line)) catch refusal {
     // A file that's piped in carries on past a bad line, and mustn't start with that line missing.
     @draft = none
+    @unsent.add("ERR {refusal.message()}\n")
 
     // The client may be speaking some other protocol.
     if refusal is :unknown_command { @is_over = true }
-    "ERR {refusal.message()}\n"
+    return
   }
 
   @unsent.add(reply)
 }
 
-fn Session.answer(edit self, request: Request) -> Text {
+inline fn Session.answer(edit self, request: Request) -> Text {
   match request {
     :comment => return ""
     :query(query) =>
