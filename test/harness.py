@@ -1,5 +1,5 @@
-"""What the scripts beside this share: a fresh server, and callers that talk to it. It has no #! line,
-so it isn't run as a script itself."""
+"""What the scripts beside this share: a fresh server, and callers that talk to it. It has no #!
+line, so it isn't run as a script itself."""
 import contextlib
 import os
 import socket
